@@ -1,0 +1,39 @@
+fn frame_in(input: [u8]) -> Frame { (decode(input) else panic("the frame isn't whole")).frame }
+
+fn problem_in(input: [u8]) -> Problem? {
+  _ = decode(input) catch malformed { return malformed.problem }
+  none
+}
+
+test "a frame ends at its NUL" {
+  expect decode("SEND\na:1\n\nhello\n\n\0SEND") == Decoded {
+    frame: Frame { command: "SEND", headers: Map.of_pairs([("a", "1")]), body: "hello\n\n".bytes },
+    size: 18,
+  }
+}
+
+test "headers aren't trimmed, and the first of a name counts" {
+  headers = frame_in("SEND\r\n a : 1 \r\nb:\nb:2\nat:12:30\n\r\n\0").headers
+  expect headers == Map.of_pairs([(" a ", " 1 "), ("b", ""), ("at", "12:30")])
+}
+
+expect padding_size("\n\r\n\nSEND\n") == 4
+expect padding_size("\n\r") == 1
+
+expect problem_in("SEND\na:1\n\0") == :unfinished_head
+expect problem_in("SEND\n:1\n\n\0") == :bad_header
+expect problem_in(concat(["SEND\na:", [255], "\n\n\0"])) == :not_utf8
+
+test "each limit can be reached, and not passed" {
+  expect frame_in("SEND\na:{"x".repeat(16_384 - 9)}\n\n\0").headers.size == 1
+  expect problem_in("SEND\na:{"x".repeat(16_384 - 8)}\n\n") == :head_too_large
+  expect frame_in("SEND\n{"a:1\n".repeat(128)}\n\0").headers.size == 1
+  expect problem_in("SEND\n{"a:1\n".repeat(129)}\n") == :too_many_headers
+  expect frame_in("SEND\n\n{"x".repeat(1 << 20)}\0").body.size == 1 << 20
+  expect problem_in("SEND\n\n{"x".repeat((1 << 20) + 1)}") == :body_too_large
+}
+
+test "no input makes the decoder panic" (pieces: List<u8>) {
+  words = ["SEND", "\n", "\r", "\0", ":", "\\", "c", "content-length:", "1", "é"]
+  _ = problem_in(pieces.map(piece => words[Int(piece) % words.size]).join(""))
+}
