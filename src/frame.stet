@@ -17,6 +17,9 @@ pub table Problem  | message: Str {
   unfinished_head  | "the frame ends before its blank line"
   not_utf8         | "the headers aren't UTF-8"
   bad_header       | "a header needs a name and a colon"
+  bad_escape       | "a header has an undefined escape"
+  bad_length       | "content-length isn't a number"
+  missing_nul      | "no NUL follows content-length bytes of body"
   body_too_large   | "the body is too large"
 }
 
@@ -41,7 +44,7 @@ pub fn padding_size(input: [u8]) -> Int {
 pub fn decode(input: [u8]) -> Decoded? fails Malformed {
   head_size = try measure_head(input)
   head = parse_head(input[..head_size])
-  body_size = try (measure_body(input[head_size..]) catch problem {
+  body_size = try (measure_body(input[head_size..], declared_size(head.headers)) catch problem {
     fail Malformed { problem, receipt: head.headers.get("receipt") }
   })
 
@@ -72,26 +75,87 @@ fn parse_head(bytes: [u8]) -> Frame fails Malformed {
 
   var headers = Map<Text, Text>()
   for line in header_lines {
-    (name, some(value)) = line.cut(':') else fail Malformed { problem: :bad_header }
-    if name.is_empty() { fail Malformed { problem: :bad_header } }
+    (raw_name, some(raw_value)) = line.cut(':') else fail Malformed { problem: :bad_header }
+    if raw_name.is_empty() { fail Malformed { problem: :bad_header } }
+    name = if has_escapes(command) { unescape(raw_name) } else { copy raw_name }
+    value = if has_escapes(command) { unescape(raw_value) } else { copy raw_value }
     if not headers.has(name) { headers[name] = value }  // Of repeated headers, the first counts.
   }
 
   Frame { command, headers }
 }
 
+// The frames that open a connection have no escapes, so that STOMP 1.0 can read them.
+fn has_escapes(command: Str) -> Bool { command is not ("CONNECT" | "STOMP" | "CONNECTED") }
+
+fn unescape(raw: Str) -> Text fails Malformed {
+  var text = "", rest = raw
+  while rest.cut('\\') is (plain, some(escape)) {
+    text.add(plain)
+    text.add(match escape.get(0) {
+      some('r') => "\r"
+      some('n') => "\n"
+      some('c') => ":"
+      some('\\') => "\\"
+      else => fail Malformed { problem: :bad_escape }
+    })
+
+    rest = escape[1..]
+  }
+
+  text + rest
+}
+
+// Returns the size that content-length gives the body, or none if there's no such header.
+fn declared_size(headers: Headers) -> Size? fails Problem {
+  digits = try headers.get("content-length")
+  if digits.is_empty() or not digits.bytes.all(byte => byte.is_digit()) { fail Problem.bad_length }
+  if digits.to_int() is some(size) and 0 <= size <= max_body_size { return size }
+  fail Problem.body_too_large
+}
+
 // Returns the size of the body that `input` begins with, or none if its NUL is still to come.
-fn measure_body(input: [u8]) -> Int? fails Problem {
+fn measure_body(input: [u8], declared: Size?) -> Int? fails Problem {
+  if declared is some(size) {
+    if (try input.get(size)) != 0 { fail Problem.missing_nul }
+    return size
+  }
+
   if input.first_items(max_body_size + 1).find(0) is some(size) { return size }
   if input.size > max_body_size { fail Problem.body_too_large }
   none
 }
 
-pub fn encode(frame: Frame) -> List<u8> {
-  var out = concat([frame.command, "\n"])
-  for name, value in frame.headers { out.extend("{name}:{value}\n") }
-  out.push('\n')
-  out.extend(frame.body)
-  out.push(0)
+// Returns the bytes of a frame that has no body. CONNECTED's headers mustn't need escapes.
+pub fn encode(command: Str, headers: [(Str, Str)]) -> List<u8> {
+  var out = concat([command, "\n"])
+  for (name, value) in headers { put_header(edit out, name, value) }
+  out.extend("\n\0")
   out
+}
+
+pub fn put_header(edit out: List<u8>, name: Str, value: Str) {
+  put_escaped(edit out, name)
+  out.push(':')
+  put_escaped(edit out, value)
+  out.push('\n')
+}
+
+fn put_escaped(edit out: List<u8>, text: Str) {
+  for byte in text.bytes {
+    match byte {
+      '\r' => out.extend("\\r")
+      '\n' => out.extend("\\n")
+      ':' => out.extend("\\c")
+      '\\' => out.extend("\\\\")
+      else => out.push(byte)
+    }
+  }
+}
+
+// Ends a frame whose other headers are in `out`.
+pub fn put_body(edit out: List<u8>, body: [u8]) {
+  out.extend("content-length:{body.size}\n\n")
+  out.extend(body)
+  out.push(0)
 }

@@ -37,3 +37,41 @@ test "no input makes the decoder panic" (pieces: List<u8>) {
   words = ["SEND", "\n", "\r", "\0", ":", "\\", "c", "content-length:", "1", "é"]
   _ = problem_in(pieces.map(piece => words[Int(piece) % words.size]).join(""))
 }
+
+test "with content-length, a NUL is part of the body" {
+  expect frame_in("SEND\ncontent-length:4\n\n\0a\n\0\0").body == "\0a\n\0"
+  expect frame_in("SEND\ncontent-length:0\ncontent-length:1\n\n\0\0").body == ""
+  expect decode("SEND\ncontent-length:1\n\n\0") is none
+}
+
+test "content-length has to be the body's size" {
+  expect problem_in("SEND\ncontent-length:{each("", "-1", "+1", " 1", "1x")}\n\n") == :bad_length
+  expect problem_in("SEND\ncontent-length:1\n\nab\0") == :missing_nul
+  expect problem_in("SEND\ncontent-length:1048576\n\n") is none
+  too_large = each("1048577", "99999999999999999999999")
+  expect problem_in("SEND\ncontent-length:{too_large}\n\n") == :body_too_large
+}
+
+test "escapes are undone, except in CONNECT" {
+  expect frame_in("SEND\na\\cb:\\r\\n\\\\n\n\n\0").headers == Map.of_pairs([("a:b", "\r\n\\n")])
+  expect frame_in("CONNECT\npasscode:a\\t\n\n\0").headers["passcode"] == "a\\t"
+  expect problem_in("SEND\na:{each("\\t", "b\\", "\\é")}\n\n\0") == :bad_escape
+}
+
+test "a frame that's written reads back the same, and only once it's whole" (
+  name: Text,
+  value: Text,
+  body: List<u8>,
+  following: List<u8>,
+) {
+  // The decoder refuses a head with a NUL, so the broker never has one to write.
+  header = ("x-{name.replace("\0", ":")}", value.replace("\0", "\\"))
+  var wire = concat(["MESSAGE\n"])
+  put_header(edit wire, header.0, header.1)
+  put_body(edit wire, body)
+
+  headers = Map.of_pairs([header, ("content-length", "{body.size}")])
+  whole = Decoded { frame: Frame { command: "MESSAGE", headers, body }, size: wire.size }
+  expect decode(wire + following) == whole
+  for size in 0..wire.size { expect decode(wire[..size]) is none }
+}

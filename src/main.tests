@@ -80,6 +80,10 @@ test "an ERROR names the receipt of the frame that caused it" {
     connect("a")
     reply = "ERROR\nmessage:unknown command\nreceipt-id:9\n\n\0"
     expect_last_reply("a", "FLY\nreceipt:9\n\n\0", reply)
+
+    connect("b")
+    malformed_reply = "ERROR\nmessage:content-length isn't a number\nreceipt-id:a\\cb\n\n\0"
+    expect_last_reply("b", "SEND\nreceipt:a\\cb\ncontent-length:x\n\n\0", malformed_reply)
   })
 }
 

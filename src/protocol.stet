@@ -33,9 +33,9 @@ fn Refusal.message(self) -> Text {
   }
 }
 
-pub fn parse_request(frame: Frame) -> Request fails Refusal {
-  request: Request = match frame.command {
-    "CONNECT" | "STOMP" => if accepts_version(frame) {
+pub fn parse_request(received: Frame) -> Request fails Refusal {
+  request: Request = match received.command {
+    "CONNECT" | "STOMP" => if accepts_version(received) {
       :connect
     } else {
       fail Refusal.unsupported_version
@@ -45,32 +45,29 @@ pub fn parse_request(frame: Frame) -> Request fails Refusal {
     else => fail Refusal.unknown_command
   }
 
-  if not frame.body.is_empty() { fail Refusal.unexpected_body }
+  if not received.body.is_empty() { fail Refusal.unexpected_body }
   request
 }
 
 // A client that sends no accept-version speaks only STOMP 1.0.
-fn accepts_version(frame: Frame) -> Bool {
-  versions = frame.headers.get("accept-version") else return false
+fn accepts_version(received: Frame) -> Bool {
+  versions = received.headers.get("accept-version") else return false
   versions.split(',').any(offered => offered.trim() == version)
 }
 
-pub fn connected_frame() -> Frame {
-  Frame {
-    command: "CONNECTED",
-    headers: Map.of_pairs([("version", version), ("heart-beat", "0,0")]),
-  }
+pub fn connected_frame() -> List<u8> {
+  frame.encode("CONNECTED", [("version", version), ("heart-beat", "0,0")])
 }
 
-pub fn receipt_frame(receipt: Str) -> Frame {
-  Frame { command: "RECEIPT", headers: Map.of_pairs([("receipt-id", receipt)]) }
+pub fn receipt_frame(receipt: Str) -> List<u8> {
+  frame.encode("RECEIPT", [("receipt-id", receipt)])
 }
 
 // `receipt` is the receipt header of the frame that's refused.
-pub fn error_frame(refusal: Refusal, receipt: Text? = none) -> Frame {
-  var error = Frame { command: "ERROR" }
-  error.headers["message"] = refusal.message()
-  if refusal is :unsupported_version { error.headers["version"] = version }
-  if receipt is some(id) { error.headers["receipt-id"] = id }
-  error
+pub fn error_frame(refusal: Refusal, receipt: Text? = none) -> List<u8> {
+  message = refusal.message()
+  var headers: List<(Str, Str)> = [("message", message)]
+  if refusal is :unsupported_version { headers.push(("version", version)) }
+  if receipt is some(id) { headers.push(("receipt-id", id)) }
+  frame.encode("ERROR", headers)
 }

@@ -70,7 +70,7 @@ fn Session.handle_frame(edit self, received: Frame) {
   if received.headers.get("receipt") is some(id) { @reply(protocol.receipt_frame(id)) }
 }
 
-fn Session.reply(edit self, reply: Frame) { @output.append(frame.encode(reply)) }
+fn Session.reply(edit self, reply: [u8]) { @output.extend(reply) }
 
 fn Session.refuse(edit self, refusal: Refusal, receipt: Text?) {
   @reply(protocol.error_frame(refusal, receipt))
@@ -90,5 +90,5 @@ pub fn send_goodbye(socket: net.Conn, reason: listener.EndReason) {
     :too_long | :stopped(_) | :closed | :aborted => return
   }
 
-  _ = Net.write(socket, frame.encode(protocol.error_frame(refusal)))
+  _ = Net.write(socket, protocol.error_frame(refusal))
 }
