@@ -1,6 +1,8 @@
 // These tests run the real main on a simulated network and clock, so a wait takes no time and a
 // race can be repeated.
-import server/scenarios { checkpoint, send_sigterm, wait, write_bytes }
+import tasks
+import server/scenarios { checkpoint, close, send_sigterm, wait, write_bytes }
+import ./frame { Frame }
 
 with scenarios
 
@@ -26,6 +28,38 @@ fn expect_last_reply(client: Str, bytes: [u8], reply: Str) {
   expect response.bytes().utf8_lossy() == reply
   expect response.is_closed()
 }
+
+fn frames_in(bytes: [u8]) -> List<Frame> {
+  var frames = List<Frame>(), rest = bytes
+  while not rest.is_empty() {
+    decoded = frame.decode(rest) else panic("a frame was cut short")
+    frames.push(decoded.frame)
+    rest = rest[decoded.size..]
+  }
+
+  frames
+}
+
+fn exchange(client: Str, bytes: [u8]) -> List<Frame> {
+  frames_in(write_bytes(client, bytes, 1s).bytes())
+}
+
+// Gives a MESSAGE as "subscription=body", and any other frame as its command.
+fn summary(frames: [Frame]) -> List<Text> {
+  frames.map(each => {
+    id = each.headers.get("subscription") else return each.command
+    "{id}={each.body.utf8_lossy()}"
+  })
+}
+
+fn heard(client: Str) -> List<Text> { summary(exchange(client, "")) }
+
+fn subscribe(client: Str, id: Str, destination: Str) {
+  request = "SUBSCRIBE\nid:{id}\ndestination:{destination}\nreceipt:r\n\n\0"
+  expect send(client, request) == "RECEIPT\nreceipt-id:r\n\n\0"
+}
+
+fn marker(destination: Str, body: Str) -> Text { "SEND\ndestination:{destination}\n\n{body}\0" }
 
 test "a client connects, and gets a receipt when it disconnects" {
   with_broker(() => {
@@ -60,10 +94,21 @@ test "the first frame has to be CONNECT" {
 test "a bad frame gets an ERROR, and ends only its own connection" {
   with_broker(() => {
     connect("bystander")
+    subscribe("bystander", "s", "/a")
     for index, (bytes, message) in [
       (connect_frame, "already connected"),
       ("disconnect\n\n\0", "unknown command"),
       ("BEGIN\ntransaction:t\n\n\0", "transactions aren't supported"),
+      ("SEND\ndestination:/a\ntransaction:t\n\n\0", "transactions aren't supported"),
+      ("SEND\n\n\0", "the destination header is missing or empty"),
+      ("SUBSCRIBE\nid:1\ndestination:\n\n\0", "the destination header is missing or empty"),
+      ("SUBSCRIBE\ndestination:/a\n\n\0", "the id header is missing or empty"),
+      ("UNSUBSCRIBE\nid:1\n\n\0", "no subscription has that id"),
+      ("SUBSCRIBE\nid:1\ndestination:/b\n\n\0".repeat(2), "that subscription id is in use"),
+      (
+        "SEND\ndestination:/a\ncontent-length:1\n\nab\0",
+        "no NUL follows content-length bytes of body",
+      ),
       ("DISCONNECT\n\nbye\0", "only SEND may have a body"),
       ("DISCONNECT\nreceipt\n\n\0", "a header needs a name and a colon"),
     ] {
@@ -111,5 +156,116 @@ test "a shutdown tells an idle client, and doesn't wait for it" {
     expect since.exit_codes() == [0]
     expect checkpoint().at - since.at < 1000
     expect receive("a") == error("the broker is shutting down")
+  })
+}
+
+test "a marker goes to each subscription that its destination has at the time" {
+  with_broker(() => {
+    for client in ["roaster", "display", "logger"] { connect(client) }
+    expect send("roaster", marker("/a", "early")) == ""
+    subscribe("display", "1", "/a")
+    subscribe("display", "2", "/a")
+    subscribe("logger", "1", "/a")
+    subscribe("logger", "2", "/b")
+
+    markers = marker("/a", "charge") + marker("/A", "stray") + marker("/b", "crack")
+    expect send("roaster", markers) == ""
+    expect heard("display") == ["1=charge", "2=charge"]
+    expect heard("logger") == ["1=charge", "2=crack"]
+
+    close("display")
+    expect summary(exchange("roaster", "SEND\ndestination:/a\nreceipt:r\n\ndrop\0")) == ["RECEIPT"]
+    expect heard("logger") == ["1=drop"]
+  })
+}
+
+test "a sender's headers are passed on, but it can't forge the broker's" {
+  with_broker(() => {
+    connect("a")
+    subscribe("a", "s\\c1", "/a")
+    forged = "message-id:x\nsubscription:x\nreceipt:r"
+    wire = send("a", "SEND\ndestination:/a\nat:9\\c41\\n\nat:0\n{forged}\n\ncrack\0")
+    id = frames_in(wire)[1].headers["message-id"]
+    expect wire
+      == "RECEIPT\nreceipt-id:r\n\n\0MESSAGE\nsubscription:s\\c1\nmessage-id:{id}\n"
+        + "destination:/a\nat:9\\c41\\n\ncontent-length:5\n\ncrack\0"
+    expect id != "x" and id != exchange("a", marker("/a", ""))[0].headers["message-id"]
+  })
+}
+
+test "a binary body arrives unchanged, wherever the frame is split" {
+  with_broker(() => {
+    for client in ["roaster", "logger"] { connect(client) }
+    subscribe("logger", "s", "/a")
+    body = concat(["\0\n\n\0\r\n\\", [255, 0]])
+    wire = concat(["\r\nSEND\r\ndestination:/a\ncontent-length:9\n\r\n", body, "\0"])
+    for at in 0..wire.size {
+      expect send("roaster", wire[..at]) == ""
+      expect heard("logger").is_empty()
+      expect send("roaster", wire[at..]) == ""
+      expect exchange("logger", "").map(each => each.body) == [body]
+    }
+  })
+}
+
+test "a frame that's cut off by a disconnection isn't delivered" {
+  with_broker(() => {
+    for client in ["roaster", "logger"] { connect(client) }
+    subscribe("logger", "s", "/a")
+    _ = send("roaster", marker("/a", "whole") + "SEND\ndestination:/a\ncontent-length:2\n\na\0")
+    close("roaster")
+    expect heard("logger") == ["s=whole"]
+  })
+}
+
+test "a client gets its messages while it's partway through a frame" {
+  with_broker(() => {
+    for client in ["roaster", "display"] { connect(client) }
+    subscribe("display", "s", "/a")
+    expect send("display", "SEND\ndest") == ""
+    _ = send("roaster", marker("/a", "crack"))
+    expect heard("display") == ["s=crack"]
+  })
+}
+
+test "a subscription gets what was sent before it ended, and its id can be used again" {
+  with_broker(() => {
+    connect("a")
+    subscribe("a", "s", "/a")
+    frames = concat([
+      marker("/a", "1"),
+      "UNSUBSCRIBE\nid:s\nreceipt:r\n\n\0",
+      marker("/a", "2"),
+      "SUBSCRIBE\nid:s\ndestination:/b\n\n\0",
+      marker("/a", "3"),
+      marker("/b", "4"),
+      "DISCONNECT\nreceipt:r\n\n\0",
+    ])
+    expect summary(exchange("a", frames)) == ["s=1", "RECEIPT", "s=4", "RECEIPT"]
+  })
+}
+
+test "a connection may have a thousand subscriptions" {
+  with_broker(() => {
+    connect("a")
+    frames = List.filled_by(1000, id => "SUBSCRIBE\nid:{id}\ndestination:/a\n\n\0")
+    expect send("a", frames.join("")) == ""
+    expect_last_reply("a", "SUBSCRIBE\nid:x\ndestination:/a\n\n\0", error("too many subscriptions"))
+  })
+}
+
+test "when roasters send at once, all subscribers get every marker in the same order" {
+  with_broker(() => {
+    for client in ["roaster-0", "roaster-1", "roaster-2", "display", "logger"] { connect(client) }
+    for client in ["display", "logger"] { subscribe(client, "s", "/a") }
+    _ = simulate(only: [], () => tasks.map_index(3, i => {
+      send("roaster-{i}", marker("/a", "{i}a")) + send("roaster-{i}", marker("/a", "{i}b"))
+    }))
+
+    seen = heard("display")
+    expect heard("logger") == seen and seen.size == 6
+    for i in 0..3 {
+      expect seen.filter(each => each.starts_with("s={i}")) == ["s={i}a", "s={i}b"]
+    }
   })
 }

@@ -3,7 +3,12 @@ import ./frame { Frame, Malformed }
 
 const version = "1.2"
 
-pub type Request = connect | disconnect
+pub type Request =
+  | connect
+  | disconnect
+  | send(destination: Text)
+  | subscribe(id: Text, destination: Text)
+  | unsubscribe(id: Text)
 
 // The reasons for an ERROR frame. Each one ends the connection.
 pub type Refusal =
@@ -12,8 +17,12 @@ pub type Refusal =
   | unsupported_version
   | no_transactions
   | unexpected_body
+  | missing_header(Text)
   | not_connected
   | already_connected
+  | duplicate_subscription
+  | unknown_subscription
+  | too_many_subscriptions
   | timed_out
   | broker_full
   | shutting_down
@@ -25,8 +34,12 @@ fn Refusal.message(self) -> Text {
     :unsupported_version => "only STOMP {version} is supported"
     :no_transactions => "transactions aren't supported"
     :unexpected_body => "only SEND may have a body"
+    :missing_header(name) => "the {name} header is missing or empty"
     :not_connected => "the first frame must be CONNECT"
     :already_connected => "already connected"
+    :duplicate_subscription => "that subscription id is in use"
+    :unknown_subscription => "no subscription has that id"
+    :too_many_subscriptions => "too many subscriptions"
     :timed_out => "timed out waiting for a frame"
     :broker_full => "the broker is full"
     :shutting_down => "the broker is shutting down"
@@ -41,12 +54,21 @@ pub fn parse_request(received: Frame) -> Request fails Refusal {
       fail Refusal.unsupported_version
     }
     "DISCONNECT" => :disconnect
+    "SEND" => :send(required(received, "destination"))
+    "SUBSCRIBE" => :subscribe(required(received, "id"), required(received, "destination"))
+    "UNSUBSCRIBE" => :unsubscribe(required(received, "id"))
     "BEGIN" | "COMMIT" | "ABORT" => fail Refusal.no_transactions
     else => fail Refusal.unknown_command
   }
 
-  if not received.body.is_empty() { fail Refusal.unexpected_body }
+  if request is not :send(_) and not received.body.is_empty() { fail Refusal.unexpected_body }
+  if received.headers.has("transaction") { fail Refusal.no_transactions }
   request
+}
+
+fn required(received: Frame, name: Str) -> Text fails Refusal {
+  if received.headers.get(name) is some(value) and not value.is_empty() { return value }
+  fail Refusal.missing_header(name)
 }
 
 // A client that sends no accept-version speaks only STOMP 1.0.

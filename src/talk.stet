@@ -1,12 +1,21 @@
-// Handles one connection: it reads each frame, acts on it, and sends the reply.
+// Handles one connection: it reads each frame, acts on it, and writes the replies and the messages
+// that are waiting for this client.
 import net
-import tasks
-import server/listener { Connection }
+import uuid
+import server/listener { Connection, EndReason }
 import ./frame { Frame }
+import ./hub { Member }
+import ./message { Delivery, Message }
 import ./protocol { Refusal }
+import ./subscriptions { Subscriptions }
 
 const connect_timeout = 10s
-const never_woken = tasks.Notify.new()
+const write_size = 64 << 10  // Frames are gathered into writes of about this size.
+const batch_size = 64        // the most messages that are taken from the hub at once
+
+// The input that's kept while a write waits. A client may well send more before it reads again, and
+// if the broker didn't read either, each would wait for the other.
+const max_read_ahead = 8 << 20
 
 pub const options: listener.Options = listener.Options {
   shutdown_timeout: 4s,
@@ -16,11 +25,16 @@ pub const options: listener.Options = listener.Options {
 type Phase = awaiting_connect | connected | closing
 
 // `output` has the frames that are yet to be written to the connection.
-type Session { phase: Phase = :awaiting_connect, output: List<u8> = [] }
+type Session {
+  member: Member,
+  phase: Phase = :awaiting_connect,
+  subscriptions: Subscriptions = Subscriptions(),
+  output: List<u8> = [],
+}
 
 pub fn handle_connection(edit connection: Connection) {
   connect_deadline = Clock.monotonic() + connect_timeout
-  var session = Session {}
+  var session = Session { member: hub.join() }
   while session.phase is not :closing {
     // A client that has connected may only listen. TCP keepalive drops a dead one.
     timeout = if session.phase is :connected {
@@ -29,16 +43,22 @@ pub fn handle_connection(edit connection: Connection) {
       connect_deadline - Clock.monotonic()
     }
 
-    if timeout <= 0s { fail listener.EndReason.idle }
+    if timeout <= 0s { fail EndReason.idle }
 
     connection.mark_idle()
-    _ = connection.wait_for_more_input_or(never_woken, timeout, () => false)
+    _ = connection.wait_for_more_input_or(
+      session.member.inbox_changed(),
+      timeout,
+      () => session.member.waiting_count() > 0,
+    )
+    session.deliver_waiting(edit connection)
     session.handle_input(edit connection)
     session.flush(edit connection)
   }
 }
 
-// Handles the whole frames that have arrived, and leaves the rest of the input buffered.
+// Handles whole frames until there are no more, or their replies fill a write. The rest of the
+// input stays buffered.
 fn Session.handle_input(edit self, edit connection: Connection) {
   while @phase is not :closing {
     connection.skip(frame.padding_size(connection.buffered()))
@@ -48,13 +68,15 @@ fn Session.handle_input(edit self, edit connection: Connection) {
 
     decoded = next else return
     connection.skip(decoded.size)
-    @handle_frame(decoded.frame) catch refusal {
+    @handle_frame(edit connection, decoded.frame) catch Refusal(refusal) {
       @refuse(refusal, decoded.frame.headers.get("receipt"))
     }
+
+    if @output.size >= write_size { return }
   }
 }
 
-fn Session.handle_frame(edit self, received: Frame) {
+fn Session.handle_frame(edit self, edit connection: Connection, received: Frame) {
   request = protocol.parse_request(received)
   if @phase is :awaiting_connect {
     if request is not :connect { fail Refusal.not_connected }
@@ -64,10 +86,45 @@ fn Session.handle_frame(edit self, received: Frame) {
 
   match request {
     :connect => fail Refusal.already_connected
-    :disconnect => @phase = :closing
+    :send(destination) => publish(destination, received)
+    :subscribe(id, destination) => @member.subscribe(@subscriptions.add(id), destination)
+    :unsubscribe(id) => @unsubscribe(edit connection, id)
+    :disconnect => {
+      @deliver_waiting(edit connection)
+      @phase = :closing
+    }
   }
 
   if received.headers.get("receipt") is some(id) { @reply(protocol.receipt_frame(id)) }
+}
+
+fn publish(destination: Str, received: Frame) {
+  id = uuid.v4(Random.bytes(16))
+  hub.publish(destination, Message("{id}", received.headers, received.body))
+}
+
+// The order matters: the inbox must have nothing left for a subscription when it's removed.
+fn Session.unsubscribe(edit self, edit connection: Connection, id: Str) {
+  key = @subscriptions.key_of(id) else fail Refusal.unknown_subscription
+  @member.unsubscribe(key)
+  @deliver_waiting(edit connection)
+  @subscriptions.remove(key)
+}
+
+// Delivers the messages that are waiting now, and none that arrive meanwhile, so that a busy
+// destination can't keep the client's own frames from being handled.
+fn Session.deliver_waiting(edit self, edit connection: Connection) {
+  var left = @member.waiting_count()
+  while left > 0 {
+    batch = @member.take_waiting(min(left, batch_size))
+    left -= batch.size
+    for delivery in batch { @deliver(edit connection, delivery) }
+  }
+}
+
+fn Session.deliver(edit self, edit connection: Connection, delivery: Delivery) {
+  delivery.message.put_frame(edit @output, @subscriptions.by_key[delivery.key].id)
+  if @output.size >= write_size { @flush(edit connection) }
 }
 
 fn Session.reply(edit self, reply: [u8]) { @output.extend(reply) }
@@ -78,11 +135,13 @@ fn Session.refuse(edit self, refusal: Refusal, receipt: Text?) {
 }
 
 fn Session.flush(edit self, edit connection: Connection) {
-  if not @output.is_empty() { connection.send(replace(edit @output, [])) }
+  if not @output.is_empty() {
+    connection.send_while_reading(replace(edit @output, []), max_read_ahead)
+  }
 }
 
 // The listener calls this whenever a connection ends, unless handle_connection returned normally.
-pub fn send_goodbye(socket: net.Conn, reason: listener.EndReason) {
+pub fn send_goodbye(socket: net.Conn, reason: EndReason) {
   refusal: Refusal = match reason {
     :full => :broker_full
     :idle => :timed_out

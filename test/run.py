@@ -3,9 +3,12 @@
 
 The client here shares no code with the broker. PROGRAM is the broker's path, and PORT a free port.
 """
+import io
 import os
+import random
 import socket
 import subprocess
+import time
 
 PORT = int(os.environ["PORT"])
 
@@ -41,10 +44,33 @@ def encode(command, headers, body=b""):
     return "\n".join(lines).encode() + b"\n\n" + body + b"\0"
 
 
+def subscriber(destination, **headers):
+    client = Client()
+    client.call("SUBSCRIBE", {"id": "s", "destination": destination, **headers})
+    return client
+
+
+def marker(destination, body):
+    return encode("SEND", {"destination": destination, "content-length": len(body)}, body)
+
+
 def many_clients():
-    clients = [Client() for _ in range(500)]
+    clients = [subscriber("/many") for _ in range(500)]
+    clients[0].socket.sendall(marker("/many", b"first\0crack"))
     for client in clients:
+        assert client.read()[2] == b"first\0crack"
         client.call("DISCONNECT", {})
+
+
+def largest_body_in_pieces():
+    logger, roaster, chance = subscriber("/large"), Client(), random.Random(1)
+    body = chance.randbytes(1 << 20)
+    wire = io.BytesIO(marker("/large", body) * 3)
+    while piece := wire.read(chance.choice([1, 7, 1500, 70_000])):
+        roaster.socket.sendall(piece)
+        time.sleep(0.001)
+    for _ in range(3):
+        assert logger.read()[2] == body
 
 
 def main():
@@ -53,6 +79,7 @@ def main():
     try:
         assert broker.stdout.readline().startswith(b"listening on")
         many_clients()
+        largest_body_in_pieces()
         broker.terminate()
         assert broker.wait(10) == 0
     finally:

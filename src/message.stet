@@ -1,0 +1,29 @@
+// A marker on its way from a SEND frame to the MESSAGE frames that deliver it.
+import ./frame { Headers }
+
+// A sender's headers with these names aren't passed on, so that it can't forge the broker's.
+const reserved_headers = ["message-id", "subscription", "content-length", "receipt"]
+
+// `frame_end` is the part of a MESSAGE frame that's the same for all subscribers, who share it.
+pub type Message { frame_end: Frozen<List<u8>> }
+
+// A message for the subscription that has this key on its connection.
+pub data Delivery { key: Int, message: Message }
+
+pub fn Message.new(id: Str, headers: Headers, body: [u8]) -> Message {
+  var out = List<u8>()
+  frame.put_header(edit out, "message-id", id)
+  for name, value in headers {
+    if not reserved_headers.has(name) { frame.put_header(edit out, name, value) }
+  }
+
+  frame.put_body(edit out, body)
+  Message { frame_end: Frozen.of(out) }
+}
+
+// Adds a MESSAGE frame to `out`.
+pub fn Message.put_frame(self, edit out: List<u8>, subscription: Str) {
+  out.extend("MESSAGE\n")
+  frame.put_header(edit out, "subscription", subscription)
+  out.extend(@frame_end.value)
+}
