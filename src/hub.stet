@@ -1,7 +1,8 @@
 // The state that all connections share: who subscribes to each destination, and the messages that
 // wait for each client. Nothing here waits for a client, since only its own task writes to it.
-import shared_state { KeyQueue, Queue, SharedState, Table, Tx, Visitor }
+import shared_state { KeyQueue, SharedState, Table, Tx, Visitor }
 import tasks
+import ./inbox { Inbox }
 import ./message { Delivery, Message }
 
 const inbox_changed = tasks.Notify.new()
@@ -11,7 +12,7 @@ pub shared port Hub = SharedState<State>
 data Subscriber { client: Int, key: Int }
 
 // `destinations` is indexed by subscription key.
-type Client { inbox: Queue<Delivery> = Queue(), destinations: Table<Int, Text> = Table() }
+type Client { inbox: Inbox = Inbox(), destinations: Table<Int, Text> = Table() }
 
 pub type State {
   last_client: Int = 0,
@@ -27,7 +28,7 @@ fn State.visit_tables(edit self, edit visitor: Visitor) {
 }
 
 fn Client.visit_tables(edit self, edit visitor: Visitor) {
-  @inbox.visit(edit visitor)
+  @inbox.visit_tables(edit visitor)
   @destinations.visit(edit visitor)
 }
 
@@ -66,8 +67,7 @@ fn State.unsubscribe(edit self, subscriber: Subscriber) {
 fn State.publish(edit self, edit tx: Tx, destination: Str, message: Message) {
   subscribers = @routes.get(destination)?.keys() else return
   for subscriber in subscribers {
-    @clients.at_to_edit(subscriber.client).inbox
-      .push_back(Delivery { key: subscriber.key, message })
+    @clients.at_to_edit(subscriber.client).inbox.add(Delivery { key: subscriber.key, message })
     tx.wake_all(inbox_changed.derive(subscriber.client))
   }
 }
@@ -98,14 +98,14 @@ pub fn Member.unsubscribe(self, key: Int) {
 
 pub fn Member.inbox_changed(self) -> tasks.Notify { inbox_changed.derive(@client) }
 
-pub fn Member.waiting_count(self) -> Size {
-  shared_state.read(Hub, state => state.clients.at(@client).inbox.size())
+pub fn Member.has_news(self) -> Bool {
+  shared_state.read(Hub, state => state.clients.at(@client).inbox.has_news())
 }
 
-// Removes the oldest `count` of the waiting messages from the inbox.
-pub fn Member.take_waiting(self, count: Size) -> List<Delivery> {
-  shared_state.change(Hub, (state, _) => {
-    edit inbox = state.clients.at_to_edit(@client).inbox
-    List.filled_by(count, _ => inbox.pop_front() else panic("that many are waiting"))
-  })
+pub fn Member.waiting_count(self) -> Size {
+  shared_state.read(Hub, state => state.clients.at(@client).inbox.count())
+}
+
+pub fn Member.take_waiting(self, limit: Size) -> List<Delivery> {
+  shared_state.change(Hub, (state, _) => state.clients.at_to_edit(@client).inbox.take_oldest(limit))
 }

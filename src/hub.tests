@@ -10,7 +10,7 @@ test "nothing is kept for clients that have left" {
   state.leave(clients[0])
   state.publish(edit tx, "/roaster/1", Message("m", Map(), "charge"))
   state.publish(edit tx, "/roaster/2", Message("n", Map(), "charge"))
-  expect state.clients.at(clients[1]).inbox.size() == 2
+  expect state.clients.at(clients[1]).inbox.count() == 2
 
   state.leave(clients[1])
   expect state.clients.is_empty() and state.routes.is_empty()

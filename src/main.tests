@@ -269,3 +269,25 @@ test "when roasters send at once, all subscribers get every marker in the same o
     }
   })
 }
+
+test "a client that stops reading holds nobody up, and gets an ERROR in place of a gap" {
+  with_broker(() => {
+    for client in ["roaster", "stuck", "display"] { connect(client) }
+    subscribe("display", "s", "/a")
+    for id in 0..200 { subscribe("stuck", "{id}", "/a") }
+
+    // Each marker is 8 MB for the stuck client, since it counts once for each subscription.
+    bodies = List.filled_by(7, i => "{i}".repeat(40_000))
+    for body in bodies {
+      expect send("roaster", marker("/a", body)) == ""
+      expect heard("display") == ["s={body}"]
+    }
+
+    response = write_bytes("stuck", "", 10s)
+    expect response.is_closed()
+    var frames = frames_in(response.bytes())
+    expect frames.pop()?.headers["message"] == "too many messages are waiting to be read"
+    expect frames.size > 0
+    for id, each in frames { expect summary([each]) == ["{id}={bodies[0]}"] }
+  })
+}

@@ -4,6 +4,8 @@ import ./frame { Headers }
 // A sender's headers with these names aren't passed on, so that it can't forge the broker's.
 const reserved_headers = ["message-id", "subscription", "content-length", "receipt"]
 
+const bookkeeping_size = 256  // roughly the memory that a message needs besides its bytes
+
 // `frame_end` is the part of a MESSAGE frame that's the same for all subscribers, who share it.
 pub type Message { frame_end: Frozen<List<u8>> }
 
@@ -20,6 +22,9 @@ pub fn Message.new(id: Str, headers: Headers, body: [u8]) -> Message {
   frame.put_body(edit out, body)
   Message { frame_end: Frozen.of(out) }
 }
+
+// The number of bytes that this message counts for, against a client's limits.
+pub fn Message.weight(self) -> Int { @frame_end.value.size + bookkeeping_size }
 
 // Adds a MESSAGE frame to `out`.
 pub fn Message.put_frame(self, edit out: List<u8>, subscription: Str) {

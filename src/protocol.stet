@@ -23,6 +23,7 @@ pub type Refusal =
   | duplicate_subscription
   | unknown_subscription
   | too_many_subscriptions
+  | too_far_behind
   | timed_out
   | broker_full
   | shutting_down
@@ -40,6 +41,7 @@ fn Refusal.message(self) -> Text {
     :duplicate_subscription => "that subscription id is in use"
     :unknown_subscription => "no subscription has that id"
     :too_many_subscriptions => "too many subscriptions"
+    :too_far_behind => "too many messages are waiting to be read"
     :timed_out => "timed out waiting for a frame"
     :broker_full => "the broker is full"
     :shutting_down => "the broker is shutting down"

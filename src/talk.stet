@@ -2,6 +2,7 @@
 // that are waiting for this client.
 import net
 import uuid
+import server/config
 import server/listener { Connection, EndReason }
 import ./frame { Frame }
 import ./hub { Member }
@@ -49,9 +50,9 @@ pub fn handle_connection(edit connection: Connection) {
     _ = connection.wait_for_more_input_or(
       session.member.inbox_changed(),
       timeout,
-      () => session.member.waiting_count() > 0,
+      () => session.member.has_news(),
     )
-    session.deliver_waiting(edit connection)
+    session.deliver_waiting(edit connection) catch Refusal(refusal) { session.refuse(refusal) }
     session.handle_input(edit connection)
     session.flush(edit connection)
   }
@@ -87,7 +88,10 @@ fn Session.handle_frame(edit self, edit connection: Connection, received: Frame)
   match request {
     :connect => fail Refusal.already_connected
     :send(destination) => publish(destination, received)
-    :subscribe(id, destination) => @member.subscribe(@subscriptions.add(id), destination)
+    :subscribe(id, destination) => {
+      check_memory()
+      @member.subscribe(@subscriptions.add(id), destination)
+    }
     :unsubscribe(id) => @unsubscribe(edit connection, id)
     :disconnect => {
       @deliver_waiting(edit connection)
@@ -98,7 +102,13 @@ fn Session.handle_frame(edit self, edit connection: Connection, received: Frame)
   if received.headers.get("receipt") is some(id) { @reply(protocol.receipt_frame(id)) }
 }
 
+// Each client has limits, but together they could still use up the broker's memory.
+fn check_memory() {
+  if not config.has_memory_for_growth(3 * frame.max_body_size) { fail Refusal.broker_full }
+}
+
 fn publish(destination: Str, received: Frame) {
+  check_memory()
   id = uuid.v4(Random.bytes(16))
   hub.publish(destination, Message("{id}", received.headers, received.body))
 }
@@ -129,7 +139,7 @@ fn Session.deliver(edit self, edit connection: Connection, delivery: Delivery) {
 
 fn Session.reply(edit self, reply: [u8]) { @output.extend(reply) }
 
-fn Session.refuse(edit self, refusal: Refusal, receipt: Text?) {
+fn Session.refuse(edit self, refusal: Refusal, receipt: Text? = none) {
   @reply(protocol.error_frame(refusal, receipt))
   @phase = :closing
 }

@@ -73,6 +73,29 @@ def largest_body_in_pieces():
         assert logger.read()[2] == body
 
 
+def slow_reader():
+    stuck, display, roaster = subscriber("/slow"), subscriber("/slow"), Client()
+    for number in range(100):
+        body = bytes([number]) * (1 << 20)
+        roaster.socket.sendall(marker("/slow", body))
+        assert display.read()[2] == body
+
+    number = 0
+    while (frame := stuck.read())[0] == "MESSAGE":
+        assert frame[2] == bytes([number]) * (1 << 20)
+        number += 1
+    assert frame[1] == {"message": "too many messages are waiting to be read"}
+    assert stuck.input.read() == b""
+
+
+def writer_that_reads_late():
+    """Sends more than the sockets hold, to its own subscription, before it reads anything."""
+    client, body = subscriber("/echo"), bytes(100_000)
+    client.socket.sendall(marker("/echo", body) * 80)
+    for _ in range(80):
+        assert client.read()[2] == body
+
+
 def main():
     command = [os.environ["PROGRAM"], "--listen", f"127.0.0.1:{PORT}"]
     broker = subprocess.Popen(command, stdout=subprocess.PIPE)
@@ -80,6 +103,8 @@ def main():
         assert broker.stdout.readline().startswith(b"listening on")
         many_clients()
         largest_body_in_pieces()
+        slow_reader()
+        writer_that_reads_late()
         broker.terminate()
         assert broker.wait(10) == 0
     finally:
