@@ -54,12 +54,15 @@ fn summary(frames: [Frame]) -> List<Text> {
 
 fn heard(client: Str) -> List<Text> { summary(exchange(client, "")) }
 
-fn subscribe(client: Str, id: Str, destination: Str) {
-  request = "SUBSCRIBE\nid:{id}\ndestination:{destination}\nreceipt:r\n\n\0"
+fn subscribe(client: Str, id: Str, destination: Str, mode: Str = "auto") {
+  request = "SUBSCRIBE\nid:{id}\ndestination:{destination}\nack:{mode}\nreceipt:r\n\n\0"
   expect send(client, request) == "RECEIPT\nreceipt-id:r\n\n\0"
 }
 
 fn marker(destination: Str, body: Str) -> Text { "SEND\ndestination:{destination}\n\n{body}\0" }
+
+// Returns the ACK or NACK frame for a MESSAGE.
+fn answer(command: Str, message: Frame) -> Text { "{command}\nid:{message.headers["ack"]}\n\n\0" }
 
 test "a client connects, and gets a receipt when it disconnects" {
   with_broker(() => {
@@ -103,6 +106,11 @@ test "a bad frame gets an ERROR, and ends only its own connection" {
       ("SEND\n\n\0", "the destination header is missing or empty"),
       ("SUBSCRIBE\nid:1\ndestination:\n\n\0", "the destination header is missing or empty"),
       ("SUBSCRIBE\ndestination:/a\n\n\0", "the id header is missing or empty"),
+      (
+        "SUBSCRIBE\nid:1\ndestination:/a\nack:x\n\n\0",
+        "ack must be auto, client or client-individual",
+      ),
+      ("ACK\n\n\0", "the id header is missing or empty"),
       ("UNSUBSCRIBE\nid:1\n\n\0", "no subscription has that id"),
       ("SUBSCRIBE\nid:1\ndestination:/b\n\n\0".repeat(2), "that subscription id is in use"),
       (
@@ -183,7 +191,7 @@ test "a sender's headers are passed on, but it can't forge the broker's" {
   with_broker(() => {
     connect("a")
     subscribe("a", "s\\c1", "/a")
-    forged = "message-id:x\nsubscription:x\nreceipt:r"
+    forged = "message-id:x\nsubscription:x\nack:x\nreceipt:r"
     wire = send("a", "SEND\ndestination:/a\nat:9\\c41\\n\nat:0\n{forged}\n\ncrack\0")
     id = frames_in(wire)[1].headers["message-id"]
     expect wire
@@ -289,5 +297,27 @@ test "a client that stops reading holds nobody up, and gets an ERROR in place of
     expect frames.pop()?.headers["message"] == "too many messages are waiting to be read"
     expect frames.size > 0
     for id, each in frames { expect summary([each]) == ["{id}={bodies[0]}"] }
+  })
+}
+
+test "an ACK may be repeated, or follow UNSUBSCRIBE" {
+  with_broker(() => {
+    connect("a")
+    subscribe("a", "s", "/a", each("client", "client-individual"))
+    [first, second] = exchange("a", marker("/a", "1") + marker("/a", "2")) else panic("not two")
+    expect send("a", answer("ACK", first).repeat(2)) == ""
+    expect send("a", "UNSUBSCRIBE\nid:s\n\n\0" + answer("ACK", second)) == ""
+  })
+}
+
+test "an ACK for a message that this connection wasn't sent is refused" {
+  with_broker(() => {
+    for client in ["a", "b"] { connect(client) }
+    subscribe("a", "s", "/a", "client")
+    expect exchange("a", marker("/a", "1"))[0].headers["ack"] == "1-1"
+
+    refused = error("no message was sent with that ack id")
+    expect_last_reply("b", "ACK\nid:1-1\n\n\0", refused)
+    expect_last_reply("a", "ACK\nid:{each("1-2", "1-0", "2-1", "+1-01", "1")}\n\n\0", refused)
   })
 }

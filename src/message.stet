@@ -1,8 +1,9 @@
 // A marker on its way from a SEND frame to the MESSAGE frames that deliver it.
 import ./frame { Headers }
+import ./protocol { AckId }
 
 // A sender's headers with these names aren't passed on, so that it can't forge the broker's.
-const reserved_headers = ["message-id", "subscription", "content-length", "receipt"]
+const reserved_headers = ["message-id", "subscription", "ack", "content-length", "receipt"]
 
 const bookkeeping_size = 256  // roughly the memory that a message needs besides its bytes
 
@@ -27,8 +28,9 @@ pub fn Message.new(id: Str, headers: Headers, body: [u8]) -> Message {
 pub fn Message.weight(self) -> Int { @frame_end.value.size + bookkeeping_size }
 
 // Adds a MESSAGE frame to `out`.
-pub fn Message.put_frame(self, edit out: List<u8>, subscription: Str) {
+pub fn Message.put_frame(self, edit out: List<u8>, subscription: Str, ack: AckId?) {
   out.extend("MESSAGE\n")
   frame.put_header(edit out, "subscription", subscription)
+  if ack is some(id) { frame.put_header(edit out, "ack", id.header()) }
   out.extend(@frame_end.value)
 }

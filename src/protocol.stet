@@ -3,12 +3,20 @@ import ./frame { Frame, Malformed }
 
 const version = "1.2"
 
+pub type AckMode = auto | client | client_individual
+
+// Names one delivery on a connection: its subscription's key, and its number on that subscription.
+pub data AckId { key: Int, number: Int }
+
+pub fn AckId.header(self) -> Text { "{@key}-{@number}" }
+
 pub type Request =
   | connect
   | disconnect
   | send(destination: Text)
-  | subscribe(id: Text, destination: Text)
+  | subscribe(id: Text, destination: Text, mode: AckMode)
   | unsubscribe(id: Text)
+  | ack(AckId)
 
 // The reasons for an ERROR frame. Each one ends the connection.
 pub type Refusal =
@@ -23,6 +31,9 @@ pub type Refusal =
   | duplicate_subscription
   | unknown_subscription
   | too_many_subscriptions
+  | unknown_ack_mode
+  | unknown_ack
+  | too_many_unacknowledged
   | too_far_behind
   | timed_out
   | broker_full
@@ -41,6 +52,9 @@ fn Refusal.message(self) -> Text {
     :duplicate_subscription => "that subscription id is in use"
     :unknown_subscription => "no subscription has that id"
     :too_many_subscriptions => "too many subscriptions"
+    :unknown_ack_mode => "ack must be auto, client or client-individual"
+    :unknown_ack => "no message was sent with that ack id"
+    :too_many_unacknowledged => "too many messages are unacknowledged"
     :too_far_behind => "too many messages are waiting to be read"
     :timed_out => "timed out waiting for a frame"
     :broker_full => "the broker is full"
@@ -57,8 +71,10 @@ pub fn parse_request(received: Frame) -> Request fails Refusal {
     }
     "DISCONNECT" => :disconnect
     "SEND" => :send(required(received, "destination"))
-    "SUBSCRIBE" => :subscribe(required(received, "id"), required(received, "destination"))
+    "SUBSCRIBE" =>
+      :subscribe(required(received, "id"), required(received, "destination"), ack_mode(received))
     "UNSUBSCRIBE" => :unsubscribe(required(received, "id"))
+    "ACK" => :ack(ack_id(received))
     "BEGIN" | "COMMIT" | "ABORT" => fail Refusal.no_transactions
     else => fail Refusal.unknown_command
   }
@@ -71,6 +87,25 @@ pub fn parse_request(received: Frame) -> Request fails Refusal {
 fn required(received: Frame, name: Str) -> Text fails Refusal {
   if received.headers.get(name) is some(value) and not value.is_empty() { return value }
   fail Refusal.missing_header(name)
+}
+
+fn ack_mode(received: Frame) -> AckMode fails Refusal {
+  match received.headers.get("ack") else "auto" {
+    "auto" => :auto
+    "client" => :client
+    "client-individual" => :client_individual
+    else => fail Refusal.unknown_ack_mode
+  }
+}
+
+fn ack_id(received: Frame) -> AckId fails Refusal {
+  parse_ack_id(required(received, "id")) else fail Refusal.unknown_ack
+}
+
+fn parse_ack_id(header: Str) -> AckId? {
+  (key, number) = header.cut('-')
+  ack = AckId { key: try key.to_int(), number: try (try number).to_int() }
+  if ack.header() == header { ack } else { none }
 }
 
 // A client that sends no accept-version speaks only STOMP 1.0.

@@ -88,11 +88,12 @@ fn Session.handle_frame(edit self, edit connection: Connection, received: Frame)
   match request {
     :connect => fail Refusal.already_connected
     :send(destination) => publish(destination, received)
-    :subscribe(id, destination) => {
+    :subscribe(id, destination, mode) => {
       check_memory()
-      @member.subscribe(@subscriptions.add(id), destination)
+      @member.subscribe(@subscriptions.add(id, mode), destination)
     }
     :unsubscribe(id) => @unsubscribe(edit connection, id)
+    :ack(id) => _ = @subscriptions.settle(id)
     :disconnect => {
       @deliver_waiting(edit connection)
       @phase = :closing
@@ -133,7 +134,8 @@ fn Session.deliver_waiting(edit self, edit connection: Connection) {
 }
 
 fn Session.deliver(edit self, edit connection: Connection, delivery: Delivery) {
-  delivery.message.put_frame(edit @output, @subscriptions.by_key[delivery.key].id)
+  ack = @subscriptions.track(delivery)
+  delivery.message.put_frame(edit @output, @subscriptions.id_of(delivery.key), ack)
   if @output.size >= write_size { @flush(edit connection) }
 }
 

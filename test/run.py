@@ -88,6 +88,19 @@ def slow_reader():
     assert stuck.input.read() == b""
 
 
+def never_acknowledging():
+    careless, careful = subscriber("/ack", ack="client"), subscriber("/ack", ack="client")
+    roaster, body = Client(), bytes(1 << 20)
+    for number in range(100):
+        roaster.socket.sendall(marker("/ack", body))
+        ack = careful.read()[1]["ack"]
+        if number % 10 == 9:
+            careful.call("ACK", {"id": ack})
+        if number < 63:
+            assert careless.read()[2] == body
+    assert careless.read()[1] == {"message": "too many messages are unacknowledged"}
+
+
 def writer_that_reads_late():
     """Sends more than the sockets hold, to its own subscription, before it reads anything."""
     client, body = subscriber("/echo"), bytes(100_000)
@@ -104,6 +117,7 @@ def main():
         many_clients()
         largest_body_in_pieces()
         slow_reader()
+        never_acknowledging()
         writer_that_reads_late()
         broker.terminate()
         assert broker.wait(10) == 0
