@@ -191,7 +191,7 @@ test "a sender's headers are passed on, but it can't forge the broker's" {
   with_broker(() => {
     connect("a")
     subscribe("a", "s\\c1", "/a")
-    forged = "message-id:x\nsubscription:x\nack:x\nreceipt:r"
+    forged = "message-id:x\nsubscription:x\nack:x\nredelivered:true\nreceipt:r"
     wire = send("a", "SEND\ndestination:/a\nat:9\\c41\\n\nat:0\n{forged}\n\ncrack\0")
     id = frames_in(wire)[1].headers["message-id"]
     expect wire
@@ -319,5 +319,55 @@ test "an ACK for a message that this connection wasn't sent is refused" {
     refused = error("no message was sent with that ack id")
     expect_last_reply("b", "ACK\nid:1-1\n\n\0", refused)
     expect_last_reply("a", "ACK\nid:{each("1-2", "1-0", "2-1", "+1-01", "1")}\n\n\0", refused)
+  })
+}
+
+// A NACK brings a message back only if it's still pending, which shows what an ACK settled.
+test "an ACK settles what its mode says, and nothing on another subscription or connection" {
+  with_broker(() => {
+    (mode, left) = each(("client", "x=3"), ("client-individual", "x=1 x=3"))
+    for client in ["a", "b"] { connect(client) }
+    subscribe("a", "x", "/a", mode)
+    subscribe("a", "y", "/a", "client")
+    subscribe("b", "x", "/a", "client")
+    messages = exchange("a", marker("/a", "1") + marker("/a", "2") + marker("/a", "3"))
+    expect summary(messages) == ["x=1", "y=1", "x=2", "y=2", "x=3", "y=3"]
+    others = exchange("b", "")
+
+    expect send("a", answer("ACK", messages[2])) == ""
+    nacks = [0, 2, 4].map(at => answer("NACK", messages[at])).join("")
+    expect summary(exchange("a", nacks)).join(" ") == left
+    expect summary(exchange("a", answer("NACK", messages[5]))) == ["y=1", "y=2", "y=3"]
+    expect summary(exchange("b", answer("NACK", others[2]))) == ["x=1", "x=2", "x=3"]
+  })
+}
+
+test "an old ACK settles nothing on a new subscription with the same id" {
+  with_broker(() => {
+    connect("a")
+    subscribe("a", "s", "/a", "client")
+    earlier = exchange("a", marker("/a", "1") + "UNSUBSCRIBE\nid:s\n\n\0")[0]
+    subscribe("a", "s", "/a", "client")
+    later = exchange("a", marker("/a", "2"))[0]
+    expect summary(exchange("a", answer("ACK", earlier) + answer("NACK", later))) == ["s=2"]
+  })
+}
+
+test "a message that's rejected comes twice more, and is then dropped" {
+  with_broker(() => {
+    connect("a")
+    subscribe("a", "s", "/a", each("client", "client-individual"))
+    first = exchange("a", "SEND\ndestination:/a\ncontent-length:2\n\n\0a\0")[0]
+    expect not first.headers.has("redelivered")
+
+    var latest = first
+    for _ in 0..2 {
+      [again] = exchange("a", answer("NACK", latest).repeat(2)) else panic("not one message")
+      expect again.body == "\0a" and again.headers["redelivered"] == "true"
+      expect again.headers["message-id"] == first.headers["message-id"]
+      latest = again
+    }
+
+    expect send("a", answer("NACK", latest)) == ""
   })
 }

@@ -17,6 +17,7 @@ pub type Request =
   | subscribe(id: Text, destination: Text, mode: AckMode)
   | unsubscribe(id: Text)
   | ack(AckId)
+  | nack(AckId)
 
 // The reasons for an ERROR frame. Each one ends the connection.
 pub type Refusal =
@@ -75,6 +76,7 @@ pub fn parse_request(received: Frame) -> Request fails Refusal {
       :subscribe(required(received, "id"), required(received, "destination"), ack_mode(received))
     "UNSUBSCRIBE" => :unsubscribe(required(received, "id"))
     "ACK" => :ack(ack_id(received))
+    "NACK" => :nack(ack_id(received))
     "BEGIN" | "COMMIT" | "ABORT" => fail Refusal.no_transactions
     else => fail Refusal.unknown_command
   }

@@ -7,7 +7,7 @@ import server/listener { Connection, EndReason }
 import ./frame { Frame }
 import ./hub { Member }
 import ./message { Delivery, Message }
-import ./protocol { Refusal }
+import ./protocol { AckId, Refusal }
 import ./subscriptions { Subscriptions }
 
 const connect_timeout = 10s
@@ -94,6 +94,7 @@ fn Session.handle_frame(edit self, edit connection: Connection, received: Frame)
     }
     :unsubscribe(id) => @unsubscribe(edit connection, id)
     :ack(id) => _ = @subscriptions.settle(id)
+    :nack(id) => @reject(edit connection, id)
     :disconnect => {
       @deliver_waiting(edit connection)
       @phase = :closing
@@ -122,6 +123,12 @@ fn Session.unsubscribe(edit self, edit connection: Connection, id: Str) {
   @subscriptions.remove(key)
 }
 
+fn Session.reject(edit self, edit connection: Connection, id: AckId) {
+  for rejected in @subscriptions.settle(id) {
+    if rejected.retry() is some(delivery) { @deliver(edit connection, delivery) }
+  }
+}
+
 // Delivers the messages that are waiting now, and none that arrive meanwhile, so that a busy
 // destination can't keep the client's own frames from being handled.
 fn Session.deliver_waiting(edit self, edit connection: Connection) {
@@ -135,7 +142,7 @@ fn Session.deliver_waiting(edit self, edit connection: Connection) {
 
 fn Session.deliver(edit self, edit connection: Connection, delivery: Delivery) {
   ack = @subscriptions.track(delivery)
-  delivery.message.put_frame(edit @output, @subscriptions.id_of(delivery.key), ack)
+  delivery.put_frame(edit @output, @subscriptions.id_of(delivery.key), ack)
   if @output.size >= write_size { @flush(edit connection) }
 }
 
