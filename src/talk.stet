@@ -1,6 +1,7 @@
 // Handles one connection: it reads each frame, acts on it, and writes the replies and the messages
 // that are waiting for this client.
 import net
+import tasks
 import uuid
 import server/config
 import server/listener { Connection, EndReason }
@@ -21,6 +22,7 @@ const max_read_ahead = 8 << 20
 pub const options: listener.Options = listener.Options {
   shutdown_timeout: 4s,
   files_per_connection: 0,
+  memory_per_connection: 2 * write_size,  // for a busy client's input and output
 }
 
 type Phase = awaiting_connect | connected | closing
@@ -74,6 +76,9 @@ fn Session.handle_input(edit self, edit connection: Connection) {
     }
 
     if @output.size >= write_size { return }
+
+    // One read can bring thousands of frames, and other clients mustn't wait for them all.
+    if not tasks.yield_now() { fail EndReason.draining }
   }
 }
 

@@ -8,6 +8,7 @@ import os
 import random
 import socket
 import subprocess
+import threading
 import time
 
 PORT = int(os.environ["PORT"])
@@ -109,6 +110,26 @@ def writer_that_reads_late():
         assert client.read()[2] == body
 
 
+def many_roasters_at_once():
+    logger, count = subscriber("/busy", ack="client-individual"), 5000
+    threads = []
+    for name in range(20):
+        wire = b"".join(marker("/busy", b"%d\0%d" % (name, number)) for number in range(count))
+        threads.append(threading.Thread(target=Client().socket.sendall, args=(wire,), daemon=True))
+    for thread in threads:
+        thread.start()
+
+    expected = [0] * len(threads)
+    for _ in range(count * len(threads)):
+        command, headers, body = logger.read()
+        assert command == "MESSAGE", headers
+        name, number = map(int, body.split(b"\0"))
+        assert number == expected[name]
+        expected[name] += 1
+        logger.socket.sendall(encode("ACK", {"id": headers["ack"]}))
+    logger.call("DISCONNECT", {})
+
+
 def main():
     command = [os.environ["PROGRAM"], "--listen", f"127.0.0.1:{PORT}"]
     broker = subprocess.Popen(command, stdout=subprocess.PIPE)
@@ -119,6 +140,7 @@ def main():
         slow_reader()
         never_acknowledging()
         writer_that_reads_late()
+        many_roasters_at_once()
         broker.terminate()
         assert broker.wait(10) == 0
     finally:
