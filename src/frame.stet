@@ -42,6 +42,23 @@ pub fn padding_size(input: [u8]) -> Int {
 
 // Reads the frame that `input` begins with, or returns none if only part of it has arrived.
 pub fn decode(input: [u8]) -> Decoded? fails Malformed {
+  // The body is the input's own bytes, from the first blank line up to a NUL.
+  claim if succeeds and result is some(decoded) {
+    start = decoded.size - 1 - decoded.frame.body.size
+    0 < start
+      and decoded.size <= input.size
+      and is_head(input, start)
+      and input[start..decoded.size] == decoded.frame.body + [0]
+  }
+
+  // It has exactly the size that content-length gives, and without that header it has no NUL.
+  claim if succeeds and result is some(decoded) {
+    match decoded.frame.headers.get("content-length") {
+      some(digits) => digits.to_int() == decoded.frame.body.size
+      none => not decoded.frame.body.has(0)
+    }
+  }
+
   head_size = try measure_head(input)
   head = parse_head(input[..head_size])
   body_size = try (measure_body(input[head_size..], declared_size(head.headers)) catch problem {
@@ -52,8 +69,51 @@ pub fn decode(input: [u8]) -> Decoded? fails Malformed {
   Decoded { frame: Frame { ..head, body: input[head_size..end] }, size: end + 1 }
 }
 
+// Wherever the network splits the input, a frame that's read from the first part is the one that
+// would have been read from the whole, and a first part is refused only if the whole is.
+pub proof fn splits_change_nothing(input: [u8], split: Size) {
+  require split <= input.size
+  claim if outcome(input[..split]) is not :waiting { outcome(input[..split]) == outcome(input) }
+}
+
+type Outcome = waiting | read(Decoded) | refused
+
+fn outcome(input: [u8]) -> Outcome {
+  next = decode(input) catch _ { return :refused }
+  :read(next else return :waiting)
+}
+
+// Whether the byte at `at` is the line feed of a blank line.
+spec fn ends_blank_line(input: [u8], at: Int) -> Bool {
+  1 <= at < input.size
+    and input[at] == '\n'
+    and (input[at - 1] == '\n' or (at >= 2 and input[at - 1] == '\r' and input[at - 2] == '\n'))
+}
+
+// Whether the first blank line ends after exactly `size` bytes.
+spec fn is_head(input: [u8], size: Int) -> Bool {
+  ends_blank_line(input, size - 1) and every at in 0..size - 1 { not ends_blank_line(input, at) }
+}
+
 // Returns the size of the head, with its blank line, or none if more of it is still to come.
 fn measure_head(input: [u8]) -> Int? fails Malformed {
+  claim if succeeds and result is some(size) { is_head(input, size) }
+  claim if succeeds { (result else input.size) <= max_head_size }
+  claim if succeeds {
+    every at in 0..(result else input.size) { input[at] != 0 }
+  }
+
+  claim if succeeds and result is none {
+    every at in 0..input.size { not ends_blank_line(input, at) }
+  }
+
+  claim if fails {
+    any bad in 0..input.size {
+      (bad >= max_head_size or input[bad] == 0)
+        and every at in 0..bad { not ends_blank_line(input, at) }
+    }
+  }
+
   for at, byte in input {
     if at >= max_head_size { fail Malformed { problem: :head_too_large } }
     if byte == 0 { fail Malformed { problem: :unfinished_head } }
@@ -155,6 +215,8 @@ fn put_escaped(edit out: List<u8>, text: Str) {
 
 // Ends a frame whose other headers are in `out`.
 pub fn put_body(edit out: List<u8>, body: [u8]) {
+  claim out == old out + "content-length:{body.size}\n\n".bytes + body + [0]
+
   out.extend("content-length:{body.size}\n\n")
   out.extend(body)
   out.push(0)

@@ -17,6 +17,8 @@ pub type Message { frame_end: Frozen<List<u8>> }
 pub data Delivery { key: Int, message: Message, attempt: Int = 1 }
 
 pub fn Message.new(id: Str, headers: Headers, body: [u8]) -> Message {
+  claim result.frame_end.value.ends_with("content-length:{body.size}\n\n".bytes + body + [0])
+
   var out = List<u8>()
   frame.put_header(edit out, "message-id", id)
   for name, value in headers {
@@ -37,6 +39,8 @@ pub fn Delivery.retry(self) -> Delivery? {
 
 // Adds a MESSAGE frame to `out`.
 pub fn Delivery.put_frame(self, edit out: List<u8>, subscription: Str, ack: AckId?) {
+  claim out.ends_with(@message.frame_end.value)
+
   out.extend("MESSAGE\n")
   frame.put_header(edit out, "subscription", subscription)
   if ack is some(id) { frame.put_header(edit out, "ack", id.header()) }
