@@ -371,3 +371,20 @@ test "a message that's rejected comes twice more, and is then dropped" {
     expect send("a", answer("NACK", latest)) == ""
   })
 }
+
+test "a frame that's completed while the broker waits to write is handled" {
+  with_broker(() => {
+    for client in ["roaster", "display"] { connect(client) }
+    subscribe("display", "s", "/a")
+    goodbye = "DISCONNECT\nreceipt:r\n\n\0"
+    at = each(0, 5)
+    expect send("display", goodbye[..at]) == ""
+
+    // The second marker doesn't fit in the display's socket. The rest of the frame is sent with no
+    // time to read, so that it arrives while that write is waiting.
+    for _ in 0..2 { _ = send("roaster", marker("/a", "x".repeat(60_000))) }
+    wire =
+      write_bytes("display", goodbye[at..], 0s).bytes() + write_bytes("display", "", 1s).bytes()
+    expect frames_in(wire).map(each => each.command) == ["MESSAGE", "MESSAGE", "RECEIPT"]
+  })
+}

@@ -3,6 +3,7 @@
 
 The client here shares no code with the broker. PROGRAM is the broker's path, and PORT a free port.
 """
+import contextlib
 import io
 import os
 import random
@@ -38,6 +39,10 @@ class Client:
         self.socket.sendall(encode(command, {**headers, "receipt": "r"}, body))
         reply = self.read()
         assert reply == ("RECEIPT", {"receipt-id": "r"}, b""), reply
+
+    def close(self):
+        self.input.close()
+        self.socket.close()
 
 
 def encode(command, headers, body=b""):
@@ -130,22 +135,51 @@ def many_roasters_at_once():
     logger.call("DISCONNECT", {})
 
 
-def main():
+def sender_that_closes_at_once():
+    logger, roaster = subscriber("/brief"), Client()
+    roaster.socket.sendall(marker("/brief", b"drop") * 20_000)
+    roaster.close()
+    for _ in range(20_000):
+        assert logger.read()[2] == b"drop"
+
+
+def memory_runs_short():
+    """Several stuck clients, each within its own limit, fill the broker until they leave."""
+    stuck, roaster = [subscriber(f"/full/{number}") for number in range(10)], Client()
+    for number in range(250):
+        headers = {"destination": f"/full/{number % 10}", "receipt": "r"}
+        roaster.socket.sendall(encode("SEND", headers, b"x" * (1 << 20)))
+        if (reply := roaster.read())[0] != "RECEIPT":
+            break
+    assert reply[1] == {"message": "the broker is full", "receipt-id": "r"}
+
+    for client in stuck:
+        client.close()
+    time.sleep(1)
+    largest_body_in_pieces()
+
+
+@contextlib.contextmanager
+def broker(**environment):
     command = [os.environ["PROGRAM"], "--listen", f"127.0.0.1:{PORT}"]
-    broker = subprocess.Popen(command, stdout=subprocess.PIPE)
+    process = subprocess.Popen(command, stdout=subprocess.PIPE, env={**os.environ, **environment})
     try:
-        assert broker.stdout.readline().startswith(b"listening on")
+        assert process.stdout.readline().startswith(b"listening on")
+        yield
+        process.terminate()
+        assert process.wait(10) == 0
+    finally:
+        process.kill()
+
+
+if __name__ == "__main__":
+    with broker():
         many_clients()
         largest_body_in_pieces()
         slow_reader()
         never_acknowledging()
         writer_that_reads_late()
         many_roasters_at_once()
-        broker.terminate()
-        assert broker.wait(10) == 0
-    finally:
-        broker.kill()
-
-
-if __name__ == "__main__":
-    main()
+        sender_that_closes_at_once()
+    with broker(STET_MEMORY="128M"):
+        memory_runs_short()
