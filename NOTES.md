@@ -15,6 +15,23 @@
    In `client-individual` mode it settles only that message.
 4. A subscription gets every marker that's sent to its destination while it lasts, in order, and no
    others. It never skips one and carries on.
-5. A client that is slow, silent or broken never holds up a roaster or another display, and can't
-   make the broker keep an unlimited amount for it.
+5. A client that is slow, silent or broken never makes a roaster or another display wait for it,
+   and can't make the broker keep an unlimited amount for it.
 6. A receipt means that the frame took effect. A frame that's refused has no effect.
+
+## Other rules
+- An `ack` id means something only on the connection that was given it.
+- An ACK or NACK is ignored if its message is already settled or its subscription has ended. One for
+  any other id that the connection wasn't given is an error.
+- A redelivery counts as the newest message of its subscription, so acknowledging a message that came
+  before it doesn't settle it.
+- Markers that were sent before an UNSUBSCRIBE or a DISCONNECT arrive before its receipt.
+- A SEND's receipt means that the marker is queued for its subscribers, and not that they've read it.
+- A SEND's headers are passed on, apart from `receipt` and those that the broker sets: `message-id`,
+  `subscription`, `ack`, `redelivered` and `content-length`. Of repeated headers, only the first is.
+- A `message-id` is a random UUID, so it isn't used again after a restart.
+- A frame with a `transaction` header is refused, so that it doesn't take effect uncommitted.
+- A colon in a header's value is accepted without its escape.
+- A client that has connected may stay silent between frames for as long as it likes.
+- On SIGTERM, clients get an ERROR that says so, and the broker exits within 4 s. Markers that are
+  still undelivered or unacknowledged then are lost.
