@@ -69,6 +69,10 @@ test "a frame that's written reads back the same, and only once it's whole" (
   var wire = concat(["MESSAGE\n"])
   put_header(edit wire, header.0, header.1)
   put_body(edit wire, body)
+  if wire.size - body.size - 1 > 16_384 {
+    expect problem_in(wire + following) == :head_too_large
+    return
+  }
 
   headers = Map.of_pairs([header, ("content-length", "{body.size}")])
   whole = Decoded { frame: Frame { command: "MESSAGE", headers, body }, size: wire.size }
