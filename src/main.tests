@@ -1,5 +1,6 @@
 // These tests run the real main on a simulated network and clock, so a wait takes no time and a
 // race can be repeated.
+import net
 import tasks
 import server/scenarios { checkpoint, close, send_sigterm, wait, write_bytes }
 import ./frame { Frame }
@@ -386,5 +387,79 @@ test "a frame that's completed while the broker waits to write is handled" {
     wire =
       write_bytes("display", goodbye[at..], 0s).bytes() + write_bytes("display", "", 1s).bytes()
     expect frames_in(wire).map(each => each.command) == ["MESSAGE", "MESSAGE", "RECEIPT"]
+  })
+}
+
+// Connects a client that subscribes to /a, and leaves the broker waiting to write to it. The second
+// marker doesn't fit in its socket.
+fn get_stuck(client: Str) {
+  for name in ["roaster", client] { connect(name) }
+  subscribe(client, "s", "/a")
+  for _ in 0..2 {
+    expect send("roaster", marker("/a", "x".repeat(60_000))) == ""
+  }
+}
+
+test "a client that reads nothing for less than 60 s loses nothing" {
+  with_broker(() => {
+    get_stuck("display")
+    wait(57s)
+    commands = exchange("display", "DISCONNECT\nreceipt:r\n\n\0").map(each => each.command)
+    expect commands == ["MESSAGE", "MESSAGE", "RECEIPT"]
+  })
+}
+
+test "a client that reads nothing for 60 s is cut off, with no ERROR" {
+  with_broker(() => {
+    get_stuck("display")
+    wait(61s)
+    response = write_bytes("display", "", 1s)
+    expect response.is_closed()
+    expect response.bytes().count(byte => byte == 0) <= 1  // The second marker never ends.
+
+    expect summary(exchange("roaster", "SEND\ndestination:/a\nreceipt:r\n\n\0")) == ["RECEIPT"]
+  })
+}
+
+test "a shutdown takes at most 4 s while a reader is stuck, and the others are still told" {
+  with_broker(() => {
+    get_stuck("display")
+    since = checkpoint()
+    send_sigterm()
+    expect since.exit_codes() == [0]
+    expect checkpoint().at - since.at <= 4000
+    expect receive("roaster") == error("the broker is shutting down")
+  })
+}
+
+test "the broker keeps 8 MiB of input from a client that writes and never reads, and no more" {
+  with_broker(() => {
+    // A scene's own connections read as they write, so this client has a plain socket.
+    socket = net.connect("127.0.0.1", 8090)
+    expect Net.write(socket, connect_frame + "SUBSCRIBE\nid:s\ndestination:/a\n\n\0") is :sent
+
+    // Its markers come back to it, so the broker soon waits to write.
+    wire = marker("/a", "x".repeat(60_000))
+    var accepted = 0
+    while accepted < 10 << 20 and tasks.limit_waits(5s, () => Net.write(socket, wire)) is :sent {
+      accepted += wire.size
+    }
+
+    // A few markers were handled first, and the sockets hold 64 KB each way.
+    expect 8 << 20 <= accepted <= (8 << 20) + 300_000
+  })
+}
+
+test "a client that's partway through a frame has 60 s for each piece of it" {
+  with_broker(() => {
+    connect("a")
+    for piece in ["SEND\n", "destination:/a\n"] {
+      expect send("a", piece) == ""
+      wait(57s)
+    }
+
+    expect receive("a") == ""
+    wait(2s)
+    expect_last_reply("a", "", error("timed out waiting for a frame"))
   })
 }
