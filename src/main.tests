@@ -4,6 +4,7 @@ import net
 import tasks
 import server/scenarios { checkpoint, close, send_sigterm, wait, write_bytes }
 import ./frame { Frame }
+import ./model { Client, Id, Mode, Model, Topic }
 
 with scenarios
 
@@ -373,6 +374,32 @@ test "a message that's rejected comes twice more, and is then dropped" {
   })
 }
 
+test "an ACK of an earlier message leaves a redelivery pending" {
+  with_broker(() => {
+    connect("a")
+    subscribe("a", "s", "/a", each("client", "client-individual"))
+    [first, second] = exchange("a", marker("/a", "1") + marker("/a", "2")) else panic("not two")
+    [again] = exchange("a", answer("NACK", first)) else panic("not one message")
+
+    // Neither the marker's first ack id nor that of the one sent after it settles the redelivery.
+    expect send("a", answer("ACK", first) + answer("ACK", second)) == ""
+    expect summary(exchange("a", answer("NACK", again))) == ["s=1"]
+  })
+}
+
+test "an ACK of a redelivery settles the messages before it only in client mode" {
+  with_broker(() => {
+    (mode, left) = each(("client", ""), ("client-individual", "s=2"))
+    connect("a")
+    subscribe("a", "s", "/a", mode)
+    [first, second] = exchange("a", marker("/a", "1") + marker("/a", "2")) else panic("not two")
+    [again] = exchange("a", answer("NACK", first)) else panic("not one message")
+
+    expect send("a", answer("ACK", again)) == ""
+    expect summary(exchange("a", answer("NACK", second) + answer("NACK", again))).join("") == left
+  })
+}
+
 test "a frame that's completed while the broker waits to write is handled" {
   with_broker(() => {
     for client in ["roaster", "display"] { connect(client) }
@@ -461,5 +488,141 @@ test "a client that's partway through a frame has 60 s for each piece of it" {
     expect receive("a") == ""
     wait(2s)
     expect_last_reply("a", "", error("timed out waiting for a frame"))
+  })
+}
+
+// ACK and NACK choose among the messages that the connection was given, settled or not.
+type Action =
+  | subscribe(Id, Topic, Mode)
+  | unsubscribe(Id)
+  | send(Topic)
+  | ack(u8)
+  | nack(u8)
+  | leave(Exit)
+
+type Exit = disconnect | drop | refused_send
+type Steps = List<(Client, Action)> where it.size <= 40
+
+// Takes each step in the model and in the broker. One client's steps in a row go in one write, so
+// the broker meets them while messages are still waiting for that client.
+type Trial {
+  model: Model = Model {},
+  writer: Client = :display,
+  unsent: List<Text> = [],
+  checked: Size = 0,  // how many of the model's messages have been compared
+  acks: Map<Int, Text> = Map(),  // by place in the model, for connections that are still open
+  message_ids: Map<Int, Text> = Map(),  // by marker
+}
+
+fn body_of(marker: Int) -> Text { "\0\n\n{marker}\0" }
+
+fn Trial.queue(edit self, command: Str, headers: Str, body: Str = "") {
+  @unsent.push("{command}\nreceipt:{@unsent.size}\n{headers}\n\n{body}\0")
+}
+
+fn Trial.step(edit self, client: Client, action: Action) {
+  if client != @writer { @compare() }
+  @writer = client
+  match action {
+    :subscribe(id, topic, mode) => {
+      @step(client, :unsubscribe(id))
+      @model.subscribe(client, id, topic, mode)
+      @queue("SUBSCRIBE", "id:{id.name}\ndestination:/{topic.name}\nack:{mode.header}")
+    }
+    :unsubscribe(id) => if @model.has(client, id) {
+      @model.unsubscribe(client, id)
+      @queue("UNSUBSCRIBE", "id:{id.name}")
+    }
+    :send(topic) => {
+      body = body_of(@model.send(topic))
+      @queue("SEND", "destination:/{topic.name}\ncontent-length:{body.size}", body)
+    }
+    :ack(choice) | :nack(choice) => {
+      @compare()
+      places = @acks.keys().filter(at => @model.given[at].to.client == client).sorted()
+      if places.is_empty() { return }
+      @answer(places[places.size - 1 - Int(choice) % places.size], action is :nack(_))
+    }
+    :leave(exit) => @reconnect(exit)
+  }
+}
+
+fn Trial.answer(edit self, at: Int, is_rejection: Bool) {
+  @model.answer(at, is_rejection)
+  @queue(if is_rejection { "NACK" } else { "ACK" }, "id:{@acks[at]}")
+}
+
+fn Trial.reconnect(edit self, exit: Exit) {
+  if exit is :disconnect { @queue("DISCONNECT", "from:{@writer.name}") }
+  @compare()
+  if exit is :refused_send {
+    refused = "SEND\ndestination:/a\ntransaction:t\n\n\0" + marker("/a", "late")
+    expect_last_reply(@writer.name, refused, error("transactions aren't supported"))
+  }
+
+  close(@writer.name)
+  for id in Id.all { @model.unsubscribe(@writer, id) }
+  @acks.retain((at, _) => @model.given[at].to.client != @writer)
+  connect(@writer.name)
+}
+
+// Writes the unsent frames, and expects each client to get just what the model gave it.
+fn Trial.compare(edit self) {
+  for client in Client.all.sorted_by(each => each != @writer) {
+    written: List<Text> = if client == @writer { @unsent } else { [] }
+    frames = exchange(client.name, written.join(""))
+    receipts = frames.filter_map(each => each.headers.get("receipt-id"))
+    expect receipts == List.filled_by(written.size, number => "{number}")
+
+    messages = frames.filter(each => each.command != "RECEIPT")
+    places = List
+      .filled_by(@model.given.size - @checked, offset => @checked + offset)
+      .filter(at => @model.given[at].to.client == client)
+    expect summary(messages)
+      == places.map(at => "{@model.given[at].to.id.name}={body_of(@model.given[at].marker)}")
+    for index, at in places { @compare_headers(messages[index].headers, at) }
+  }
+
+  @unsent.clear()
+  @checked = @model.given.size
+}
+
+fn Trial.compare_headers(edit self, headers: frame.Headers, at: Int) {
+  given = copy @model.given[at]
+  expect headers["destination"] == "/{given.to.topic.name}"
+  expect headers.has("redelivered") == (given.attempt > 1)
+  expect headers.has("ack") == (given.to.mode != :auto)
+  if headers.get("ack") is some(ack) { @acks[at] = ack }
+
+  id = headers["message-id"]
+  @message_ids[given.marker] = @message_ids.get(given.marker) else id
+  expect @message_ids.all((marker, known) => (known == id) == (marker == given.marker))
+}
+
+test "a mix of frames from two clients agrees with a plain model" (steps: Steps) {
+  with_broker(() => {
+    opening: List<(Client, Action)> = [
+      (:display, :subscribe(:x, :a, :cumulative)),
+      (:display, :subscribe(:y, :a, :cumulative)),
+      (:logger, :subscribe(:x, :a, :individual)),
+      (:logger, :send(:a)),
+      (:logger, :send(:a)),
+      (:logger, :send(:a)),
+    ]
+    var trial = Trial {}
+    for client in Client.all { connect(client.name) }
+    for (client, action) in opening + steps { trial.step(client, action) }
+    trial.compare()
+
+    // Only a NACK shows whether a message is still pending, so each gets one, oldest first.
+    places = trial.acks.keys().sorted()
+    for client in Client.all {
+      trial.writer = client
+      for at in places {
+        if trial.model.given[at].to.client == client { trial.answer(at, true) }
+      }
+
+      trial.compare()
+    }
   })
 }
