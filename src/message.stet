@@ -34,6 +34,11 @@ pub fn Message.weight(self) -> Int { @frame_end.value.size + bookkeeping_size }
 
 // Returns the delivery that follows a NACK of this one, or none if the message is to be dropped.
 pub fn Delivery.retry(self) -> Delivery? {
+  claim (result is none) == (@attempt >= 3)
+  claim if result is some(again) {
+    again.key == @key and again.message == @message and again.attempt == @attempt + 1
+  }
+
   if @attempt < max_attempts { Delivery { ..self, attempt: @attempt + 1 } } else { none }
 }
 

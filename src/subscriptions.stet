@@ -5,6 +5,7 @@
 import ./message { Delivery }
 import ./protocol { AckId, AckMode, Refusal }
 
+// The claims spell these limits out as README.md gives them, so that a slip here can't pass.
 const max_subscriptions = 1000
 const max_pending_weight = 64 << 20
 
@@ -26,13 +27,27 @@ pub type Subscriptions {
     @by_key.get(ack.key) is some(owner) and owner.settled_through < ack.number <= owner.last_number
   }
 
+  // A message is pending on the subscription that it was sent to, so that's where it comes again.
+  claim every ack, delivery in @pending { delivery.key == ack.key }
+
+  // An id names one subscription, and there are never too many.
+  claim every key, one in @by_key {
+    every other_key, other in @by_key { one.id != other.id or key == other_key }
+  }
+  claim @by_key.size <= 1000
+
   // What a connection leaves unacknowledged never passes the limit.
   claim @pending_weight == @pending.values().sum(delivery => delivery.message.weight())
-  claim 0 <= @pending_weight <= max_pending_weight
+  claim 0 <= @pending_weight <= 64 << 20
 
 pub fn Subscriptions.new() -> Subscriptions { Subscriptions {} }
 
 pub fn Subscriptions.key_of(self, id: Str) -> Int? {
+  claim if result is some(key) { @by_key.get(key) is some(found) and found.id == id }
+  claim if result is none {
+    every _, each in @by_key { each.id != id }
+  }
+
   for key, subscription in @by_key {
     if subscription.id == id { return key }
   }
@@ -42,10 +57,25 @@ pub fn Subscriptions.key_of(self, id: Str) -> Int? {
 
 pub fn Subscriptions.id_of(self, key: Int) -> Str { @by_key[key].id }
 
+// Whether the subscription with this key has the id and mode that it had `earlier`, and hasn't gone
+// back in its numbering. It's also true if neither has that key.
+spec fn Subscriptions.keeps(self, earlier: Subscriptions, key: Int) -> Bool {
+  was = earlier.by_key.get(key) else return not @by_key.has(key)
+  now = @by_key.get(key) else return false
+  now.id == was.id and now.mode == was.mode and now.last_number >= was.last_number
+}
+
 // Returns the new subscription's key.
 pub fn Subscriptions.add(edit self, id: Str, mode: AckMode) -> Int fails Refusal {
   claim identical(@pending, old @pending)
   claim if succeeds { result > old @last_key and @by_key[result].mode == mode }
+  claim if succeeds { @last_key == result and @by_key[result].id == id }
+  claim if succeeds {
+    every other: Int { other == result or @keeps(old self, other) }
+  }
+
+  claim fails == ((old @by_key).size == 1000 or any _, each in old @by_key { each.id == id })
+  claim if fails { identical(self, old self) }
 
   if @key_of(id) is not none { fail Refusal.duplicate_subscription }
   if @by_key.size >= max_subscriptions { fail Refusal.too_many_subscriptions }
@@ -59,6 +89,9 @@ pub fn Subscriptions.remove(edit self, key: Int) {
   claim every other: AckId {
     @pending.get(other) == if other.key == key { none } else { (old @pending).get(other) }
   }
+
+  claim not @by_key.has(key) and @last_key == old @last_key
+  claim every other: Int { other == key or @keeps(old self, other) }
 
   @by_key.swap_remove(key)
   @pending.retain((ack, _) => ack.key != key)
@@ -78,6 +111,22 @@ pub fn Subscriptions.track(edit self, delivery: Delivery) -> AckId? fails Refusa
       and every other, _ in old @pending { other.key != id.key or other.number < id.number }
   }
 
+  // Its id has never been given before, so repeating an old ACK can't settle it.
+  claim if succeeds and result is some(id) { id.number > (old @by_key)[id.key].last_number }
+
+  // Nothing else becomes pending, and each subscription keeps its id and mode.
+  claim if succeeds {
+    every other, _ in @pending { result == other or (old @pending).has(other) }
+  }
+
+  claim @last_key == old @last_key and every key: Int { @keeps(old self, key) }
+
+  // A message is refused only if it would pass the limit, and that changes nothing.
+  claim fails
+    == (@by_key[delivery.key].mode is not :auto
+      and old @pending_weight + delivery.message.weight() > 64 << 20)
+  claim if fails { identical(self, old self) }
+
   edit subscription = @by_key[delivery.key]
   if subscription.mode is :auto { return none }
   weight = delivery.message.weight()
@@ -94,6 +143,18 @@ pub fn Subscriptions.track(edit self, delivery: Delivery) -> AckId? fails Refusa
 spec fn Subscriptions.covers(self, ack: AckId, other: AckId) -> Bool {
   is_cumulative = @by_key.get(ack.key) is some(subscription) and subscription.mode is :client
   other == ack or (is_cumulative and other.key == ack.key and other.number < ack.number)
+}
+
+// The pending messages that `ack` covers among those numbered below `end`, oldest first.
+spec fn Subscriptions.covered_below(self, ack: AckId, end: Int) -> [Delivery] {
+  if end <= 1 or end > Int.max_value() + 1 { return [] }
+  newest = AckId { key: ack.key, number: end - 1 }
+  earlier = @covered_below(ack, end - 1)
+  if @covers(ack, newest) and @pending.get(newest) is some(delivery) {
+    earlier + [delivery]
+  } else {
+    earlier
+  }
 }
 
 // Settles the pending messages that `ack` covers, and returns them, oldest first. It's no error if
@@ -113,6 +174,15 @@ pub fn Subscriptions.settle(edit self, ack: AckId) -> List<Delivery> fails Refus
     if other.key != ack.key or other.number > ack.number { @pending.get(other) == delivery }
   }
 
+  // It returns just the messages that it settled, so a NACK brings back those and no others.
+  claim if succeeds { result.size == (old @pending).size - @pending.size }
+  claim if succeeds { result == (old self).covered_below(ack, ack.number + 1) }
+  claim if succeeds {
+    every delivery in result { delivery.key == ack.key }
+  }
+
+  claim @last_key == old @last_key and every key: Int { @keeps(old self, key) }
+
   if not 1 <= ack.key <= @last_key { fail Refusal.unknown_ack }
   edit subscription = @by_key.get(ack.key) else return []
   if not 1 <= ack.number <= subscription.last_number { fail Refusal.unknown_ack }
@@ -130,6 +200,9 @@ pub fn Subscriptions.settle(edit self, ack: AckId) -> List<Delivery> fails Refus
       @pending.get(other) == if is_done { none } else { (old @pending).get(other) }
     }
 
+    invariant settled == (old self).covered_below(ack, number)
+    invariant settled.size == (old @pending).size - @pending.size
+    invariant every delivery in settled { delivery.key == ack.key }
     invariant @pending_weight == @pending.values().sum(each => each.message.weight())
     invariant 0 <= @pending_weight <= max_pending_weight
 
