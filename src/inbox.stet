@@ -3,35 +3,125 @@ import shared_state { Queue, Visitor }
 import ./message { Delivery }
 import ./protocol { Refusal }
 
+// The claims spell this limit out as README.md gives it, so that a slip here can't pass.
 const max_weight = 32 << 20
 
 // An inbox that has overflowed stays empty for good, so that its client never gets a later message
 // after one that it missed.
-pub type Inbox { waiting: Queue<Delivery> = Queue(), weight: Int = 0, has_overflowed: Bool = false }
+pub type Inbox {
+  waiting: Queue<Delivery> = Queue(),
+  weight: Int = 0,
+  has_overflowed: Bool = false,
+
+  // All that was ever added to it, and all that was ever taken from it.
+  pub readonly added: ProofOnly<List<Delivery>> = proof_only([]),
+  pub readonly taken: ProofOnly<List<Delivery>> = proof_only([]),
+}
+  // What's taken is what was added, in order, with no gap, no repeat and nothing else.
+  claim @taken.is_prefix_of(@added)
+
+  // Unless it has overflowed, all the rest is waiting.
+  claim holds(@waiting, @backlog())
+  claim @weight == weight_of(@backlog()) and 0 <= @weight <= 32 << 20
+
+spec fn Inbox.backlog(self) -> [Delivery] {
+  if @has_overflowed or @taken.size > @added.size { [] } else { @added[@taken.size..] }
+}
+
+spec fn weight_of(deliveries: [Delivery]) -> Int {
+  deliveries.sum(delivery => delivery.message.weight())
+}
+
+// Whether the queue has just these items. A Queue has no claims of its own, so this also has to say
+// that it has nothing at any other index.
+spec fn holds(queue: Queue<Delivery>, items: [Delivery]) -> Bool {
+  queue.size() == items.size and every at: Int { agrees_at(queue, items, at) }
+}
+
+spec fn agrees_at(queue: Queue<Delivery>, items: [Delivery], at: Int) -> Bool {
+  opaque
+  not Int.min_value() <= at <= Int.max_value() or queue.get(at) == items.get(at)
+}
 
 pub fn Inbox.new() -> Inbox { Inbox {} }
 
 pub fn Inbox.visit_tables(edit self, edit visitor: Visitor) { @waiting.visit(edit visitor) }
 
 pub fn Inbox.add(edit self, delivery: Delivery) {
+  claim @added == old @added + [delivery] and @taken == old @taken
+
+  // It overflows just when its client would be more than 32 MiB behind.
+  claim @has_overflowed == (old @has_overflowed or weight_of(@added[@taken.size..]) > 32 << 20)
+
+  spec before = @backlog()
+  @added = proof_only(@added + [delivery])
   if @has_overflowed { return }
   @weight += delivery.message.weight()
+  prove agrees_at(@waiting, before, before.size)
   @waiting.push_back(delivery)
-  if @weight > max_weight { self = Inbox { has_overflowed: true } }
+  prove every at: Int { agrees_at(@waiting, before + [delivery], at) } by {
+    prove agrees_at(old @waiting, before, at)
+  }
+
+  prove @added[@taken.size..] == before + [delivery]
+  if @weight > max_weight {
+    self = Inbox { has_overflowed: true, added: @added, taken: @taken }
+  }
 }
 
 // Whether the client has to be told of a message, or of an overflow.
-pub fn Inbox.has_news(self) -> Bool { @has_overflowed or not @waiting.is_empty() }
+pub fn Inbox.has_news(self) -> Bool {
+  claim result == (@has_overflowed or @taken != @added)
+
+  @has_overflowed or not @waiting.is_empty()
+}
 
 pub fn Inbox.count(self) -> Size fails Refusal {
+  claim if @has_overflowed {
+    fails :too_far_behind
+  } else {
+    succeeds and result == @added.size - @taken.size
+  }
+
   if @has_overflowed { fail Refusal.too_far_behind }
   @waiting.size()
 }
 
 // Removes the oldest messages, up to `limit` of them.
 pub fn Inbox.take_oldest(edit self, limit: Size) -> List<Delivery> fails Refusal {
+  claim fails == old @has_overflowed
+  claim @added == old @added and @has_overflowed == old @has_overflowed
+  claim if succeeds { @taken == old @taken + result } else { @taken == old @taken }
+  claim if succeeds { result.size == min(limit, @added.size - (old @taken).size) }
+
+  spec before = @backlog()
   count = min(limit, @count())
-  taken = List.filled_by(count, _ => @waiting.pop_front() else panic("that many are waiting"))
-  @weight -= taken.sum(delivery => delivery.message.weight())
-  taken
+  var oldest = List<Delivery>()
+  oldest.reserve(count)
+  for at in 0..count {
+    invariant oldest == before[..at] and holds(@waiting, before[at..])
+
+    oldest.push(pop(edit @waiting, proof_only(before[at..])))
+  }
+
+  @weight -= oldest.sum(delivery => delivery.message.weight())
+  @taken = proof_only(@taken + oldest)
+  prove @backlog() == before[count..]
+  oldest
+}
+
+fn pop(edit queue: Queue<Delivery>, items: ProofOnly<List<Delivery>>) -> Delivery {
+  proved require holds(queue, items), items.size > 0
+  claim result == items[0] and holds(queue, items[1..])
+
+  prove agrees_at(queue, items, 0)
+  prove agrees_at(queue, items, Int.min_value())
+  prove queue.get(Int.min_value()) is none
+  first = queue.pop_front() else panic("that many are waiting")
+  prove queue.get(Int.max_value()) is none
+  prove every at: Int { agrees_at(queue, items[1..], at) } by {
+    prove agrees_at(old queue, items, at + 1)
+  }
+
+  first
 }

@@ -30,7 +30,11 @@ pub fn Message.new(id: Str, headers: Headers, body: [u8]) -> Message {
 }
 
 // The number of bytes that this message counts for, against a client's limits.
-pub fn Message.weight(self) -> Int { @frame_end.value.size + bookkeeping_size }
+pub fn Message.weight(self) -> Int {
+  claim result == @frame_end.value.size + 256
+
+  @frame_end.value.size + bookkeeping_size
+}
 
 // Returns the delivery that follows a NACK of this one, or none if the message is to be dropped.
 pub fn Delivery.retry(self) -> Delivery? {
