@@ -1,15 +1,14 @@
 // The state that all connections share: who subscribes to each destination, and the messages that
 // wait for each client. Nothing here waits for a client, since only its own task writes to it.
-import shared_state { KeyQueue, SharedState, Table, Tx, Visitor }
+import shared_state { SharedState, Table, Tx, Visitor }
 import tasks
 import ./inbox { Inbox }
 import ./message { Delivery, Message }
+import ./route { Route, Subscriber }
 
 const inbox_changed = tasks.Notify.new()
 
 pub shared port Hub = SharedState<State>
-
-data Subscriber { client: Int, key: Int }
 
 // `destinations` is indexed by subscription key.
 type Client { inbox: Inbox = Inbox(), destinations: Table<Int, Text> = Table() }
@@ -17,14 +16,51 @@ type Client { inbox: Inbox = Inbox(), destinations: Table<Int, Text> = Table() }
 pub type State {
   last_client: Int = 0,
   clients: Table<Int, Client> = Table(),
-  routes: Table<Text, KeyQueue<Subscriber>> = Table(),
+  routes: Table<Text, Route> = Table(),
 }
 
-pub fn new() -> SharedState<State> { shared_state.new(State {}, State.visit_tables) }
+// Whether each subscription is on the route of the destination that it asked for, and on no other.
+// Each change keeps this. It can't be a claim on State, since a proof can't follow visit_with_rows.
+spec fn State.is_consistent(self) -> Bool {
+  (every client: Int { not @clients.has(client) or client <= @last_client }) and every name: Text {
+    every subscriber: Subscriber {
+      @is_routed(name, subscriber) == (@destination_of(subscriber) == name)
+    }
+  }
+}
+
+// The destination of a subscription, or none if it hasn't begun or has ended.
+spec fn State.destination_of(self, subscriber: Subscriber) -> Text? {
+  (try @clients.get(subscriber.client)).destinations.get(subscriber.key)
+}
+
+// Whether a marker that's sent to `destination` goes to `subscriber`.
+spec fn State.is_routed(self, destination: Text, subscriber: Subscriber) -> Bool {
+  @routes.get(destination) is some(route) and route.members.has(subscriber)
+}
+
+// Whether this client has the inbox that it had `earlier`, or is in neither.
+spec fn State.keeps_inbox(self, earlier: State, client: Int) -> Bool {
+  was = earlier.clients.get(client) else return not @clients.has(client)
+  @clients.get(client) is some(now) and identical(now.inbox, was.inbox)
+}
+
+// One copy of `message` for each of `subscribers` that is this client's.
+spec fn copies_for(client: Int, subscribers: [Subscriber], message: Message) -> [Delivery] {
+  subscribers.filter(each => each.client == client).map(each => Delivery { key: each.key, message })
+}
+
+pub fn new() -> SharedState<State> { shared_state.new(State.empty(), State.visit_tables) }
+
+fn State.empty() -> State {
+  claim result.is_consistent()
+
+  State {}
+}
 
 fn State.visit_tables(edit self, edit visitor: Visitor) {
   @clients.visit_with_rows(edit visitor, Client.visit_tables)
-  @routes.visit_with_rows(edit visitor, visit_route)
+  @routes.visit_with_rows(edit visitor, Route.visit_tables)
 }
 
 fn Client.visit_tables(edit self, edit visitor: Visitor) {
@@ -32,11 +68,18 @@ fn Client.visit_tables(edit self, edit visitor: Visitor) {
   @destinations.visit(edit visitor)
 }
 
-fn visit_route(edit route: KeyQueue<Subscriber>, edit visitor: Visitor) {
-  route.visit(edit visitor)
+fn Client.keys(self) -> List<Int> {
+  claim every key: Int { not @destinations.has(key) or result.has(key) }
+
+  @destinations.keys()
 }
 
 fn State.join(edit self) -> Int {
+  claim if (old self).is_consistent() { @is_consistent() and not (old @clients).has(result) }
+  claim @clients.at(result).inbox.added == []
+  claim every other: Int { other == result or @keeps_inbox(old self, other) }
+  claim identical(@routes, old @routes)
+
   @last_client += 1
   @clients.put(@last_client, Client {})
   @last_client
@@ -44,17 +87,49 @@ fn State.join(edit self) -> Int {
 
 // This is safe to repeat, as a cleanup has to be.
 fn State.leave(edit self, client: Int) {
-  keys = @clients.get(client)?.destinations.keys() else return
-  for key in keys { @unsubscribe(Subscriber { client, key }) }
+  claim if (old self).is_consistent() { @is_consistent() }
+  claim not @clients.has(client)
+  claim every other: Int { other == client or @keeps_inbox(old self, other) }
+  claim every other: Subscriber {
+    other.client == client or @destination_of(other) == (old self).destination_of(other)
+  }
+
+  keys = @clients.get(client)?.keys() else return
+  for at, key in keys {
+    invariant if (old self).is_consistent() { @is_consistent() }
+    invariant every other: Subscriber {
+      is_done = other.client == client and keys[..at].has(other.key)
+      @destination_of(other) == if is_done { none } else { (old self).destination_of(other) }
+    }
+
+    @unsubscribe(Subscriber { client, key })
+  }
+
+  prove every other: Subscriber { other.client != client or @destination_of(other) is none }
   @clients.remove(client)
 }
 
 fn State.subscribe(edit self, subscriber: Subscriber, destination: Str) {
+  require not @clients.at(subscriber.client).destinations.has(subscriber.key)
+  claim if (old self).is_consistent() { @is_consistent() }
+  claim every client: Int { @keeps_inbox(old self, client) }
+  claim @destination_of(subscriber) == destination
+  claim every other: Subscriber {
+    other == subscriber or @destination_of(other) == (old self).destination_of(other)
+  }
+
   @clients.at_to_edit(subscriber.client).destinations.put(subscriber.key, destination)
-  @routes.get_or_insert(destination, KeyQueue()).push_back(subscriber)
+  @routes.get_or_insert(destination, Route()).add(subscriber)
 }
 
 fn State.unsubscribe(edit self, subscriber: Subscriber) {
+  claim if (old self).is_consistent() { @is_consistent() }
+  claim every client: Int { @keeps_inbox(old self, client) }
+  claim @destination_of(subscriber) is none
+  claim every other: Subscriber {
+    other == subscriber or @destination_of(other) == (old self).destination_of(other)
+  }
+
   edit destinations = @clients.at_to_edit(subscriber.client).destinations
   destination = copy destinations.at(subscriber.key)
   destinations.remove(subscriber.key)
@@ -65,8 +140,39 @@ fn State.unsubscribe(edit self, subscriber: Subscriber) {
 }
 
 fn State.publish(edit self, edit tx: Tx, destination: Str, message: Message) {
-  subscribers = @routes.get(destination)?.keys() else return
-  for subscriber in subscribers {
+  claim if (old self).is_consistent() { @is_consistent() }
+  claim identical(@routes, old @routes)
+  claim every subscriber: Subscriber {
+    @destination_of(subscriber) == (old self).destination_of(subscriber)
+  }
+
+  // Each client's inbox is given one copy for each of its subscriptions that the route lists.
+  claim every client: Int {
+    if (old @clients).get(client) is some(was) {
+      listed = @routes.get(destination)?.subscribers() else []
+      @clients.get(client) is some(now)
+        and now.inbox.added == was.inbox.added + copies_for(client, listed, message)
+        and now.inbox.taken == was.inbox.taken
+    }
+  }
+
+  // Only subscriptions to this destination are listed.
+  claim if (old self).is_consistent() and @routes.get(destination) is some(route) {
+    every subscriber in route.subscribers() { @destination_of(subscriber) == destination }
+  }
+
+  subscribers = @routes.get(destination)?.subscribers() else return
+  for at, subscriber in subscribers {
+    invariant every client: Int { @clients.has(client) == (old @clients).has(client) }
+    invariant every other: Subscriber { @destination_of(other) == (old self).destination_of(other) }
+    invariant every client: Int {
+      if (old @clients).get(client) is some(was) {
+        @clients.get(client) is some(now)
+          and now.inbox.added == was.inbox.added + copies_for(client, subscribers[..at], message)
+          and now.inbox.taken == was.inbox.taken
+      }
+    }
+
     @clients.at_to_edit(subscriber.client).inbox.add(Delivery { key: subscriber.key, message })
     tx.wake_all(inbox_changed.derive(subscriber.client))
   }
