@@ -1,5 +1,6 @@
 // STOMP 1.2 frames, and their bytes on the wire. A frame is a head (the command line, the header
 // lines and a blank line), then a body, then a NUL.
+import ./grammar { ends_blank_line, is_head }
 
 pub const max_head_size = 16 << 10
 pub const max_headers = 128
@@ -28,6 +29,9 @@ pub data Malformed { problem: Problem, receipt: Text? = none }
 
 // Returns the size of the blank lines that `input` begins with, which may come between frames.
 pub fn padding_size(input: [u8]) -> Int {
+  claim 0 <= result <= input.size and every byte in input[..result] { byte == '\n' or byte == '\r' }
+  claim not input[result..].starts_with("\n") and not input[result..].starts_with("\r\n")
+
   var size = 0
   loop {
     if input[size..].starts_with("\n") {
@@ -42,6 +46,9 @@ pub fn padding_size(input: [u8]) -> Int {
 
 // Reads the frame that `input` begins with, or returns none if only part of it has arrived.
 pub fn decode(input: [u8]) -> Decoded? fails Malformed {
+  claim never panics
+  claim terminates
+
   // The body is the input's own bytes, from the first blank line up to a NUL.
   claim if succeeds and result is some(decoded) {
     start = decoded.size - 1 - decoded.frame.body.size
@@ -76,23 +83,31 @@ pub proof fn splits_change_nothing(input: [u8], split: Size) {
   claim if outcome(input[..split]) is not :waiting { outcome(input[..split]) == outcome(input) }
 }
 
+// Every valid frame is read, whatever follows it, with the command, headers and body that it has.
+pub proof fn valid_frames_are_read(input: [u8], head: [u8], body: [u8]) {
+  require grammar.begins_with_frame(input, head, body)
+  claim decode(input) is some(decoded)
+    and decoded.size == head.size + body.size + 1
+    and decoded.frame.body == body
+    and says(head, decoded.frame)
+
+  prove input[..head.size] == head
+  prove every at in 0..head.size { ends_blank_line(input, at) == ends_blank_line(head, at) }
+  prove is_head(input, head.size)
+  prove measure_head(input) == head.size
+}
+
+// Whether `read` has the command and the headers that are in `head`, and no others.
+pub spec fn says(head: [u8], read: Frame) -> Bool {
+  read.command == grammar.command_of(head)
+    and every name: Text { read.headers.get(name) == grammar.header_of(head, name) }
+}
+
 type Outcome = waiting | read(Decoded) | refused
 
 fn outcome(input: [u8]) -> Outcome {
   next = decode(input) catch _ { return :refused }
   :read(next else return :waiting)
-}
-
-// Whether the byte at `at` is the line feed of a blank line.
-spec fn ends_blank_line(input: [u8], at: Int) -> Bool {
-  1 <= at < input.size
-    and input[at] == '\n'
-    and (input[at - 1] == '\n' or (at >= 2 and input[at - 1] == '\r' and input[at - 2] == '\n'))
-}
-
-// Whether the first blank line ends after exactly `size` bytes.
-spec fn is_head(input: [u8], size: Int) -> Bool {
-  ends_blank_line(input, size - 1) and every at in 0..size - 1 { not ends_blank_line(input, at) }
 }
 
 // Returns the size of the head, with its blank line, or none if more of it is still to come.
@@ -127,6 +142,8 @@ fn measure_head(input: [u8]) -> Int? fails Malformed {
 
 // Returns a frame with no body.
 fn parse_head(bytes: [u8]) -> Frame fails Malformed {
+  claim if grammar.is_valid_head(bytes) { succeeds and says(bytes, result) }
+
   text = bytes.utf8() else fail Malformed { problem: :not_utf8 }
   lines = text.lines()
   [command, .., _blank] = lines else panic("a head ends with a blank line")
@@ -134,7 +151,17 @@ fn parse_head(bytes: [u8]) -> Frame fails Malformed {
   if header_lines.size > max_headers { fail Malformed { problem: :too_many_headers } }
 
   var headers = Map<Text, Text>()
-  for line in header_lines {
+  prove if grammar.is_valid_head(bytes) {
+    command == grammar.command_of(bytes) and header_lines == grammar.header_lines(bytes)
+  }
+
+  for at, line in header_lines {
+    invariant if grammar.is_valid_head(bytes) {
+      every name: Text {
+        headers.get(name) == grammar.first_value(grammar.header_lines(bytes)[..at], command, name)
+      }
+    }
+
     (raw_name, some(raw_value)) = line.cut(':') else fail Malformed { problem: :bad_header }
     if raw_name.is_empty() { fail Malformed { problem: :bad_header } }
     name = if has_escapes(command) { unescape(raw_name) } else { copy raw_name }
@@ -149,8 +176,17 @@ fn parse_head(bytes: [u8]) -> Frame fails Malformed {
 fn has_escapes(command: Str) -> Bool { command is not ("CONNECT" | "STOMP" | "CONNECTED") }
 
 fn unescape(raw: Str) -> Text fails Malformed {
+  claim if grammar.unescaped(raw) is some(meant) { succeeds and result == meant } else { fails }
+
   var text = "", rest = raw
   while rest.cut('\\') is (plain, some(escape)) {
+    invariant match grammar.unescaped(rest) {
+      some(left) => grammar.unescaped(raw) == text.bytes + left
+      none => grammar.unescaped(raw) is none
+    }
+
+    proof plain_text_stays(plain, rest.bytes[plain.size..])
+    prove rest.bytes == plain.bytes + rest.bytes[plain.size..]
     text.add(plain)
     text.add(match escape.get(0) {
       some('r') => "\r"
@@ -163,7 +199,21 @@ fn unescape(raw: Str) -> Text fails Malformed {
     rest = escape[1..]
   }
 
+  proof plain_text_stays(rest, [])
   text + rest
+}
+
+proof fn plain_text_stays(plain: [u8], rest: [u8]) {
+  require not plain.has('\\')
+  claim match grammar.unescaped(rest) {
+    some(left) => grammar.unescaped(plain + rest) == plain + left
+    none => grammar.unescaped(plain + rest) is none
+  }
+
+  if plain.size > 0 {
+    plain_text_stays(plain[1..], rest)
+    prove (plain + rest)[1..] == plain[1..] + rest
+  }
 }
 
 // Returns the size that content-length gives the body, or none if there's no such header.
