@@ -1,6 +1,6 @@
 // STOMP 1.2 frames, and their bytes on the wire. A frame is a head (the command line, the header
 // lines and a blank line), then a body, then a NUL.
-import ./grammar { ends_blank_line, is_head }
+import ./grammar { Header, ends_blank_line, is_head }
 
 pub const max_head_size = 16 << 10
 pub const max_headers = 128
@@ -66,6 +66,9 @@ pub fn decode(input: [u8]) -> Decoded? fails Malformed {
     }
   }
 
+  // Its headers can be written again, as they are when a marker is passed on.
+  claim if succeeds and result is some(decoded) { are_writable(decoded.frame.headers) }
+
   head_size = try measure_head(input)
   head = parse_head(input[..head_size])
   body_size = try (measure_body(input[head_size..], declared_size(head.headers)) catch problem {
@@ -101,6 +104,10 @@ pub proof fn valid_frames_are_read(input: [u8], head: [u8], body: [u8]) {
 pub spec fn says(head: [u8], read: Frame) -> Bool {
   read.command == grammar.command_of(head)
     and every name: Text { read.headers.get(name) == grammar.header_of(head, name) }
+}
+
+pub spec fn are_writable(headers: Headers) -> Bool {
+  every name, value in headers { grammar.is_writable(Header { name, value }) }
 }
 
 type Outcome = waiting | read(Decoded) | refused
@@ -143,6 +150,7 @@ fn measure_head(input: [u8]) -> Int? fails Malformed {
 // Returns a frame with no body.
 fn parse_head(bytes: [u8]) -> Frame fails Malformed {
   claim if grammar.is_valid_head(bytes) { succeeds and says(bytes, result) }
+  claim if succeeds and not bytes.has(0) { are_writable(result.headers) }
 
   text = bytes.utf8() else fail Malformed { problem: :not_utf8 }
   lines = text.lines()
@@ -162,6 +170,9 @@ fn parse_head(bytes: [u8]) -> Frame fails Malformed {
       }
     }
 
+    invariant bytes.has(0) or are_writable(headers)
+
+    prove bytes.has(0) or not line.has(0)
     (raw_name, some(raw_value)) = line.cut(':') else fail Malformed { problem: :bad_header }
     if raw_name.is_empty() { fail Malformed { problem: :bad_header } }
     name = if has_escapes(command) { unescape(raw_name) } else { copy raw_name }
@@ -177,6 +188,9 @@ fn has_escapes(command: Str) -> Bool { command is not ("CONNECT" | "STOMP" | "CO
 
 fn unescape(raw: Str) -> Text fails Malformed {
   claim if grammar.unescaped(raw) is some(meant) { succeeds and result == meant } else { fails }
+  claim if succeeds {
+    (raw.has(0) or not result.has(0)) and (raw.size == 0 or result.size > 0)
+  }
 
   var text = "", rest = raw
   while rest.cut('\\') is (plain, some(escape)) {
@@ -184,6 +198,9 @@ fn unescape(raw: Str) -> Text fails Malformed {
       some(left) => grammar.unescaped(raw) == text.bytes + left
       none => grammar.unescaped(raw) is none
     }
+
+    invariant raw.has(0) or not (text.has(0) or rest.has(0))
+    invariant raw.size == 0 or text.size + rest.size > 0
 
     proof plain_text_stays(plain, rest.bytes[plain.size..])
     prove rest.bytes == plain.bytes + rest.bytes[plain.size..]
@@ -245,6 +262,8 @@ pub fn encode(command: Str, headers: [(Str, Str)]) -> List<u8> {
 }
 
 pub fn put_header(edit out: List<u8>, name: Str, value: Str) {
+  claim out == old out + grammar.lines_of([Header { name, value }])
+
   put_escaped(edit out, name)
   out.push(':')
   put_escaped(edit out, value)
@@ -252,7 +271,11 @@ pub fn put_header(edit out: List<u8>, name: Str, value: Str) {
 }
 
 fn put_escaped(edit out: List<u8>, text: Str) {
-  for byte in text.bytes {
+  claim out == old out + grammar.escaped(text)
+
+  for at, byte in text.bytes {
+    invariant out == old out + grammar.escaped(text.bytes[..at])
+
     match byte {
       '\r' => out.extend("\\r")
       '\n' => out.extend("\\n")

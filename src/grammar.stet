@@ -1,5 +1,6 @@
 // What a valid STOMP 1.2 frame is, and what it says. Only claims use this, and it shares nothing
 // with the code in frame.stet. The limits are those in README.md.
+part proofs/grammar
 
 // Whether the byte at `at` is the line feed of a blank line.
 pub spec fn ends_blank_line(input: [u8], at: Int) -> Bool {
@@ -80,4 +81,39 @@ pub spec fn begins_with_frame(input: [u8], head: [u8], body: [u8]) -> Bool {
         (every digit in digits { '0' <= digit <= '9' }) and parsed_int(digits) == body.size
       none => not body.has(0)
     }
+}
+
+pub spec fn escape_of(byte: u8) -> List<u8> {
+  match byte {
+    '\r' => ['\\', 'r']
+    '\n' => ['\\', 'n']
+    ':' => ['\\', 'c']
+    '\\' => ['\\', '\\']
+    else => [byte]
+  }
+}
+
+pub spec fn escaped(text: [u8]) -> [u8] { text.flat_map(byte => escape_of(byte)) }
+
+pub spec fn line_of(header: Header) -> [u8] { escaped(header.name) + [':'] + escaped(header.value) }
+
+// The header lines that a writer gives these headers.
+pub spec fn lines_of(headers: [Header]) -> [u8] {
+  headers.flat_map(header => line_of(header) + ['\n'])
+}
+
+// Whether a frame can carry this header. NUL has no escape.
+pub spec fn is_writable(header: Header) -> Bool {
+  header.name.size > 0
+    and is_utf8(header.name)
+    and is_utf8(header.value)
+    and not header.name.has(0)
+    and not header.value.has(0)
+}
+
+// The value of the first of `headers` that has this name.
+pub spec fn first_named(headers: [Header], name: [u8]) -> [u8]? {
+  last = try headers.last()
+  if first_named(headers[..headers.size - 1], name) is some(value) { return value }
+  if last.name == name { last.value } else { none }
 }

@@ -1,5 +1,8 @@
 // A marker on its way from a SEND frame to the MESSAGE frames that deliver it.
+part proofs/message
+
 import ./frame { Headers }
+import ./grammar { Header, lines_of }
 import ./protocol { AckId }
 
 // A sender's headers with these names aren't passed on, so that it can't forge the broker's.
@@ -16,12 +19,35 @@ pub type Message { frame_end: Frozen<List<u8>> }
 // A message for the subscription that has this key on its connection.
 pub data Delivery { key: Int, message: Message, attempt: Int = 1 }
 
+// The sender's headers that its subscribers get, in the words of NOTES.md.
+spec fn passed_on(entries: [MapEntry<Text, Text>]) -> [Header] {
+  entries
+    .filter(
+      entry => entry.key is not ("receipt" | "message-id" | "subscription" | "ack" | "redelivered"
+        | "content-length")
+    )
+    .map(entry => Header { name: entry.key, value: entry.value })
+}
+
 pub fn Message.new(id: Str, headers: Headers, body: [u8]) -> Message {
-  claim result.frame_end.value.ends_with("content-length:{body.size}\n\n".bytes + body + [0])
+  claim result.frame_end.value
+    == lines_of([Header { name: "message-id", value: id }] + passed_on(headers.entry_list()))
+      + "content-length:{body.size}\n\n".bytes
+      + body
+      + [0]
 
   var out = List<u8>()
   frame.put_header(edit out, "message-id", id)
+  spec entries = headers.entry_list()
+  spec start = out
+  spec var done = 0
   for name, value in headers {
+    invariant 0 <= done <= entries.size and _rest.entry_list() == entries[done..]
+    invariant out == start + lines_of(passed_on(entries[..done]))
+
+    prove entries[..done + 1] == entries[..done] + [entries[done]]
+    prove passed_on(entries[..done + 1]) == passed_on(entries[..done]) + passed_on([entries[done]])
+    spec done += 1
     if not reserved_headers.has(name) { frame.put_header(edit out, name, value) }
   }
 
@@ -46,9 +72,20 @@ pub fn Delivery.retry(self) -> Delivery? {
   if @attempt < max_attempts { Delivery { ..self, attempt: @attempt + 1 } } else { none }
 }
 
+// The headers that differ from one delivery of a message to another.
+spec fn Delivery.own_headers(self, subscription: Str, ack: AckId?) -> [Header] {
+  [Header { name: "subscription", value: subscription }]
+    + (if ack is some(id) { [Header { name: "ack", value: id.header() }] } else { [] })
+    + (if @attempt > 1 { [Header { name: "redelivered", value: "true" }] } else { [] })
+}
+
 // Adds a MESSAGE frame to `out`.
 pub fn Delivery.put_frame(self, edit out: List<u8>, subscription: Str, ack: AckId?) {
-  claim out.ends_with(@message.frame_end.value)
+  claim out
+    == old out
+      + "MESSAGE\n".bytes
+      + lines_of(@own_headers(subscription, ack))
+      + @message.frame_end.value
 
   out.extend("MESSAGE\n")
   frame.put_header(edit out, "subscription", subscription)
