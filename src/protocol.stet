@@ -64,6 +64,28 @@ fn Refusal.message(self) -> Text {
 }
 
 pub fn parse_request(received: Frame) -> Request fails Refusal {
+  // A subscription has the id, destination and mode that its frame asks for.
+  claim if succeeds and received.command == "SUBSCRIBE" {
+    result is :subscribe(id, destination, mode)
+      and received.headers.get("id") == id
+      and received.headers.get("destination") == destination
+      and (mode is :client) == (received.headers.get("ack") == "client")
+      and (mode is :client_individual) == (received.headers.get("ack") == "client-individual")
+  }
+
+  claim if succeeds and received.command == "SEND" {
+    result is :send(destination) and received.headers.get("destination") == destination
+  }
+
+  // An ACK or a NACK is for the message whose ack header it quotes.
+  claim if succeeds and received.command == "ACK" {
+    result is :ack(id) and received.headers.get("id") == id.header()
+  }
+
+  claim if succeeds and received.command == "NACK" {
+    result is :nack(id) and received.headers.get("id") == id.header()
+  }
+
   request: Request = match received.command {
     "CONNECT" | "STOMP" => if accepts_version(received) {
       :connect
@@ -108,6 +130,12 @@ fn parse_ack_id(header: Str) -> AckId? {
   (key, number) = header.cut('-')
   ack = AckId { key: try key.to_int(), number: try (try number).to_int() }
   if ack.header() == header { ack } else { none }
+}
+
+// Each ack id that the broker gives is read back as itself, so no two are written alike.
+pub proof fn ack_ids_read_back(ack: AckId) {
+  require ack.key >= 1, ack.number >= 1
+  claim parse_ack_id(ack.header()) == ack
 }
 
 // A client that sends no accept-version speaks only STOMP 1.0.
