@@ -66,6 +66,10 @@ pub fn decode(input: [u8]) -> Decoded? fails Malformed {
     }
   }
 
+  // It never waits on more input than the largest frame, so a client can't have it kept without
+  // end.
+  claim if succeeds and result is none { input.size <= (16 << 10) + (1 << 20) }
+
   // Its headers can be written again, as they are when a marker is passed on.
   claim if succeeds and result is some(decoded) { are_writable(decoded.frame.headers) }
 

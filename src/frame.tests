@@ -64,6 +64,14 @@ test "a frame that's written reads back the same, and only once it's whole" (
   body: List<u8>,
   following: List<u8>,
 ) {
+  expect_round_trip(name, value, body, following)
+}
+
+test "escapes count toward the size of a head" {
+  expect_round_trip("a", ":".repeat(each(8_176, 8_177)), "b", "")
+}
+
+fn expect_round_trip(name: Str, value: Str, body: [u8], following: [u8]) {
   // The decoder refuses a head with a NUL, so the broker never has one to write.
   header = ("x-{name.replace("\0", ":")}", value.replace("\0", "\\"))
   var wire = concat(["MESSAGE\n"])

@@ -158,6 +158,20 @@ test "a client has ten seconds to connect, and may then be silent between frames
   })
 }
 
+test "the ten seconds to connect count from the start, whatever is sent meanwhile" {
+  with_broker(() => {
+    expect send("a", "\n") == ""
+    wait(7s)
+    expect send("a", connect_frame[..5]) == ""
+    if each(true, false) {
+      expect send("a", connect_frame[5..]) == connected_frame
+    } else {
+      wait(1s)
+      expect_last_reply("a", "", error("timed out waiting for a frame"))
+    }
+  })
+}
+
 test "a shutdown tells an idle client, and doesn't wait for it" {
   with_broker(() => {
     connect("a")
@@ -277,6 +291,53 @@ test "when roasters send at once, all subscribers get every marker in the same o
     for i in 0..3 {
       expect seen.filter(each => each.starts_with("s={i}")) == ["s={i}a", "s={i}b"]
     }
+  })
+}
+
+test "a subscription that begins and ends while a roaster sends gets an unbroken run of markers" {
+  with_broker(() => {
+    for client in ["roaster", "display", "logger"] { connect(client) }
+    subscribe("logger", "s", "/a")
+    markers = List.filled_by(8, number => marker("/a", "{number}"))
+    visit = "SUBSCRIBE\nid:s\ndestination:/a\nreceipt:r\n\n\0"
+      + marker("/a", "in")
+      + marker("/b", "aside").repeat(2)
+      + marker("/a", "out")
+      + "UNSUBSCRIBE\nid:s\nreceipt:r\n\n\0"
+    replies = simulate(only: [], () => {
+      tasks.map([("roaster", markers.join("")), ("display", visit)], ((client, bytes)) => {
+        summary(exchange(client, bytes))
+      })
+    })
+
+    [first, .., last] = replies[1] else panic("a receipt is missing")
+    expect first == "RECEIPT" and last == "RECEIPT" and heard("display").is_empty()
+    seen = replies[1][1..replies[1].size - 1]
+    all = heard("logger")
+    expect all.size == 10 and seen.has("s=in") and seen.has("s=out")
+    expect all.join(" ").contains(seen.join(" "))
+  })
+}
+
+test "when a client's frames need more than one write of receipts, it gets them all in order" {
+  with_broker(() => {
+    connect("a")
+
+    // A colon is escaped in the receipt, which makes that twice the size of its frame.
+    ids = List.filled_by(10, number => "{number}{":".repeat(5000)}")
+    frames = ids.map(id => "SEND\ndestination:/a\nreceipt:{id}\n\n\0")
+    expect exchange("a", frames.join("")).map(each => each.headers["receipt-id"]) == ids
+  })
+}
+
+test "a marker whose head is at the limits is passed on, though its MESSAGE has more" {
+  with_broker(() => {
+    connect("a")
+    subscribe("a", "s", "/a")
+    lines = "destination:/a\n" + List.filled_by(126, number => "h{number}:\n").join("")
+    headers = lines + "last:{"x".repeat(16_384 - lines.size - 12)}\n"
+    expect "SEND\n{headers}\n".size == 16_384
+    expect send("a", "SEND\n{headers}\ncrack\0").ends_with("{headers}content-length:5\n\ncrack\0")
   })
 }
 
