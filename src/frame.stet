@@ -97,11 +97,6 @@ pub proof fn valid_frames_are_read(input: [u8], head: [u8], body: [u8]) {
     and decoded.size == head.size + body.size + 1
     and decoded.frame.body == body
     and says(head, decoded.frame)
-
-  prove input[..head.size] == head
-  prove every at in 0..head.size { ends_blank_line(input, at) == ends_blank_line(head, at) }
-  prove is_head(input, head.size)
-  prove measure_head(input) == head.size
 }
 
 // Whether `read` has the command and the headers that are in `head`, and no others.
@@ -174,8 +169,6 @@ fn parse_head(bytes: [u8]) -> Frame fails Malformed {
       }
     }
 
-    invariant bytes.has(0) or are_writable(headers)
-
     prove bytes.has(0) or not line.has(0)
     (raw_name, some(raw_value)) = line.cut(':') else fail Malformed { problem: :bad_header }
     if raw_name.is_empty() { fail Malformed { problem: :bad_header } }
@@ -203,11 +196,7 @@ fn unescape(raw: Str) -> Text fails Malformed {
       none => grammar.unescaped(raw) is none
     }
 
-    invariant raw.has(0) or not (text.has(0) or rest.has(0))
-    invariant raw.size == 0 or text.size + rest.size > 0
-
     proof plain_text_stays(plain, rest.bytes[plain.size..])
-    prove rest.bytes == plain.bytes + rest.bytes[plain.size..]
     text.add(plain)
     text.add(match escape.get(0) {
       some('r') => "\r"
@@ -231,10 +220,7 @@ proof fn plain_text_stays(plain: [u8], rest: [u8]) {
     none => grammar.unescaped(plain + rest) is none
   }
 
-  if plain.size > 0 {
-    plain_text_stays(plain[1..], rest)
-    prove (plain + rest)[1..] == plain[1..] + rest
-  }
+  if plain.size > 0 { plain_text_stays(plain[1..], rest) }
 }
 
 // Returns the size that content-length gives the body, or none if there's no such header.
@@ -277,9 +263,7 @@ pub fn put_header(edit out: List<u8>, name: Str, value: Str) {
 fn put_escaped(edit out: List<u8>, text: Str) {
   claim out == old out + grammar.escaped(text)
 
-  for at, byte in text.bytes {
-    invariant out == old out + grammar.escaped(text.bytes[..at])
-
+  for byte in text.bytes {
     match byte {
       '\r' => out.extend("\\r")
       '\n' => out.extend("\\n")

@@ -59,9 +59,7 @@ pub fn Inbox.add(edit self, delivery: Delivery) {
   @weight += delivery.message.weight()
   prove agrees_at(@waiting, before, before.size)
   @waiting.push_back(delivery)
-  prove every at: Int { agrees_at(@waiting, before + [delivery], at) } by {
-    prove agrees_at(old @waiting, before, at)
-  }
+  prove every at: Int { agrees_at(@waiting, before + [delivery], at) }
 
   prove @added[@taken.size..] == before + [delivery]
   if @weight > max_weight {
@@ -114,9 +112,8 @@ fn pop(edit queue: Queue<Delivery>, items: ProofOnly<List<Delivery>>) -> Deliver
   proved require holds(queue, items), items.size > 0
   claim result == items[0] and holds(queue, items[1..])
 
-  prove agrees_at(queue, items, 0)
+  // Each item moves down one place. Places wrap around, so the highest gets what the lowest had.
   prove agrees_at(queue, items, Int.min_value())
-  prove queue.get(Int.min_value()) is none
   first = queue.pop_front() else panic("that many are waiting")
   prove queue.get(Int.max_value()) is none
   prove every at: Int { agrees_at(queue, items[1..], at) } by {

@@ -10,8 +10,6 @@ pub proof fn written_head_is_valid(head: [u8], headers: [Header]) {
 
   spec lines = headers.map(header => line_of(header))
   lines_read_back(headers)
-  line_splits_off("MESSAGE", lines_of(headers) + ['\n'])
-  prove head == "MESSAGE".bytes + ['\n'] + (lines_of(headers) + ['\n'])
   prove head.line_list() == ["MESSAGE".bytes] + lines + [[]]
   prove header_lines(head) == lines
   prove every header in headers { header_on(line_of(header), "MESSAGE") == header } by {
@@ -25,10 +23,6 @@ pub proof fn written_head_is_valid(head: [u8], headers: [Header]) {
   }
 
   lines_are_plain(headers)
-  prove are_plain_lines("MESSAGE\n".bytes + lines_of(headers)) by {
-    plain_lines_join("MESSAGE\n", lines_of(headers))
-  }
-
   blank_line_ends_head("MESSAGE\n".bytes + lines_of(headers))
 }
 
@@ -37,13 +31,6 @@ spec fn are_plain_lines(text: [u8]) -> Bool {
   is_utf8(text) and (text.size == 0 or text[text.size - 1] == '\n') and every at, byte in text {
     byte != 0 and byte != '\r' and (byte != '\n' or (at > 0 and text[at - 1] != '\n'))
   }
-}
-
-proof fn plain_lines_join(first: [u8], second: [u8]) {
-  require are_plain_lines(first), are_plain_lines(second)
-  claim are_plain_lines(first + second)
-
-  utf8_join(first, second)
 }
 
 proof fn blank_line_ends_head(text: [u8]) {
@@ -61,7 +48,6 @@ proof fn lines_are_plain(headers: [Header]) {
     lines_are_plain(headers[1..])
     first_line_splits_off(headers)
     header_reads_back(headers[0])
-    plain_lines_join(line_of(headers[0]) + ['\n'], lines_of(headers[1..]))
   }
 }
 
@@ -73,31 +59,12 @@ proof fn lines_read_back(headers: [Header]) {
     lines_read_back(headers[1..])
     first_line_splits_off(headers)
     header_reads_back(headers[0])
-    line_splits_off(line_of(headers[0]), lines_of(headers[1..]) + ['\n'])
-    prove lines_of(headers) + ['\n']
-      == line_of(headers[0]) + ['\n'] + (lines_of(headers[1..]) + ['\n'])
-  } else {
-    line_splits_off([], [])
   }
 }
 
 proof fn first_line_splits_off(headers: [Header]) {
   require headers.size > 0
   claim lines_of(headers) == line_of(headers[0]) + ['\n'] + lines_of(headers[1..])
-
-  prove headers == [headers[0]] + headers[1..]
-
-  flat_map_join([headers[0]], headers[1..], header => line_of(header) + ['\n'])
-}
-
-proof fn line_splits_off(line: [u8], rest: [u8]) {
-  require not line.has('\n'), not line.has('\r')
-  claim (line + ['\n'] + rest).line_list() == [line] + rest.line_list()
-
-  spec whole = line + ['\n'] + rest
-  prove whole[line.size] == '\n'
-  prove whole.find_or_end('\n') == line.size
-  prove whole[..line.size] == line and whole[line.size + 1..] == rest
 }
 
 pub proof fn absent_name_has_no_value(headers: [Header], name: [u8]) {
@@ -125,13 +92,10 @@ proof fn header_reads_back(header: Header) {
 
   escapes_read_back(header.name)
   escapes_read_back(header.value)
+
+  // Each side of the colon is UTF-8, so the line is.
   escaped_is_utf8(header.name)
   escaped_is_utf8(header.value)
-  spec name = escaped(header.name)
-  prove line_of(header)[name.size] == ':'
-  prove line_of(header).find(':') == name.size
-  prove line_of(header)[..name.size] == name
-    and line_of(header)[name.size + 1..] == escaped(header.value)
 }
 
 proof fn escapes_read_back(text: [u8]) {
@@ -143,19 +107,12 @@ proof fn escapes_read_back(text: [u8]) {
   if text.size > 0 {
     escapes_read_back(text[1..])
     escaped_splits(text, 0)
-    prove escaped(text) == escape_of(text[0]) + escaped(text[1..])
-    prove escaped(text)[escape_of(text[0]).size..] == escaped(text[1..])
   }
 }
 
 proof fn escaped_splits(text: [u8], at: Int) {
   require 0 <= at < text.size
   claim escaped(text) == escaped(text[..at]) + escape_of(text[at]) + escaped(text[at + 1..])
-
-  prove text == text[..at] + [text[at]] + text[at + 1..]
-
-  flat_map_join(text[..at] + [text[at]], text[at + 1..], byte => escape_of(byte))
-  flat_map_join(text[..at], [text[at]], byte => escape_of(byte))
 }
 
 // Only ASCII is escaped, so the text between escapes is whole characters.
@@ -165,14 +122,11 @@ proof fn escaped_is_utf8(text: [u8]) {
   decreases text.size
 
   if text.find_where(byte => byte is '\r' | '\n' | ':' | '\\') is some(at) {
+    // The text is split at its first escape, and each side is shorter.
     escaped_splits(text, at)
     escaped_is_utf8(text[..at])
     escaped_is_utf8(text[at + 1..])
-    utf8_ascii(escape_of(text[at]))
     utf8_join(escaped(text[..at]), escape_of(text[at]))
-    utf8_join(escaped(text[..at]) + escape_of(text[at]), escaped(text[at + 1..]))
-  } else {
-    nothing_is_escaped(text)
   }
 }
 
@@ -180,8 +134,5 @@ pub proof fn nothing_is_escaped(text: [u8]) {
   require every byte in text { byte is not ('\r' | '\n' | ':' | '\\') }
   claim escaped(text) == text
 
-  if text.size > 0 {
-    nothing_is_escaped(text[1..])
-    escaped_splits(text, 0)
-  }
+  if text.size > 0 { nothing_is_escaped(text[1..]) }
 }

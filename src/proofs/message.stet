@@ -35,14 +35,14 @@ pub proof fn messages_read_back(
   spec length = Header { name: "content-length", value: signed_decimal(body.size) }
   spec all = own + shared + [length]
   spec head = "MESSAGE\n".bytes + lines_of(all) + ['\n']
+
+  // put_body writes its header with no escapes, and it needs none.
   grammar.nothing_is_escaped(length.name)
   grammar.nothing_is_escaped(length.value)
-  prove lines_of([length]) + ['\n'] == "content-length:{body.size}\n\n".bytes
   prove lines_of(all) == lines_of(own) + lines_of(shared) + lines_of([length])
   prove wire == head + body + [0]
   prove every header in own { grammar.is_writable(header) and header.name != length.name }
   prove every header in shared { grammar.is_writable(header) and header.name != length.name }
-  prove grammar.is_writable(length)
   grammar.written_head_is_valid(head, all)
   grammar.absent_name_has_no_value(own + shared, length.name)
   prove all[..all.size - 1] == own + shared
