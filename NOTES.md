@@ -29,9 +29,12 @@
 - A SEND's receipt means that the marker is queued for its subscribers, and not that they've read it.
 - A SEND's headers are passed on, apart from `receipt` and those that the broker sets: `message-id`,
   `subscription`, `ack`, `redelivered` and `content-length`. Of repeated headers, only the first is.
+- The broker adds its own headers, so a MESSAGE may pass the 16 KiB and 128 headers that a client's
+  frame is held to.
 - A `message-id` is a random UUID, so it isn't used again after a restart.
 - A frame with a `transaction` header is refused, so that it doesn't take effect uncommitted.
 - A colon in a header's value is accepted without its escape.
 - A client that has connected may stay silent between frames for as long as it likes.
-- On SIGTERM, clients get an ERROR that says so, and the broker exits within 4 s. Markers that are
-  still undelivered or unacknowledged then are lost.
+- On SIGTERM, clients get an ERROR that says so, and the broker exits within 4 s. A client that has
+  stopped reading is cut off without the ERROR. Markers that are still undelivered or unacknowledged
+  then are lost.

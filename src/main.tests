@@ -512,11 +512,18 @@ test "a client that reads nothing for 60 s is cut off, with no ERROR" {
 test "a shutdown takes at most 4 s while a reader is stuck, and the others are still told" {
   with_broker(() => {
     get_stuck("display")
+    connect("partway")
+    expect send("partway", "SEND\ndest") == ""
     since = checkpoint()
     send_sigterm()
     expect since.exit_codes() == [0]
     expect checkpoint().at - since.at <= 4000
-    expect receive("roaster") == error("the broker is shutting down")
+    for client in ["roaster", "partway"] {
+      expect receive(client) == error("the broker is shutting down")
+    }
+
+    response = write_bytes("display", "", 1s)
+    expect response.is_closed() and not response.bytes().contains("ERROR")
   })
 }
 
