@@ -2,7 +2,7 @@
 // race can be repeated.
 import net
 import tasks
-import server/scenarios { checkpoint, close, send_sigterm, wait, write_bytes }
+import server/scenarios { checkpoint, close, send_sigterm, start, wait, write_bytes }
 import ./frame { Frame }
 import ./model { Client, Id, Mode, Model, Topic }
 
@@ -413,6 +413,22 @@ test "an old ACK settles nothing on a new subscription with the same id" {
     subscribe("a", "s", "/a", "client")
     later = exchange("a", marker("/a", "2"))[0]
     expect summary(exchange("a", answer("ACK", earlier) + answer("NACK", later))) == ["s=2"]
+  })
+}
+
+test "an ACK from before a reconnection or a restart settles nothing on the new connection" {
+  with_broker(() => {
+    connect("logger")
+    subscribe("logger", "s", "/a", "client")
+    earlier = exchange("logger", marker("/a", "1") + marker("/a", "2"))[1]
+    close("logger")
+    if each(false, true) { start([]) }
+
+    connect("logger")
+    subscribe("logger", "s", "/a", "client")
+    expect summary(exchange("logger", marker("/a", "3") + marker("/a", "4"))) == ["s=3", "s=4"]
+    refused = error("no message was sent with that ack id")
+    expect_last_reply("logger", answer("ACK", earlier), refused)
   })
 }
 
