@@ -584,7 +584,8 @@ type Action =
   | nack(u8)
   | leave(Exit)
 
-type Exit = disconnect | drop | refused_send
+// `stray_ack` chooses among the messages that any other connection was given, open or closed.
+type Exit = disconnect | drop | refused_send | stray_ack(u8)
 type Steps = List<(Client, Action)> where it.size <= 40
 
 // Takes each step in the model and in the broker. One client's steps in a row go in one write, so
@@ -595,6 +596,7 @@ type Trial {
   unsent: List<Text> = [],
   checked: Size = 0,  // how many of the model's messages have been compared
   acks: Map<Int, Text> = Map(),  // by place in the model, for connections that are still open
+  past_acks: List<Text> = [],  // for connections that have closed
   message_ids: Map<Int, Text> = Map(),  // by marker
 }
 
@@ -644,9 +646,17 @@ fn Trial.reconnect(edit self, exit: Exit) {
     expect_last_reply(@writer.name, refused, error("transactions aren't supported"))
   }
 
+  own = @acks.keys().filter(at => @model.given[at].to.client == @writer).map(at => @acks[at])
+  @acks.retain((at, _) => @model.given[at].to.client != @writer)
+  strays = @past_acks + @acks.values()
+  if exit is :stray_ack(choice) and not strays.is_empty() {
+    stray = "ACK\nid:{strays[Int(choice) % strays.size]}\n\n\0"
+    expect_last_reply(@writer.name, stray, error("no message was sent with that ack id"))
+  }
+
   close(@writer.name)
   for id in Id.all { @model.unsubscribe(@writer, id) }
-  @acks.retain((at, _) => @model.given[at].to.client != @writer)
+  @past_acks.extend(own)
   connect(@writer.name)
 }
 
@@ -676,7 +686,11 @@ fn Trial.compare_headers(edit self, headers: frame.Headers, at: Int) {
   expect headers["destination"] == "/{given.to.topic.name}"
   expect headers.has("redelivered") == (given.attempt > 1)
   expect headers.has("ack") == (given.to.mode != :auto)
-  if headers.get("ack") is some(ack) { @acks[at] = ack }
+  if headers.get("ack") is some(ack) {
+    // An ack id names one message among all that the broker has sent, on any connection.
+    expect not @past_acks.has(ack) and not @acks.values().has(ack)
+    @acks[at] = ack
+  }
 
   id = headers["message-id"]
   @message_ids[given.marker] = @message_ids.get(given.marker) else id
