@@ -20,9 +20,10 @@
 6. A receipt means that the frame took effect. A frame that's refused has no effect.
 
 ## Other rules
-- An `ack` id means something only on the connection that was given it.
-- An ACK or NACK is ignored if its message is already settled or its subscription has ended. One for
-  any other id that the connection wasn't given is an error.
+- An `ack` id means something only on the connection that was given it. On any other, even the same
+  client's after a reconnection or a restart, quoting it is an error.
+- An ACK or NACK is ignored if its message is already settled, or if its subscription was on this
+  connection and has ended. One for any other id that the connection wasn't given is an error.
 - A redelivery counts as the newest message of its subscription, so acknowledging a message that came
   before it doesn't settle it.
 - Markers that were sent before an UNSUBSCRIBE or a DISCONNECT arrive before its receipt.

@@ -377,11 +377,13 @@ test "an ACK for a message that this connection wasn't sent is refused" {
   with_broker(() => {
     for client in ["a", "b"] { connect(client) }
     subscribe("a", "s", "/a", "client")
-    expect exchange("a", marker("/a", "1"))[0].headers["ack"] == "1-1"
+    given = exchange("a", marker("/a", "1"))[0].headers["ack"]
+    key = given.trim_suffix("-1").to_int() else panic("an ack id is a key and a number")
 
     refused = error("no message was sent with that ack id")
-    expect_last_reply("b", "ACK\nid:1-1\n\n\0", refused)
-    expect_last_reply("a", "ACK\nid:{each("1-2", "1-0", "2-1", "+1-01", "1")}\n\n\0", refused)
+    expect_last_reply("b", "ACK\nid:{given}\n\n\0", refused)
+    near = each("{key}-2", "{key}-0", "{key + 1}-1", "{key - 1}-1", "+{key}-01", "{key}")
+    expect_last_reply("a", "ACK\nid:{near}\n\n\0", refused)
   })
 }
 

@@ -1,7 +1,7 @@
 // One connection's subscriptions, and the messages that it has yet to acknowledge.
 //
 // A client names a subscription by an id, which it may use again after UNSUBSCRIBE. The broker goes
-// by a key, which is never used again on that connection.
+// by a key, which is never used again on that connection. Keys count up from just above `key_base`.
 import ./message { Delivery }
 import ./protocol { AckId, AckMode, Refusal }
 
@@ -15,13 +15,15 @@ type Subscription { id: Text, mode: AckMode, last_number: Int = 0, settled_throu
 
 pub type Subscriptions {
   by_key: Map<Int, Subscription> = Map(),
-  last_key: Int = 0,
+  key_base: Int,
+  last_key: Int,
   pending: Map<AckId, Delivery> = Map(),
   pending_weight: Int = 0,
 }
-  claim @last_key >= 0
+  claim 0 <= @key_base <= @last_key
+  claim every method { @key_base == old @key_base }
   claim every key, subscription in @by_key {
-    1 <= key <= @last_key and 0 <= subscription.settled_through <= subscription.last_number
+    @key_base < key <= @last_key and 0 <= subscription.settled_through <= subscription.last_number
   }
   claim every ack, _ in @pending {
     @by_key.get(ack.key) is some(owner) and owner.settled_through < ack.number <= owner.last_number
@@ -40,7 +42,9 @@ pub type Subscriptions {
   claim @pending_weight == @pending.values().sum(delivery => delivery.message.weight())
   claim 0 <= @pending_weight <= 64 << 20
 
-pub fn Subscriptions.new() -> Subscriptions { Subscriptions {} }
+pub fn Subscriptions.new(key_base: Size) -> Subscriptions {
+  Subscriptions { key_base, last_key: key_base }
+}
 
 pub fn Subscriptions.key_of(self, id: Str) -> Int? {
   claim if result is some(key) { @by_key.get(key) is some(found) and found.id == id }
@@ -161,6 +165,7 @@ spec fn Subscriptions.covered_below(self, ack: AckId, end: Int) -> [Delivery] {
 // there are none, since a client's workers may acknowledge out of order, or after UNSUBSCRIBE.
 pub fn Subscriptions.settle(edit self, ack: AckId) -> List<Delivery> fails Refusal {
   claim if (old @pending).has(ack) { succeeds }
+  claim if not @key_base < ack.key <= @last_key { fails }
   claim if fails { identical(self, old self) }
   claim if succeeds {
     every other: AckId {
@@ -183,7 +188,7 @@ pub fn Subscriptions.settle(edit self, ack: AckId) -> List<Delivery> fails Refus
 
   claim @last_key == old @last_key and every key: Int { @keeps(old self, key) }
 
-  if not 1 <= ack.key <= @last_key { fail Refusal.unknown_ack }
+  if not @key_base < ack.key <= @last_key { fail Refusal.unknown_ack }
   edit subscription = @by_key.get(ack.key) else return []
   if not 1 <= ack.number <= subscription.last_number { fail Refusal.unknown_ack }
 

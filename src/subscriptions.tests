@@ -7,7 +7,7 @@ type Step = subscribe(Name, AckMode) | unsubscribe(Name) | deliver(Name) | ackno
 data Sent { ack: AckId, name: Name, mode: AckMode, delivery: Delivery, is_pending: Bool = true }
 
 test "acknowledgments agree with a plain list of what was sent" (steps: List<Step>) {
-  var real = Subscriptions(), modes = Map<Name, AckMode>(), sent = List<Sent>()
+  var real = Subscriptions(key_base: 70), modes = Map<Name, AckMode>(), sent = List<Sent>()
   opening: List<Step> = [:subscribe(:a, :client), :subscribe(:b, :client_individual)]
   for time, step in opening + steps {
     match step {
@@ -58,7 +58,7 @@ test "acknowledgments agree with a plain list of what was sent" (steps: List<Ste
 
 test "64 MiB may be pending, and an acknowledgment makes room" {
   message = Message("m", Map(), List.filled((1 << 20) - 38 - 256, u8(0)))
-  var real = Subscriptions()
+  var real = Subscriptions(key_base: 70)
   key = real.add("s", :client)
   for _ in 0..64 { _ = real.track(Delivery { key, message }) }
   small = Delivery { key, message: Message("n", Map(), "") }

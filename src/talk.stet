@@ -31,13 +31,17 @@ type Phase = awaiting_connect | connected | closing
 type Session {
   member: Member,
   phase: Phase = :awaiting_connect,
-  subscriptions: Subscriptions = Subscriptions(),
+  subscriptions: Subscriptions,
   output: List<u8> = [],
 }
 
 pub fn handle_connection(edit connection: Connection) {
   connect_deadline = Clock.monotonic() + connect_timeout
-  var session = Session { member: hub.join() }
+
+  // An ack id has its subscription's key in it. Each connection's keys begin at random, so that an
+  // id from another connection, even one from before a restart, names none of this one's messages.
+  subscriptions = Subscriptions(key_base: Random.below(1 << 56))
+  var session = Session { member: hub.join(), subscriptions }
   while session.phase is not :closing {
     // A client that has connected may only listen. TCP keepalive drops a dead one.
     timeout = if session.phase is :connected {
