@@ -363,6 +363,22 @@ test "a client that stops reading holds nobody up, and gets an ERROR in place of
   })
 }
 
+test "a slow reader has no more than 32 MiB kept for it, besides what's being written" {
+  with_broker(() => {
+    for client in ["roaster", "slow"] { connect(client) }
+    for id in 0..100 { subscribe("slow", "{id}", "/a") }
+
+    // A marker counts once for each subscription, so these leave the client 36 MB behind.
+    for _ in 0..3 {
+      expect send("roaster", marker("/a", "x".repeat(100_000))) == ""
+    }
+
+    expect send("roaster", marker("/a", "x".repeat(60_000))) == ""
+    last = frames_in(write_bytes("slow", "", 10s).bytes()).last()?.headers.get("message")
+    expect last == "too many messages are waiting to be read"
+  })
+}
+
 test "an ACK may be repeated, or follow UNSUBSCRIBE" {
   with_broker(() => {
     connect("a")
