@@ -92,6 +92,9 @@ pub fn Inbox.take_oldest(edit self, limit: Size) -> List<Delivery> fails Refusal
   claim if succeeds { @taken == old @taken + result } else { @taken == old @taken }
   claim if succeeds { result.size == min(limit, @added.size - (old @taken).size) }
 
+  // What's taken no longer counts toward the 32 MiB, so it's under 64 KiB and one more message.
+  claim if succeeds and result.size > 0 { weight_of(result[..result.size - 1]) < 64 << 10 }
+
   spec before = @backlog()
   count = min(limit, @count())
   var oldest = List<Delivery>()
