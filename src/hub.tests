@@ -69,7 +69,9 @@ test "the hub agrees with plain lists" (steps: List<Step>) with Hub = new() {
   }
 
   for at, member in members {
-    expect member.take_waiting(member.waiting_count()) == owed[at]
+    var rest = List<Delivery>()
+    while member.has_news() { rest.append(member.take_waiting(member.waiting_count())) }
+    expect rest == owed[at]
   }
 
   members.clear()

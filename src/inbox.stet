@@ -3,8 +3,9 @@ import shared_state { Queue, Visitor }
 import ./message { Delivery }
 import ./protocol { Refusal }
 
-// The claims spell this limit out as README.md gives it, so that a slip here can't pass.
+// The claims spell these limits out as README.md gives them, so that a slip here can't pass.
 const max_weight = 32 << 20
+const batch_weight = 64 << 10
 
 // An inbox that has overflowed stays empty for good, so that its client never gets a later message
 // after one that it missed.
@@ -85,29 +86,35 @@ pub fn Inbox.count(self) -> Size fails Refusal {
   @waiting.size()
 }
 
-// Removes the oldest messages, up to `limit` of them.
+// Removes the oldest messages, until it has `limit` of them or they fill a batch.
 pub fn Inbox.take_oldest(edit self, limit: Size) -> List<Delivery> fails Refusal {
   claim fails == old @has_overflowed
   claim @added == old @added and @has_overflowed == old @has_overflowed
   claim if succeeds { @taken == old @taken + result } else { @taken == old @taken }
-  claim if succeeds { result.size == min(limit, @added.size - (old @taken).size) }
+  claim if succeeds {
+    wanted = min(limit, @added.size - (old @taken).size)
+    result.size == wanted or (result.size < wanted and weight_of(result) >= 64 << 10)
+  }
 
   // What's taken no longer counts toward the 32 MiB, so it's under 64 KiB and one more message.
   claim if succeeds and result.size > 0 { weight_of(result[..result.size - 1]) < 64 << 10 }
 
   spec before = @backlog()
   count = min(limit, @count())
-  var oldest = List<Delivery>()
-  oldest.reserve(count)
-  for at in 0..count {
-    invariant oldest == before[..at] and holds(@waiting, before[at..])
+  var oldest = List<Delivery>(), weight = 0
+  while oldest.size < count and weight < batch_weight {
+    invariant oldest.size <= count and oldest == before[..oldest.size]
+    invariant holds(@waiting, before[oldest.size..]) and weight == weight_of(oldest)
+    invariant oldest.size == 0 or weight_of(oldest[..oldest.size - 1]) < batch_weight
 
-    oldest.push(pop(edit @waiting, proof_only(before[at..])))
+    delivery = pop(edit @waiting, proof_only(before[oldest.size..]))
+    weight += delivery.message.weight()
+    oldest.push(delivery)
   }
 
-  @weight -= oldest.sum(delivery => delivery.message.weight())
+  @weight -= weight
   @taken = proof_only(@taken + oldest)
-  prove @backlog() == before[count..]
+  prove @backlog() == before[oldest.size..]
   oldest
 }
 

@@ -13,7 +13,6 @@ import ./subscriptions { Subscriptions }
 
 const connect_timeout = 10s
 const write_size = 64 << 10  // Frames are gathered into writes of about this size.
-const batch_size = 64        // the most messages that are taken from the hub at once
 
 // The input that's kept while a write waits. A client may well send more before it reads again, and
 // if the broker didn't read either, each would wait for the other.
@@ -143,7 +142,7 @@ fn Session.reject(edit self, edit connection: Connection, id: AckId) {
 fn Session.deliver_waiting(edit self, edit connection: Connection) {
   var left = @member.waiting_count()
   while left > 0 {
-    batch = @member.take_waiting(min(left, batch_size))
+    batch = @member.take_waiting(left)
     left -= batch.size
     for delivery in batch { @deliver(edit connection, delivery) }
   }
