@@ -135,6 +135,21 @@ def many_roasters_at_once():
     logger.call("DISCONNECT", {})
 
 
+def backlog_slows_no_frame():
+    """A frame costs little, however many messages its connection has left unacknowledged."""
+    client, roaster = subscriber("/backlog", ack="client"), Client()
+    for _ in range(18):
+        roaster.socket.sendall(marker("/backlog", b"") * 10_000)
+        for _ in range(10_000):
+            client.read()
+
+    visit = encode("SUBSCRIBE", {"id": "x", "destination": "/b"}) + encode("UNSUBSCRIBE", {"id": "x"})
+    start = time.monotonic()
+    client.socket.sendall(visit * 1000)
+    client.call("SEND", {"destination": "/nowhere"})
+    assert (took := time.monotonic() - start) < 2, took
+
+
 def sender_that_closes_at_once():
     logger, roaster = subscriber("/brief"), Client()
     roaster.socket.sendall(marker("/brief", b"drop") * 20_000)
@@ -180,6 +195,7 @@ if __name__ == "__main__":
         never_acknowledging()
         writer_that_reads_late()
         many_roasters_at_once()
+        backlog_slows_no_frame()
         sender_that_closes_at_once()
     with broker(STET_MEMORY="128M"):
         memory_runs_short()
