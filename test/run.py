@@ -135,19 +135,30 @@ def many_roasters_at_once():
     logger.call("DISCONNECT", {})
 
 
-def backlog_slows_no_frame():
-    """A frame costs little, however many messages its connection has left unacknowledged."""
-    client, roaster = subscriber("/backlog", ack="client"), Client()
+def backlog_slows_no_frame(mode):
+    """No kind of frame costs much, however many messages its connection has left unacknowledged."""
+    client, roaster, acks = subscriber(f"/{mode}", ack=mode), Client(), []
     for _ in range(18):
-        roaster.socket.sendall(marker("/backlog", b"") * 10_000)
-        for _ in range(10_000):
-            client.read()
+        roaster.socket.sendall(marker(f"/{mode}", b"") * 10_000)
+        acks += [client.read()[1]["ack"] for _ in range(10_000)]
 
-    visit = encode("SUBSCRIBE", {"id": "x", "destination": "/b"}) + encode("UNSUBSCRIBE", {"id": "x"})
-    start = time.monotonic()
-    client.socket.sendall(visit * 1000)
-    client.call("SEND", {"destination": "/nowhere"})
-    assert (took := time.monotonic() - start) < 2, took
+    begin = encode("SUBSCRIBE", {"id": "x", "destination": "/visit", "ack": mode})
+    end = encode("UNSUBSCRIBE", {"id": "x"})
+    for kind, wire in {
+        "empty subscriptions": (begin + end) * 1000,
+        "subscriptions with a message": (begin + marker("/visit", b"") + end) * 1000,
+        "ACKs": b"".join(encode("ACK", {"id": ack}) for ack in acks[:1000]),
+        "NACKs": b"".join(encode("NACK", {"id": ack}) for ack in acks[1000:2000]),
+        "repeated ACKs": encode("ACK", {"id": acks[-1]}) * 1000,
+        "repeated NACKs": encode("NACK", {"id": acks[-1]}) * 1000,
+    }.items():
+        start = time.monotonic()
+        client.socket.sendall(wire + encode("SEND", {"destination": "/nowhere", "receipt": "r"}))
+        while (reply := client.read())[0] == "MESSAGE":
+            pass
+        assert reply[0] == "RECEIPT", reply
+        assert (took := time.monotonic() - start) < 2, f"1,000 {kind} took {took:.1f} s"
+    client.call("DISCONNECT", {})
 
 
 def sender_that_closes_at_once():
@@ -195,7 +206,8 @@ if __name__ == "__main__":
         never_acknowledging()
         writer_that_reads_late()
         many_roasters_at_once()
-        backlog_slows_no_frame()
+        backlog_slows_no_frame("client")
+        backlog_slows_no_frame("client-individual")
         sender_that_closes_at_once()
     with broker(STET_MEMORY="128M"):
         memory_runs_short()
