@@ -97,9 +97,29 @@ pub fn Subscriptions.remove(edit self, key: Int) {
   claim not @by_key.has(key) and @last_key == old @last_key
   claim every other: Int { other == key or @keeps(old self, other) }
 
-  @by_key.swap_remove(key)
-  @pending.retain((ack, _) => ack.key != key)
-  @pending_weight = @pending.values().sum(delivery => delivery.message.weight())
+  ended = @by_key.swap_remove(key) else return
+
+  // It goes through the numbers that this subscription gave, or all that's pending if that's less.
+  // So a new subscription is quick to end beside a large backlog, and so is one that ran for
+  // months.
+  if ended.last_number - ended.settled_through > @pending.size {
+    @pending.retain((ack, _) => ack.key != key)
+    @pending_weight = @pending.values().sum(delivery => delivery.message.weight())
+    return
+  }
+
+  for number in ended.settled_through + 1..ended.last_number + 1 {
+    invariant every other: AckId {
+      is_done = other.key == key and other.number < number
+      @pending.get(other) == if is_done { none } else { (old @pending).get(other) }
+    }
+
+    invariant @pending_weight == @pending.values().sum(each => each.message.weight())
+    invariant 0 <= @pending_weight <= max_pending_weight
+
+    delivery = @pending.swap_remove(AckId { key, number }) else continue
+    @pending_weight -= delivery.message.weight()
+  }
 }
 
 // Records that a message is being written. Returns the id that acknowledges it, if it needs one.
