@@ -6,7 +6,9 @@ The client here shares no code with the broker. PROGRAM is the broker's path, an
 import contextlib
 import io
 import os
+import queue
 import random
+import re
 import socket
 import subprocess
 import threading
@@ -135,6 +137,34 @@ def many_roasters_at_once():
     logger.call("DISCONNECT", {})
 
 
+def prompt_logger_outlasts_a_flood():
+    """A logger that reads and acknowledges at once gets far more markers than its limits hold."""
+    logger, roasters = subscriber("/flood", ack="client"), [Client() for _ in range(16)]
+    count, answers = 25_000, queue.SimpleQueue()
+    wire = marker("/flood", b"x") * count
+
+    def send_answers():
+        while answer := answers.get():
+            logger.socket.sendall(answer)
+
+    threading.Thread(target=send_answers, daemon=True).start()
+    for roaster in roasters:
+        threading.Thread(target=roaster.socket.sendall, args=(wire,), daemon=True).start()
+
+    # Client.read is slower than the broker, so this takes many frames at a time.
+    left, rest = count * len(roasters), b""
+    while left > 0:
+        piece = logger.socket.recv(1 << 20)
+        assert piece, "the broker closed the connection"
+        frames, _, rest = (rest + piece).rpartition(b"\0")
+        assert b"ERROR" not in frames, (left, frames[-60:])
+        left -= frames.count(b"MESSAGE\n")
+        if acks := re.findall(rb"\nack:(.*)", frames):
+            answers.put(b"ACK\nid:" + b"\n\n\0ACK\nid:".join(acks) + b"\n\n\0")
+    answers.put(None)
+    assert left == 0
+
+
 def backlog_slows_no_frame(mode):
     """No kind of frame costs much, however many messages its connection has left unacknowledged."""
     client, roaster, acks = subscriber(f"/{mode}", ack=mode), Client(), []
@@ -206,6 +236,7 @@ if __name__ == "__main__":
         never_acknowledging()
         writer_that_reads_late()
         many_roasters_at_once()
+        prompt_logger_outlasts_a_flood()
         backlog_slows_no_frame("client")
         backlog_slows_no_frame("client-individual")
         sender_that_closes_at_once()
