@@ -137,17 +137,20 @@ def many_roasters_at_once():
     logger.call("DISCONNECT", {})
 
 
-def prompt_logger_outlasts_a_flood():
+def prompt_logger_outlasts_a_flood(mode, wants_receipts):
     """A logger that reads and acknowledges at once gets far more markers than its limits hold."""
-    logger, roasters = subscriber("/flood", ack="client"), [Client() for _ in range(16)]
+    destination = f"/flood/{mode}/{wants_receipts}"
+    logger, roasters = subscriber(destination, ack=mode), [Client() for _ in range(16)]
     count, answers = 25_000, queue.SimpleQueue()
-    wire = marker("/flood", b"x") * count
+    wire = marker(destination, b"x") * count
+    ending = b"\nreceipt:r\n\n\0" if wants_receipts else b"\n\n\0"
 
     def send_answers():
         while answer := answers.get():
             logger.socket.sendall(answer)
 
-    threading.Thread(target=send_answers, daemon=True).start()
+    answerer = threading.Thread(target=send_answers, daemon=True)
+    answerer.start()
     for roaster in roasters:
         threading.Thread(target=roaster.socket.sendall, args=(wire,), daemon=True).start()
 
@@ -160,8 +163,9 @@ def prompt_logger_outlasts_a_flood():
         assert b"ERROR" not in frames, (left, frames[-60:])
         left -= frames.count(b"MESSAGE\n")
         if acks := re.findall(rb"\nack:(.*)", frames):
-            answers.put(b"ACK\nid:" + b"\n\n\0ACK\nid:".join(acks) + b"\n\n\0")
+            answers.put(b"ACK\nid:" + (ending + b"ACK\nid:").join(acks) + ending)
     answers.put(None)
+    answerer.join()
     assert left == 0
 
 
@@ -236,7 +240,10 @@ if __name__ == "__main__":
         never_acknowledging()
         writer_that_reads_late()
         many_roasters_at_once()
-        prompt_logger_outlasts_a_flood()
+        prompt_logger_outlasts_a_flood("auto", wants_receipts=False)
+        for mode in ["client", "client-individual"]:
+            prompt_logger_outlasts_a_flood(mode, wants_receipts=False)
+            prompt_logger_outlasts_a_flood(mode, wants_receipts=True)
         backlog_slows_no_frame("client")
         backlog_slows_no_frame("client-individual")
         sender_that_closes_at_once()
