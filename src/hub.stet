@@ -182,6 +182,10 @@ pub fn publish(destination: Str, message: Message) {
   shared_state.change(Hub, (state, tx) => state.publish(edit tx, destination, message))
 }
 
+pub fn subscriber_count(destination: Str) -> Size {
+  shared_state.read(Hub, state => state.routes.get(destination)?.size() else 0)
+}
+
 // A client's place in the hub. It's given up however the connection ends, even in a panic.
 pub unique type Member { client: Int } cleanup leave(client)
 

@@ -294,6 +294,28 @@ test "when roasters send at once, all subscribers get every marker in the same o
   })
 }
 
+test "busy roasters take turns, and none waits for one that has stopped reading" {
+  with_broker(() => {
+    for client in ["roaster-0", "roaster-1", "stuck", "logger"] { connect(client) }
+    subscribe("logger", "s", "/a")
+    subscribe("stuck", "s", "/a")
+
+    // Each of these markers uses up a turn, and two of them fill the stuck client's socket.
+    padding = ".".repeat(40_000)
+    _ = write_bytes("stuck", marker("/a", "stuck{padding}"), 0s)
+    _ = simulate(only: [], () => tasks.map_index(2, i => {
+      markers = List.filled_by(3, number => marker("/a", "{i}:{number}{padding}")).join("")
+      expect send("roaster-{i}", markers + "DISCONNECT\nreceipt:r\n\n\0").starts_with("RECEIPT")
+    }))
+
+    seen = heard("logger").map(each => each.trim_chars("."))
+    expect seen.size == 7
+    for i in 0..2 {
+      expect seen.filter(each => each.starts_with("s={i}")) == ["s={i}:0", "s={i}:1", "s={i}:2"]
+    }
+  })
+}
+
 test "a subscription that begins and ends while a roaster sends gets an unbroken run of markers" {
   with_broker(() => {
     for client in ["roaster", "display", "logger"] { connect(client) }

@@ -25,6 +25,8 @@ pub fn Route.remove(edit self, subscriber: Subscriber) {
   @members = proof_only(@members.without(subscriber))
 }
 
+pub fn Route.size(self) -> Size { @queue.size() }
+
 pub fn Route.is_empty(self) -> Bool {
   claim if result {
     every subscriber: Subscriber { not @members.has(subscriber) }

@@ -1,6 +1,7 @@
 // Handles one connection: it reads each frame, acts on it, and writes the replies and the messages
 // that are waiting for this client.
 import net
+import semaphore { Semaphore }
 import tasks
 import uuid
 import server/config
@@ -18,10 +19,18 @@ const write_size = 64 << 10  // Frames are gathered into writes of about this si
 // if the broker didn't read either, each would wait for the other.
 const max_read_ahead = 8 << 20
 
+// Busy roasters take turns with each other, so that together they get no more of the broker's time
+// than one subscriber does. Otherwise it would take markers faster than it could pass them on.
+pub shared port Turns = Semaphore
+const turn_weight = 32 << 10  // A turn ends once its messages count for this much.
+
 pub const options: listener.Options = listener.Options {
   shutdown_timeout: 4s,
   files_per_connection: 0,
   memory_per_connection: 2 * write_size,  // for a busy client's input and output
+
+  // Otherwise a client that's been busy waits in line, for seconds, until other busy ones are done.
+  queues_new_callers: false,
 }
 
 type Phase = awaiting_connect | connected | closing
@@ -32,6 +41,7 @@ type Session {
   phase: Phase = :awaiting_connect,
   subscriptions: Subscriptions,
   output: List<u8> = [],
+  sent_this_turn: Int = 0,
 }
 
 pub fn handle_connection(edit connection: Connection) {
@@ -95,7 +105,7 @@ fn Session.handle_frame(edit self, edit connection: Connection, received: Frame)
 
   match request {
     :connect => fail Refusal.already_connected
-    :send(destination) => publish(destination, received)
+    :send(destination) => @publish(destination, received)
     :subscribe(id, destination, mode) => {
       check_memory()
       @member.subscribe(@subscriptions.add(id, mode), destination)
@@ -117,10 +127,24 @@ fn check_memory() {
   if not config.has_memory_for_growth(3 * frame.max_body_size) { fail Refusal.broker_full }
 }
 
-fn publish(destination: Str, received: Frame) {
+// The permit is held only while the other tasks run once, so no client's socket can hold it up.
+fn wait_for_turn() {
+  _ = semaphore.with_permit(Turns, forever, () => tasks.sleep(0s)) catch _ {
+    fail EndReason.draining
+  }
+}
+
+fn Session.publish(edit self, destination: Str, received: Frame) {
+  if @sent_this_turn >= turn_weight {
+    wait_for_turn()
+    @sent_this_turn = 0
+  }
+
   check_memory()
   id = uuid.v4(Random.bytes(16))
-  hub.publish(destination, Message("{id}", received.headers, received.body))
+  message = Message("{id}", received.headers, received.body)
+  @sent_this_turn += message.weight() * hub.subscriber_count(destination)
+  hub.publish(destination, message)
 }
 
 // The order matters: the inbox must have nothing left for a subscription when it's removed.
