@@ -583,6 +583,42 @@ test "a shutdown takes at most 4 s while a reader is stuck, and the others are s
   })
 }
 
+// Sends SIGTERM, and runs `meanwhile` a second into the shutdown.
+fn during_shutdown(meanwhile: fn()) {
+  since = checkpoint()
+  _ = tasks.all(
+    () => send_sigterm(),
+    () => {
+      _ = tasks.sleep(1s)
+      meanwhile()
+    },
+  )
+  expect since.exit_codes() == [0]
+  expect checkpoint().at - since.at <= 4000
+}
+
+test "at a shutdown, a display that's behind still gets the markers that wait for it" {
+  with_broker(() => {
+    get_stuck("display")
+    expect summary(exchange("roaster", "SEND\ndestination:/a\nreceipt:r\n\ndrop\0")) == ["RECEIPT"]
+    during_shutdown(() => { expect heard("display")[2..] == ["s=drop", "ERROR"] })
+  })
+}
+
+test "during a shutdown, a marker gets no receipt unless its subscriber gets the marker" {
+  with_broker(() => {
+    for client in ["roaster", "display"] { connect(client) }
+    subscribe("display", "s", "/a")
+    expect send("roaster", "SEND\ndestination:/a\nreceipt:r\n") == ""
+    during_shutdown(() => {
+      first = exchange("roaster", "\ncrack\0SEND\ndestination:/a\nreceipt:r\n")
+      replies = first + exchange("roaster", "\ndrop\0")
+      receipts = replies.count(each => each.command == "RECEIPT")
+      expect receipts == exchange("display", "").count(each => each.command == "MESSAGE")
+    })
+  })
+}
+
 test "the broker keeps 8 MiB of input from a client that writes and never reads, and no more" {
   with_broker(() => {
     // A scene's own connections read as they write, so this client has a plain socket.
