@@ -2,7 +2,9 @@
 // race can be repeated.
 import net
 import tasks
-import server/scenarios { checkpoint, close, send_sigterm, start, wait, write_bytes }
+import server/scenarios {
+  checkpoint, close, send_sigterm, start, wait, write_bytes, write_bytes_until,
+}
 import ./frame { Frame }
 import ./model { Client, Id, Mode, Model, Topic }
 
@@ -616,6 +618,41 @@ test "during a shutdown, a marker gets no receipt unless its subscriber gets the
       receipts = replies.count(each => each.command == "RECEIPT")
       expect receipts == exchange("display", "").count(each => each.command == "MESSAGE")
     })
+  })
+}
+
+type BodySizes = List<u16> where it.size <= 6
+
+test "whenever SIGTERM comes, a display that reads gets just the markers that have receipts" (
+  sizes: BodySizes,
+  split: u32,
+  pause: u8,
+) {
+  with_broker(() => {
+    for client in ["roaster", "display"] { connect(client) }
+    subscribe("display", "s", "/a")
+    bodies = List.filled_by(sizes.size, at => "{at}{".".repeat(sizes[at])}")
+    wire = bodies.map(body => "SEND\ndestination:/a\nreceipt:r\n\n{body}\0").join("")
+    cut = Int(split) % (wire.size + 1)
+
+    // The rest of the markers race the signal, and the display begins to read within 2.6 s.
+    var replies = exchange("roaster", wire[..cut]), seen = List<Frame>()
+    simulate(only: [], () => {
+      (_, late, read) = tasks.all(
+        () => send_sigterm(),
+        () => exchange("roaster", wire[cut..]),
+        () => {
+          _ = tasks.sleep(10ms * Int(pause))
+          frames_in(write_bytes_until("display", "", 5s, reply => reply.is_closed()).bytes())
+        },
+      )
+      replies.extend(late)
+      seen = read
+    })
+
+    receipts = replies.count(each => each.command == "RECEIPT")
+    expect receipts >= wire[..cut].count("\0")
+    expect summary(seen) == bodies[..receipts].map(body => "s={body}") + ["ERROR"]
   })
 }
 
