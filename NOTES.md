@@ -36,6 +36,6 @@
 - A frame with a `transaction` header is refused, so that it doesn't take effect uncommitted.
 - A colon in a header's value is accepted without its escape.
 - A client that has connected may stay silent between frames for as long as it likes.
-- On SIGTERM, clients get an ERROR that says so, and the broker exits within 4 s. A client that has
-  stopped reading is cut off without the ERROR. Markers that are still undelivered or unacknowledged
-  then are lost.
+- On SIGTERM the broker takes no more markers, and exits within 4 s. Each client gets the markers and
+  receipts that wait for it, and then an ERROR that says why. One that hasn't read them in about
+  3 s is cut off without the rest, or the ERROR. Unacknowledged markers aren't kept.

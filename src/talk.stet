@@ -45,31 +45,35 @@ type Session {
 }
 
 pub fn handle_connection(edit connection: Connection) {
-  connect_deadline = Clock.monotonic() + connect_timeout
-
   // An ack id has its subscription's key in it. Each connection's keys begin at random, so that an
   // id from another connection, even one from before a restart, names none of this one's messages.
   subscriptions = Subscriptions(key_base: Random.below(1 << 56))
   var session = Session { member: hub.join(), subscriptions }
-  while session.phase is not :closing {
-    // A client that has connected may only listen. TCP keepalive drops a dead one.
-    timeout = if session.phase is :connected {
-      forever
-    } else {
-      connect_deadline - Clock.monotonic()
-    }
+  session.run(edit connection) catch :draining {
+    // No marker is taken once a shutdown has begun, so these are the last. Then send_goodbye runs.
+    if session.phase is not :closing { session.deliver_or_refuse(edit connection) }
+    session.flush(edit connection)
+    connection.mark_idle()
+    if session.phase is not :closing { fail EndReason.draining }
+  }
+}
 
+fn Session.run(edit self, edit connection: Connection) {
+  connect_deadline = Clock.monotonic() + connect_timeout
+  while @phase is not :closing {
+    // A client that has connected may only listen. TCP keepalive drops a dead one.
+    timeout = if @phase is :connected { forever } else { connect_deadline - Clock.monotonic() }
     if timeout <= 0s { fail EndReason.idle }
 
     connection.mark_idle()
     _ = connection.wait_for_more_input_or(
-      session.member.inbox_changed(),
+      @member.inbox_changed(),
       timeout,
-      () => session.member.has_news(),
+      () => @member.has_news(),
     )
-    session.deliver_waiting(edit connection) catch Refusal(refusal) { session.refuse(refusal) }
-    session.handle_input(edit connection)
-    session.flush(edit connection)
+    @deliver_or_refuse(edit connection)
+    @handle_input(edit connection)
+    @flush(edit connection)
   }
 }
 
@@ -140,6 +144,8 @@ fn Session.publish(edit self, destination: Str, received: Frame) {
     @sent_this_turn = 0
   }
 
+  // A subscriber may already have been sent away, and a receipt would say that it has this marker.
+  if listener.is_draining() { fail EndReason.draining }
   check_memory()
   id = uuid.v4(Random.bytes(16))
   message = Message("{id}", received.headers, received.body)
@@ -170,6 +176,10 @@ fn Session.deliver_waiting(edit self, edit connection: Connection) {
     left -= batch.size
     for delivery in batch { @deliver(edit connection, delivery) }
   }
+}
+
+fn Session.deliver_or_refuse(edit self, edit connection: Connection) {
+  @deliver_waiting(edit connection) catch Refusal(refusal) { @refuse(refusal) }
 }
 
 fn Session.deliver(edit self, edit connection: Connection, delivery: Delivery) {
