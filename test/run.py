@@ -219,6 +219,20 @@ def memory_runs_short():
     largest_body_in_pieces()
 
 
+def marker_for_too_many_subscriptions():
+    """A marker is small, but its places in all the inboxes need more memory than is left."""
+    roaster, clients = Client(), [Client() for _ in range(300)]
+    wire = b"".join(encode("SUBSCRIBE", {"id": id, "destination": "/wide"}) for id in range(1000))
+    for client in clients:
+        client.socket.sendall(wire)
+        client.call("SEND", {"destination": "/nowhere"})
+
+    roaster.socket.sendall(encode("SEND", {"destination": "/wide", "receipt": "r"}))
+    assert roaster.read()[1] == {"message": "the broker is full", "receipt-id": "r"}
+    for client in clients:
+        client.call("DISCONNECT", {})
+
+
 @contextlib.contextmanager
 def broker(**environment):
     command = [os.environ["PROGRAM"], "--listen", f"127.0.0.1:{PORT}"]
@@ -249,3 +263,5 @@ if __name__ == "__main__":
         sender_that_closes_at_once()
     with broker(STET_MEMORY="128M"):
         memory_runs_short()
+    with broker(STET_MEMORY="128M"):
+        marker_for_too_many_subscriptions()
