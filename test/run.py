@@ -233,6 +233,30 @@ def marker_for_too_many_subscriptions():
         client.call("DISCONNECT", {})
 
 
+def subscriptions_fill_memory(id_size, destination_size, are_apart):
+    """Whatever they're like, a SUBSCRIBE or SEND that doesn't fit gets an ERROR, and no reset."""
+    full, roaster, clients = {"message": "the broker is full"}, Client(), []
+    for number in range(2000):
+        clients.append(client := Client())
+        frames = []
+        for id in range(1000):
+            name = f"{number}/{id}" if are_apart else "wide"
+            headers = {"id": f"{id:{id_size}}", "destination": f"{name:{destination_size}}"}
+            frames.append(encode("SUBSCRIBE", headers))
+        frames.append(encode("SEND", {"destination": "/no", "receipt": "r"}))
+        client.socket.sendall(b"".join(frames))
+        if (reply := client.read())[0] != "RECEIPT":
+            break
+    assert reply[1].items() >= full.items(), reply
+
+    for destination, size in [("wide", 0), ("/no", 1 << 20)]:
+        headers = {"destination": destination, "receipt": "r"}
+        roaster.socket.sendall(encode("SEND", headers, b"x" * size))
+        if (reply := roaster.read())[0] != "RECEIPT":
+            assert reply[1] == {**full, "receipt-id": "r"}, reply
+            break
+
+
 @contextlib.contextmanager
 def broker(**environment):
     command = [os.environ["PROGRAM"], "--listen", f"127.0.0.1:{PORT}"]
@@ -265,3 +289,7 @@ if __name__ == "__main__":
         memory_runs_short()
     with broker(STET_MEMORY="128M"):
         marker_for_too_many_subscriptions()
+    for id_size, destination_size in [(1, 1), (1000, 1), (16_000, 1), (1, 16_000)]:
+        for are_apart in [False, True]:
+            with broker(STET_MEMORY="128M"):
+                subscriptions_fill_memory(id_size, destination_size, are_apart)
