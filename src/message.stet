@@ -11,7 +11,7 @@ const reserved_headers = [
 ]
 
 const max_attempts = 3  // so that a message which a client always rejects doesn't circle forever
-const bookkeeping_size = 256  // roughly the memory that a message needs besides its bytes
+pub const bookkeeping_size = 256  // roughly the memory that a message needs besides its bytes
 
 // `frame_end` is the part of a MESSAGE frame that's the same for all subscribers, who share it.
 pub type Message { frame_end: Frozen<List<u8>> }

@@ -1,6 +1,7 @@
 // Handles one connection: it reads each frame, acts on it, and writes the replies and the messages
 // that are waiting for this client.
 import net
+import runtime
 import semaphore { Semaphore }
 import tasks
 import uuid
@@ -8,7 +9,7 @@ import server/config
 import server/listener { Connection, EndReason }
 import ./frame { Frame }
 import ./hub { Member }
-import ./message { Delivery, Message }
+import ./message { Delivery, Message, bookkeeping_size }
 import ./protocol { AckId, Refusal }
 import ./subscriptions { Subscriptions }
 
@@ -18,6 +19,9 @@ const write_size = 64 << 10  // Frames are gathered into writes of about this si
 // The input that's kept while a write waits. A client may well send more before it reads again, and
 // if the broker didn't read either, each would wait for the other.
 const max_read_ahead = 8 << 20
+
+// Up to this many copies of a marker fit in the 64 KB that a task may use when memory is short.
+const max_ordinary_copies = 256
 
 // Busy roasters take turns with each other, so that together they get no more of the broker's time
 // than one subscriber does. Otherwise it would take markers faster than it could pass them on.
@@ -112,6 +116,7 @@ fn Session.handle_frame(edit self, edit connection: Connection, received: Frame)
     :send(destination) => @publish(destination, received)
     :subscribe(id, destination, mode) => {
       check_memory()
+      check_total_memory(bookkeeping_size)
       @member.subscribe(@subscriptions.add(id, mode), destination)
     }
     :unsubscribe(id) => @unsubscribe(edit connection, id)
@@ -131,6 +136,14 @@ fn check_memory() {
   if not config.has_memory_for_growth(3 * frame.max_body_size) { fail Refusal.broker_full }
 }
 
+// This also counts what connections hold themselves, such as their subscriptions' ids. An ordinary
+// marker isn't held to it, since that would make it easier for other clients to shut a roaster out.
+fn check_total_memory(needed: Int) {
+  limit = runtime.read(:memory_limit) else return
+  used = runtime.read(:memory) else return
+  if used + needed > limit / 10 * 7 { fail Refusal.broker_full }
+}
+
 // The permit is held only while the other tasks run once, so no client's socket can hold it up.
 fn wait_for_turn() {
   _ = semaphore.with_permit(Turns, forever, () => tasks.sleep(0s)) catch _ {
@@ -146,10 +159,14 @@ fn Session.publish(edit self, destination: Str, received: Frame) {
 
   // A subscriber may already have been sent away, and a receipt would say that it has this marker.
   if listener.is_draining() { fail EndReason.draining }
+
+  copies = hub.subscriber_count(destination)
   check_memory()
+  if copies > max_ordinary_copies { check_total_memory(copies * bookkeeping_size) }
+
   id = uuid.v4(Random.bytes(16))
   message = Message("{id}", received.headers, received.body)
-  @sent_this_turn += message.weight() * hub.subscriber_count(destination)
+  @sent_this_turn += message.weight() * copies
   hub.publish(destination, message)
 }
 

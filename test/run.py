@@ -221,7 +221,7 @@ def memory_runs_short():
 
 def marker_for_too_many_subscriptions():
     """A marker is small, but its places in all the inboxes need more memory than is left."""
-    roaster, clients = Client(), [Client() for _ in range(300)]
+    roaster, clients = Client(), [Client() for _ in range(250)]
     wire = b"".join(encode("SUBSCRIBE", {"id": id, "destination": "/wide"}) for id in range(1000))
     for client in clients:
         client.socket.sendall(wire)
@@ -268,6 +268,7 @@ def broker(**environment):
         assert process.wait(10) == 0
     finally:
         process.kill()
+        process.wait()
 
 
 if __name__ == "__main__":
