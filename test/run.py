@@ -255,6 +255,30 @@ def subscriptions_fill_memory(id_size, destination_size, are_apart):
         if (reply := roaster.read())[0] != "RECEIPT":
             assert reply[1] == {**full, "receipt-id": "r"}, reply
             break
+    return clients
+
+
+def memory_comes_back(clients):
+    """Once the clients that filled the broker have left, it has room for 40 MiB of markers."""
+    for client in clients:
+        client.close()
+
+    def has_room():
+        client = Client()
+        subscribe = encode("SUBSCRIBE", {"id": "s", "destination": "/room", "ack": "client"})
+        for wire in [subscribe + marker("/room", b"")] + [marker("/room", bytes(1 << 20))] * 40:
+            client.socket.sendall(wire)
+            if (reply := client.read())[0] != "MESSAGE":
+                assert reply[1] == {"message": "the broker is full"}, reply
+                break
+        client.close()
+        return reply[0] == "MESSAGE"
+
+    deadline = time.monotonic() + 20
+    time.sleep(0.5)
+    while not has_room():
+        assert time.monotonic() < deadline, "the broker is still full"
+        time.sleep(0.5)
 
 
 @contextlib.contextmanager
@@ -290,6 +314,8 @@ if __name__ == "__main__":
         memory_runs_short()
     with broker(STET_MEMORY="128M"):
         marker_for_too_many_subscriptions()
+    with broker(STET_MEMORY="128M"):
+        memory_comes_back(subscriptions_fill_memory(1, 16_000, are_apart=True))
     for id_size, destination_size in [(1, 1), (1000, 1), (16_000, 1), (1, 16_000)]:
         for are_apart in [False, True]:
             with broker(STET_MEMORY="128M"):
