@@ -314,9 +314,7 @@ if __name__ == "__main__":
         memory_runs_short()
     with broker(STET_MEMORY="128M"):
         marker_for_too_many_subscriptions()
-    with broker(STET_MEMORY="128M"):
-        memory_comes_back(subscriptions_fill_memory(1, 16_000, are_apart=True))
     for id_size, destination_size in [(1, 1), (1000, 1), (16_000, 1), (1, 16_000)]:
         for are_apart in [False, True]:
             with broker(STET_MEMORY="128M"):
-                subscriptions_fill_memory(id_size, destination_size, are_apart)
+                memory_comes_back(subscriptions_fill_memory(id_size, destination_size, are_apart))
