@@ -68,10 +68,12 @@ fn Client.visit_tables(edit self, edit visitor: Visitor) {
   @destinations.visit(edit visitor)
 }
 
-fn Client.keys(self) -> List<Int> {
-  claim every key: Int { not @destinations.has(key) or result.has(key) }
+fn State.keys_of(self, client: Int) -> List<Int> {
+  claim every key: Int {
+    @destination_of(Subscriber { client, key }) is none or result.has(key)
+  }
 
-  @destinations.keys()
+  @clients.get(client)?.destinations.keys() else []
 }
 
 fn State.join(edit self) -> Int {
@@ -85,8 +87,9 @@ fn State.join(edit self) -> Int {
   @last_client
 }
 
-// This is safe to repeat, as a cleanup has to be.
+// Removes a client that has no subscriptions, if it's still there.
 fn State.leave(edit self, client: Int) {
+  require @keys_of(client).is_empty()
   claim if (old self).is_consistent() { @is_consistent() }
   claim not @clients.has(client)
   claim every other: Int { other == client or @keeps_inbox(old self, other) }
@@ -94,18 +97,6 @@ fn State.leave(edit self, client: Int) {
     other.client == client or @destination_of(other) == (old self).destination_of(other)
   }
 
-  keys = @clients.get(client)?.keys() else return
-  for at, key in keys {
-    invariant if (old self).is_consistent() { @is_consistent() }
-    invariant every other: Subscriber {
-      is_done = other.client == client and keys[..at].has(other.key)
-      @destination_of(other) == if is_done { none } else { (old self).destination_of(other) }
-    }
-
-    @unsubscribe(Subscriber { client, key })
-  }
-
-  prove every other: Subscriber { other.client != client or @destination_of(other) is none }
   @clients.remove(client)
 }
 
@@ -193,7 +184,15 @@ pub fn join() -> Member {
   Member { client: shared_state.change(Hub, (state, _) => state.join()) }
 }
 
-fn leave(client: Int) { shared_state.change(Hub, (state, _) => state.leave(client)) }
+// This is safe to repeat, as a cleanup has to be. Each subscription ends in a change of its own,
+// since a change copies what it edits, and a large one would be stopped when memory is short.
+fn leave(client: Int) {
+  for key in shared_state.read(Hub, state => state.keys_of(client)) {
+    shared_state.change(Hub, (state, _) => state.unsubscribe(Subscriber { client, key }))
+  }
+
+  shared_state.change(Hub, (state, _) => state.leave(client))
+}
 
 pub fn Member.subscribe(self, key: Int, destination: Str) {
   subscriber = Subscriber { client: @client, key }

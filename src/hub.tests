@@ -1,19 +1,18 @@
-test "nothing is kept for clients that have left" {
-  var state = State {}, tx = Tx.for_test()
-  clients = [state.join(), state.join()]
-  for client in clients {
-    state.subscribe(Subscriber { client, key: 1 }, "/roaster/1")
-    state.subscribe(Subscriber { client, key: 2 }, "/roaster/1")
+test "nothing is kept for clients that have left" with Hub = new() {
+  var members: List<Member> = [join(), join()]
+  for member in members {
+    for key in 1..=2 { member.subscribe(key, "/roaster/1") }
   }
 
-  state.leave(clients[0])
-  state.leave(clients[0])
-  state.publish(edit tx, "/roaster/1", Message("m", Map(), "charge"))
-  state.publish(edit tx, "/roaster/2", Message("n", Map(), "charge"))
-  expect state.clients.at(clients[1]).inbox.count() == 2
+  // Dropping the member makes it leave a second time.
+  leave(members[0].client)
+  _ = members.remove(0)
+  publish("/roaster/1", Message("m", Map(), "charge"))
+  publish("/roaster/2", Message("n", Map(), "charge"))
+  expect members[0].waiting_count() == 2
 
-  state.leave(clients[1])
-  expect state.clients.is_empty() and state.routes.is_empty()
+  members.clear()
+  expect shared_state.read(Hub, state => state.clients.is_empty() and state.routes.is_empty())
 }
 
 type Seat = a | b | c  // With only three clients and two destinations, drawn steps often meet.
