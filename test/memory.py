@@ -1,0 +1,95 @@
+#!/usr/bin/env python3
+"""Runs the built broker short of memory, which a simulation can't do."""
+import time
+
+from run import largest_body_in_pieces
+from stomp import Client, broker, encode, marker, subscriber
+
+
+def memory_runs_short():
+    """Several stuck clients, each within its own limit, fill the broker until they leave."""
+    stuck, roaster = [subscriber(f"/full/{number}") for number in range(10)], Client()
+    for number in range(250):
+        headers = {"destination": f"/full/{number % 10}", "receipt": "r"}
+        roaster.socket.sendall(encode("SEND", headers, b"x" * (1 << 20)))
+        if (reply := roaster.read())[0] != "RECEIPT":
+            break
+    assert reply[1] == {"message": "the broker is full", "receipt-id": "r"}
+
+    for client in stuck:
+        client.close()
+    time.sleep(1)
+    largest_body_in_pieces()
+
+
+def marker_for_too_many_subscriptions():
+    """A marker is small, but its places in all the inboxes need more memory than is left."""
+    roaster, clients = Client(), [Client() for _ in range(250)]
+    wire = b"".join(encode("SUBSCRIBE", {"id": id, "destination": "/wide"}) for id in range(1000))
+    for client in clients:
+        client.socket.sendall(wire)
+        client.call("SEND", {"destination": "/nowhere"})
+
+    roaster.socket.sendall(encode("SEND", {"destination": "/wide", "receipt": "r"}))
+    assert roaster.read()[1] == {"message": "the broker is full", "receipt-id": "r"}
+    for client in clients:
+        client.call("DISCONNECT", {})
+
+
+def subscriptions_fill_memory(id_size, destination_size, are_apart):
+    """Whatever they're like, a SUBSCRIBE or SEND that doesn't fit gets an ERROR, and no reset."""
+    full, roaster, clients = {"message": "the broker is full"}, Client(), []
+    for number in range(2000):
+        clients.append(client := Client())
+        frames = []
+        for id in range(1000):
+            name = f"{number}/{id}" if are_apart else "wide"
+            headers = {"id": f"{id:{id_size}}", "destination": f"{name:{destination_size}}"}
+            frames.append(encode("SUBSCRIBE", headers))
+        frames.append(encode("SEND", {"destination": "/no", "receipt": "r"}))
+        client.socket.sendall(b"".join(frames))
+        if (reply := client.read())[0] != "RECEIPT":
+            break
+    assert reply[1].items() >= full.items(), reply
+
+    for destination, size in [("wide", 0), ("/no", 1 << 20)]:
+        headers = {"destination": destination, "receipt": "r"}
+        roaster.socket.sendall(encode("SEND", headers, b"x" * size))
+        if (reply := roaster.read())[0] != "RECEIPT":
+            assert reply[1] == {**full, "receipt-id": "r"}, reply
+            break
+    return clients
+
+
+def memory_comes_back(clients):
+    """Once the clients that filled the broker have left, it has room for 40 MiB of markers."""
+    for client in clients:
+        client.close()
+
+    def has_room():
+        client = Client()
+        subscribe = encode("SUBSCRIBE", {"id": "s", "destination": "/room", "ack": "client"})
+        for wire in [subscribe + marker("/room", b"")] + [marker("/room", bytes(1 << 20))] * 40:
+            client.socket.sendall(wire)
+            if (reply := client.read())[0] != "MESSAGE":
+                assert reply[1] == {"message": "the broker is full"}, reply
+                break
+        client.close()
+        return reply[0] == "MESSAGE"
+
+    deadline = time.monotonic() + 20
+    time.sleep(0.5)
+    while not has_room():
+        assert time.monotonic() < deadline, "the broker is still full"
+        time.sleep(0.5)
+
+
+if __name__ == "__main__":
+    with broker(STET_MEMORY="128M"):
+        memory_runs_short()
+    with broker(STET_MEMORY="128M"):
+        marker_for_too_many_subscriptions()
+    for id_size, destination_size in [(1, 1), (1000, 1), (16_000, 1), (1, 16_000)]:
+        for are_apart in [False, True]:
+            with broker(STET_MEMORY="128M"):
+                memory_comes_back(subscriptions_fill_memory(id_size, destination_size, are_apart))
