@@ -1,9 +1,10 @@
 #!/usr/bin/env python3
 """Runs the built broker short of memory, which a simulation can't do."""
+import socket
 import time
 
 from run import largest_body_in_pieces
-from stomp import Client, broker, encode, marker, subscriber
+from stomp import PORT, Client, broker, encode, marker, subscriber
 
 
 def memory_runs_short():
@@ -84,7 +85,24 @@ def memory_comes_back(clients):
         time.sleep(0.5)
 
 
+def no_room_for_another_connection():
+    """128 MB has room for 512 connections. The next gets an ERROR, and displaces nobody."""
+    clients = [subscriber("/all") for _ in range(512)]
+    with socket.create_connection(("127.0.0.1", PORT), timeout=60) as extra:
+        extra.sendall(encode("CONNECT", {"accept-version": "1.2"}))
+        assert extra.makefile("rb").read() == encode("ERROR", {"message": "the broker is full"})
+
+    clients[0].socket.sendall(marker("/all", b"crack"))
+    for client in clients:
+        assert client.read()[2] == b"crack"
+        client.call("DISCONNECT", {})
+        client.close()
+    Client().close()
+
+
 if __name__ == "__main__":
+    with broker(STET_MEMORY="128M"):
+        no_room_for_another_connection()
     with broker(STET_MEMORY="128M"):
         memory_runs_short()
     with broker(STET_MEMORY="128M"):
