@@ -117,6 +117,23 @@ def prompt_logger_outlasts_a_flood(mode, wants_receipts):
     assert left == 0
 
 
+def lagging_logger_is_heard():
+    """A logger stays 20 MB behind, and acknowledges each marker as it reads it, with a receipt."""
+    logger, roaster = subscriber("/lag", ack="client-individual"), Client()
+    roaster.socket.sendall(marker("/lag", b"x") * 60_000)
+    for _ in range(300):
+        roaster.socket.sendall(marker("/lag", b"x") * 1000)
+        roaster.call("SEND", {"destination": "/nowhere"})
+        acks = []
+        while len(acks) < 1000:
+            command, headers, _ = logger.read()
+            assert command != "ERROR", headers
+            if command == "MESSAGE":
+                acks.append(encode("ACK", {"id": headers["ack"], "receipt": "r"}))
+        logger.socket.sendall(b"".join(acks))
+    logger.close()
+
+
 def backlog_slows_no_frame(mode):
     """No kind of frame costs much, however many messages its connection has left unacknowledged."""
     client, roaster, acks = subscriber(f"/{mode}", ack=mode), Client(), []
@@ -163,6 +180,7 @@ if __name__ == "__main__":
         for mode in ["client", "client-individual"]:
             prompt_logger_outlasts_a_flood(mode, wants_receipts=False)
             prompt_logger_outlasts_a_flood(mode, wants_receipts=True)
+        lagging_logger_is_heard()
         backlog_slows_no_frame("client")
         backlog_slows_no_frame("client-individual")
         sender_that_closes_at_once()
