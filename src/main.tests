@@ -546,6 +546,39 @@ fn get_stuck(client: Str) {
   }
 }
 
+type Errand = ack | nack | send | subscribe
+type Errands = List<(Errand, u16)> where it.size <= 7
+
+test "all the frames that came during a round of markers are handled before the next" (
+  errands: Errands,
+) {
+  with_broker(() => {
+    for client in ["roaster", "display"] { connect(client) }
+    subscribe("display", "s", "/a", "client")
+    settled = exchange("display", marker("/a", ""))[0].headers["ack"]
+    expect send("display", "ACK\nid:{settled}\n\n\0") == ""
+    expect send("roaster", marker("/a", "x".repeat(300_000))) == ""
+
+    // The frames arrive while that marker's write waits. Their receipts escape each colon, so they
+    // may need two writes.
+    var frames = ""
+    for at, (errand, size) in errands {
+      frames.add(match errand {
+        :ack => "ACK\nid:{settled}"
+        :nack => "NACK\nid:{settled}"
+        :send => "SEND\ndestination:/b"
+        :subscribe => "SUBSCRIBE\nid:{at}\ndestination:/c"
+      })
+
+      frames.add("\nreceipt:{":".repeat(8000 - Int(size) % 8000)}\n\n\0")
+    }
+
+    expect send("roaster", marker("/a", "late")) == ""
+    wire = write_bytes("display", frames, 0s).bytes() + write_bytes("display", "", 1s).bytes()
+    expect summary(frames_in(wire))[1..].join(" ") == "RECEIPT ".repeat(errands.size) + "s=late"
+  })
+}
+
 test "a client that reads nothing for less than 60 s loses nothing" {
   with_broker(() => {
     get_stuck("display")

@@ -134,6 +134,18 @@ def lagging_logger_is_heard():
     logger.close()
 
 
+def client_keeps_up_with_itself(**headers):
+    """A client floods its own subscription, and reads all the while."""
+    client, count = subscriber("/self"), 300_000
+    wire = encode("SEND", {"destination": "/self", **headers}) * count
+    threading.Thread(target=client.socket.sendall, args=(wire,), daemon=True).start()
+    while count > 0:
+        frame = client.read()
+        assert frame[0] != "ERROR", frame
+        count -= frame[0] == "MESSAGE"
+    client.call("DISCONNECT", {})
+
+
 def backlog_slows_no_frame(mode):
     """No kind of frame costs much, however many messages its connection has left unacknowledged."""
     client, roaster, acks = subscriber(f"/{mode}", ack=mode), Client(), []
@@ -181,6 +193,8 @@ if __name__ == "__main__":
             prompt_logger_outlasts_a_flood(mode, wants_receipts=False)
             prompt_logger_outlasts_a_flood(mode, wants_receipts=True)
         lagging_logger_is_heard()
+        client_keeps_up_with_itself()
+        client_keeps_up_with_itself(receipt="r")
         backlog_slows_no_frame("client")
         backlog_slows_no_frame("client-individual")
         sender_that_closes_at_once()
