@@ -81,22 +81,25 @@ fn Session.run(edit self, edit connection: Connection) {
   }
 }
 
-// Handles whole frames until there are no more, or their replies fill a write. The rest of the
-// input stays buffered.
+// Handles all the whole frames that have arrived, so that ACKs keep up with deliveries. Those that
+// arrive meanwhile stay buffered, so that a busy client still gets its messages.
 fn Session.handle_input(edit self, edit connection: Connection) {
-  while @phase is not :closing {
-    connection.skip(frame.padding_size(connection.buffered()))
+  var left: Int = connection.buffered_size()
+  while left > 0 and @phase is not :closing {
+    padding = frame.padding_size(connection.buffered())
+    connection.skip(padding)
     next = frame.decode(connection.buffered()) catch malformed {
       return @refuse(:malformed(malformed), malformed.receipt)
     }
 
     decoded = next else return
     connection.skip(decoded.size)
+    left -= padding + decoded.size
     @handle_frame(edit connection, decoded.frame) catch Refusal(refusal) {
       @refuse(refusal, decoded.frame.headers.get("receipt"))
     }
 
-    if @output.size >= write_size { return }
+    if @output.size >= write_size { @flush(edit connection) }
 
     // One read can bring thousands of frames, and other clients mustn't wait for them all.
     if not tasks.yield_now() { fail EndReason.draining }
@@ -113,7 +116,7 @@ fn Session.handle_frame(edit self, edit connection: Connection, received: Frame)
 
   match request {
     :connect => fail Refusal.already_connected
-    :send(destination) => @publish(destination, received)
+    :send(destination) => @publish(edit connection, destination, received)
     :subscribe(id, destination, mode) => {
       check_memory()
       check_total_memory(bookkeeping_size)
@@ -151,8 +154,13 @@ fn wait_for_turn() {
   }
 }
 
-fn Session.publish(edit self, destination: Str, received: Frame) {
+fn Session.publish(edit self, edit connection: Connection, destination: Str, received: Frame) {
   if @sent_this_turn >= turn_weight {
+    // A client may be sending to itself, and its markers mustn't pile up until its input is done.
+    for delivery in @member.take_waiting(@member.waiting_count()) {
+      @deliver(edit connection, delivery)
+    }
+
     wait_for_turn()
     @sent_this_turn = 0
   }
