@@ -191,6 +191,7 @@ fn leave(client: Int) {
     shared_state.change(Hub, (state, _) => state.unsubscribe(Subscriber { client, key }))
   }
 
+  // allow(slow-guard): the list of keys that it makes is empty by now.
   shared_state.change(Hub, (state, _) => state.leave(client))
 }
 
