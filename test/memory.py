@@ -1,7 +1,9 @@
 #!/usr/bin/env python3
 """Runs the built broker short of memory, which a simulation can't do."""
+import contextlib
 import socket
 import time
+from concurrent.futures import ThreadPoolExecutor
 
 from run import largest_body_in_pieces
 from stomp import PORT, Client, broker, encode, marker, subscriber
@@ -85,6 +87,33 @@ def memory_comes_back(clients):
         time.sleep(0.5)
 
 
+def careless_displays_spare_a_logger():
+    """Displays that never acknowledge fill the broker, beside a logger that does."""
+    displays = [subscriber("/small", ack="client") for _ in range(40)]
+    logger, roaster, body = subscriber("/large", ack="client"), Client(), b"x" * (1 << 20)
+
+    def last_bytes(display):
+        tail = b""
+        while piece := display.socket.recv(1 << 20):
+            tail = (tail + piece)[-100:]
+        return tail
+
+    with ThreadPoolExecutor(len(displays)) as pool:
+        for display in displays:
+            pool.submit(last_bytes, display)
+        try:
+            for _ in range(100):
+                roaster.socket.sendall(marker("/small", b"") * 400)
+                roaster.call("SEND", {"destination": "/large"}, body)
+                _, headers, received = logger.read()
+                assert received == body, headers
+                logger.call("ACK", {"id": headers["ack"]})
+        finally:
+            for display in displays:
+                with contextlib.suppress(OSError):  # The broker may have closed it already.
+                    display.socket.shutdown(socket.SHUT_WR)
+
+
 def no_room_for_another_connection():
     """128 MB has room for 512 connections. The next gets an ERROR, and displaces nobody."""
     clients = [subscriber("/all") for _ in range(512)]
@@ -105,6 +134,8 @@ if __name__ == "__main__":
         no_room_for_another_connection()
     with broker(STET_MEMORY="128M"):
         memory_runs_short()
+    with broker(STET_MEMORY="64M"):
+        careless_displays_spare_a_logger()
     with broker(STET_MEMORY="128M"):
         marker_for_too_many_subscriptions()
     for id_size, destination_size in [(1, 1), (1000, 1), (16_000, 1), (1, 16_000)]:
