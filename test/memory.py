@@ -87,9 +87,9 @@ def memory_comes_back(clients):
         time.sleep(0.5)
 
 
-def careless_displays_spare_a_logger():
-    """Displays that never acknowledge fill the broker, beside a logger that does."""
-    displays = [subscriber("/small", ack="client") for _ in range(40)]
+def careless_displays_spare_a_logger(count, mode):
+    """Displays that never acknowledge fill the broker, and no client is reset for it."""
+    displays = [subscriber("/small", ack=mode) for _ in range(count)]
     logger, roaster, body = subscriber("/large", ack="client"), Client(), b"x" * (1 << 20)
 
     def last_bytes(display):
@@ -99,11 +99,10 @@ def careless_displays_spare_a_logger():
         return tail
 
     with ThreadPoolExecutor(len(displays)) as pool:
-        for display in displays:
-            pool.submit(last_bytes, display)
+        endings = pool.map(last_bytes, displays)
         try:
             for _ in range(100):
-                roaster.socket.sendall(marker("/small", b"") * 400)
+                roaster.socket.sendall(marker("/small", b"") * (16_000 // count))
                 roaster.call("SEND", {"destination": "/large"}, body)
                 _, headers, received = logger.read()
                 assert received == body, headers
@@ -112,6 +111,27 @@ def careless_displays_spare_a_logger():
             for display in displays:
                 with contextlib.suppress(OSError):  # The broker may have closed it already.
                     display.socket.shutdown(socket.SHUT_WR)
+
+    full = encode("ERROR", {"message": "the broker is full"})
+    errors = [ending for ending in endings if b"ERROR" in ending]
+    assert errors and all(ending.endswith(full) for ending in errors), errors
+
+
+def stuck_readers_spare_a_logger():
+    """A logger that acknowledges in batches isn't blamed for memory that stuck readers hold."""
+    logger, roaster = subscriber("/log", ack="client"), Client()
+    stuck = [subscriber(f"/full/{number}") for number in range(10)]
+    for number in range(250):
+        headers = {"destination": f"/full/{number % len(stuck)}", "receipt": "r"}
+        roaster.socket.sendall(marker("/log", b"x") * 1000)
+        roaster.socket.sendall(encode("SEND", headers, b"x" * (1 << 20)))
+        if (reply := roaster.read())[0] != "RECEIPT":
+            break
+        for _ in range(1000):
+            command, headers, _ = logger.read()
+            assert command == "MESSAGE", headers
+        logger.call("ACK", {"id": headers["ack"]})
+    assert reply[1]["message"] == "the broker is full", reply
 
 
 def no_room_for_another_connection():
@@ -134,8 +154,11 @@ if __name__ == "__main__":
         no_room_for_another_connection()
     with broker(STET_MEMORY="128M"):
         memory_runs_short()
-    with broker(STET_MEMORY="64M"):
-        careless_displays_spare_a_logger()
+    for count, mode in [(10, "client-individual"), (40, "client"), (200, "client-individual")]:
+        with broker(STET_MEMORY="64M"):
+            careless_displays_spare_a_logger(count, mode)
+    with broker(STET_MEMORY="128M"):
+        stuck_readers_spare_a_logger()
     with broker(STET_MEMORY="128M"):
         marker_for_too_many_subscriptions()
     for id_size, destination_size in [(1, 1), (1000, 1), (16_000, 1), (1, 16_000)]:
