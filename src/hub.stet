@@ -173,6 +173,8 @@ pub fn publish(destination: Str, message: Message) {
   shared_state.change(Hub, (state, tx) => state.publish(edit tx, destination, message))
 }
 
+pub fn client_count() -> Size { shared_state.read(Hub, state => state.clients.size()) }
+
 pub fn subscriber_count(destination: Str) -> Size {
   shared_state.read(Hub, state => state.routes.get(destination)?.size() else 0)
 }

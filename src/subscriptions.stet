@@ -61,6 +61,8 @@ pub fn Subscriptions.key_of(self, id: Str) -> Int? {
 
 pub fn Subscriptions.id_of(self, key: Int) -> Str { @by_key[key].id }
 
+pub fn Subscriptions.pending_count(self) -> Size { @pending.size }
+
 // Whether the subscription with this key has the id and mode that it had `earlier`, and hasn't gone
 // back in its numbering. It's also true if neither has that key.
 spec fn Subscriptions.keeps(self, earlier: Subscriptions, key: Int) -> Bool {

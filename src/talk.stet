@@ -23,6 +23,9 @@ const max_read_ahead = 8 << 20
 // Up to this many copies of a marker fit in the 64 KB that a task may use when memory is short.
 const max_ordinary_copies = 256
 
+// The memory that a connection's record may need for each unacknowledged message, as it grows.
+const pending_entry_size = 128
+
 // Busy roasters take turns with each other, so that together they get no more of the broker's time
 // than one subscriber does. Otherwise it would take markers faster than it could pass them on.
 pub shared port Turns = Semaphore
@@ -147,6 +150,17 @@ fn check_total_memory(needed: Int) {
   if used + needed > limit / 10 * 7 { fail Refusal.broker_full }
 }
 
+// Once memory is half full, the clients' records of unacknowledged messages share an eighth of it
+// equally. So a careless client is refused well before a roaster is, and a careful one isn't.
+fn check_pending_share(pending_count: Size) {
+  limit = runtime.read(:memory_limit) else return
+  used = runtime.read(:memory) else return
+  needed = pending_count * pending_entry_size
+  if used + needed > limit / 2 and needed > limit / 8 / hub.client_count() {
+    fail Refusal.broker_full
+  }
+}
+
 // The permit is held only while the other tasks run once, so no client's socket can hold it up.
 fn wait_for_turn() {
   _ = semaphore.with_permit(Turns, forever, () => tasks.sleep(0s)) catch _ {
@@ -209,6 +223,7 @@ fn Session.deliver_or_refuse(edit self, edit connection: Connection) {
 
 fn Session.deliver(edit self, edit connection: Connection, delivery: Delivery) {
   ack = @subscriptions.track(delivery)
+  if ack is not none { check_pending_share(@subscriptions.pending_count()) }
   delivery.put_frame(edit @output, @subscriptions.id_of(delivery.key), ack)
   if @output.size >= write_size { @flush(edit connection) }
 }
