@@ -134,6 +134,15 @@ def stuck_readers_spare_a_logger():
     assert reply[1]["message"] == "the broker is full", reply
 
 
+def markers_for_many_displays():
+    """A large marker reaches every display, though there's no room for a copy for each."""
+    displays, roaster = [subscriber("/wide") for _ in range(300)], Client()
+    body = b"x" * (1 << 20)
+    roaster.call("SEND", {"destination": "/wide"}, body)
+    for display in displays:
+        assert display.read()[2] == body
+
+
 def no_room_for_another_connection():
     """128 MB has room for 512 connections. The next gets an ERROR, and displaces nobody."""
     clients = [subscriber("/all") for _ in range(512)]
@@ -159,6 +168,8 @@ if __name__ == "__main__":
             careless_displays_spare_a_logger(count, mode)
     with broker(STET_MEMORY="128M"):
         stuck_readers_spare_a_logger()
+    with broker(STET_MEMORY="128M"):
+        markers_for_many_displays()
     with broker(STET_MEMORY="128M"):
         marker_for_too_many_subscriptions()
     for id_size, destination_size in [(1, 1), (1000, 1), (16_000, 1), (1, 16_000)]:
