@@ -1,6 +1,7 @@
 #!/usr/bin/env python3
 """Runs the built broker short of memory, which a simulation can't do."""
 import contextlib
+import random
 import socket
 import time
 from concurrent.futures import ThreadPoolExecutor
@@ -134,13 +135,16 @@ def stuck_readers_spare_a_logger():
     assert reply[1]["message"] == "the broker is full", reply
 
 
-def markers_for_many_displays():
-    """A large marker reaches every display, though there's no room for a copy for each."""
-    displays, roaster = [subscriber("/wide") for _ in range(300)], Client()
-    body = b"x" * (1 << 20)
-    roaster.call("SEND", {"destination": "/wide"}, body)
+def markers_for_many_displays(sizes):
+    """Markers of any size reach every display, though there's no room for a copy for each."""
+    modes = ["auto", "client", "client-individual"]
+    displays, roaster = [subscriber("/wide", ack=mode) for mode in modes * 170], Client()
+    chance = random.Random(1)
+    bodies = [chance.randbytes(size) for size in sizes]
+    for body in bodies:
+        roaster.call("SEND", {"destination": "/wide", "content-length": len(body)}, body)
     for display in displays:
-        assert display.read()[2] == body
+        assert [display.read()[2] for _ in bodies] == bodies
 
 
 def no_room_for_another_connection():
@@ -168,8 +172,9 @@ if __name__ == "__main__":
             careless_displays_spare_a_logger(count, mode)
     with broker(STET_MEMORY="128M"):
         stuck_readers_spare_a_logger()
-    with broker(STET_MEMORY="128M"):
-        markers_for_many_displays()
+    for sizes in [[1 << 20], [0, 300_000] * 3, [65_000] * 16, [65_000, 66_000] * 8]:
+        with broker(STET_MEMORY="128M"):
+            markers_for_many_displays(sizes)
     with broker(STET_MEMORY="128M"):
         marker_for_too_many_subscriptions()
     for id_size, destination_size in [(1, 1), (1000, 1), (16_000, 1), (1, 16_000)]:
