@@ -14,7 +14,7 @@ const max_attempts = 3  // so that a message which a client always rejects doesn
 pub const bookkeeping_size = 256  // roughly the memory that a message needs besides its bytes
 
 // `frame_end` is the part of a MESSAGE frame that's the same for all subscribers, who share it.
-pub type Message { frame_end: Frozen<List<u8>> }
+pub type Message { pub readonly frame_end: Frozen<List<u8>> }
 
 // A message for the subscription that has this key on its connection.
 pub data Delivery { key: Int, message: Message, attempt: Int = 1 }
@@ -79,17 +79,12 @@ spec fn Delivery.own_headers(self, subscription: Str, ack: AckId?) -> [Header] {
     + (if @attempt > 1 { [Header { name: "redelivered", value: "true" }] } else { [] })
 }
 
-// Adds a MESSAGE frame to `out`.
-pub fn Delivery.put_frame(self, edit out: List<u8>, subscription: Str, ack: AckId?) {
-  claim out
-    == old out
-      + "MESSAGE\n".bytes
-      + lines_of(@own_headers(subscription, ack))
-      + @message.frame_end.value
+// Adds the start of a MESSAGE frame to `out`. The message's `frame_end` has to be written next.
+pub fn Delivery.put_frame_start(self, edit out: List<u8>, subscription: Str, ack: AckId?) {
+  claim out == old out + "MESSAGE\n".bytes + lines_of(@own_headers(subscription, ack))
 
   out.extend("MESSAGE\n")
   frame.put_header(edit out, "subscription", subscription)
   if ack is some(id) { frame.put_header(edit out, "ack", id.header()) }
   if @attempt > 1 { frame.put_header(edit out, "redelivered", "true") }
-  out.extend(@message.frame_end.value)
 }

@@ -224,8 +224,15 @@ fn Session.deliver_or_refuse(edit self, edit connection: Connection) {
 fn Session.deliver(edit self, edit connection: Connection, delivery: Delivery) {
   ack = @subscriptions.track(delivery)
   if ack is not none { check_pending_share(@subscriptions.pending_count()) }
-  delivery.put_frame(edit @output, @subscriptions.id_of(delivery.key), ack)
-  if @output.size >= write_size { @flush(edit connection) }
+  delivery.put_frame_start(edit @output, @subscriptions.id_of(delivery.key), ack)
+  if delivery.message.frame_end.value.size < write_size {
+    @output.extend(delivery.message.frame_end.value)
+    if @output.size >= write_size { @flush(edit connection) }
+  } else {
+    // There may be no room for each subscriber to have a copy, so it's written from the shared one.
+    @flush(edit connection)
+    connection.send_while_reading(delivery.message.frame_end.value, max_read_ahead)
+  }
 }
 
 fn Session.reply(edit self, reply: [u8]) { @output.extend(reply) }

@@ -63,9 +63,10 @@ spec fn Delivery.all_headers(
     + [Header { name: "content-length", value: signed_decimal(body.size) }]
 }
 
-// A claim can't call put_frame itself, since that edits its argument.
+// A claim can't call put_frame_start itself, since that edits its argument.
 fn Delivery.written(self, subscription: Str, ack: AckId?) -> List<u8> {
   var out = List<u8>()
-  @put_frame(edit out, subscription, ack)
+  @put_frame_start(edit out, subscription, ack)
+  out.extend(@message.frame_end.value)
   out
 }
