@@ -86,6 +86,14 @@ pub fn parse_request(received: Frame) -> Request fails Refusal {
     result is :nack(id) and received.headers.get("id") == id.header()
   }
 
+  // No other frame is taken for one, so no other frame acknowledges or rejects a message.
+  claim if succeeds and result is :ack(_) { received.command == "ACK" }
+  claim if succeeds and result is :nack(_) { received.command == "NACK" }
+
+  claim if succeeds and received.command == "UNSUBSCRIBE" {
+    result is :unsubscribe(id) and received.headers.get("id") == id
+  }
+
   request: Request = match received.command {
     "CONNECT" | "STOMP" => if accepts_version(received) {
       :connect
