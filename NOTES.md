@@ -6,6 +6,10 @@
   is away never reaches it.
 - **Should clients sign in?** The spec names no accounts, so `login`, `passcode` and `host` are
   ignored. Anyone who can reach the port may send and subscribe.
+- **When subscribers fill the broker, should they be sent away, or the roasters?** Today every SEND
+  is refused until they acknowledge or leave, however long that takes. Two displays that never
+  acknowledge their large markers can do that to a 128 MB broker. The alternative is to disconnect
+  whoever holds the most, which would lose that client's markers though it's within its limits.
 
 ## Rules that must always hold
 1. A marker's body arrives exactly as it was sent, NULs and all, however the network splits it.
@@ -35,6 +39,8 @@
 - A `message-id` is a random UUID, so it isn't used again after a restart.
 - A frame with a `transaction` header is refused, so that it doesn't take effect uncommitted.
 - A colon in a header's value is accepted without its escape.
+- If so many large frames arrive at the same moment that they don't fit in memory, some of their
+  senders may be reset with no ERROR. A marker that has no receipt may or may not have gone out.
 - A client that has connected may stay silent between frames for as long as it likes.
 - On SIGTERM the broker takes no more markers, and exits within 4 s. Each client gets the markers and
   receipts that wait for it, and then an ERROR that says why. One that hasn't read them in about
