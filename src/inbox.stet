@@ -125,7 +125,7 @@ fn pop(edit queue: Queue<Delivery>, items: ProofOnly<List<Delivery>>) -> Deliver
   // Each item moves down one place. Places wrap around, so the highest gets what the lowest had.
   prove agrees_at(queue, items, Int.min_value())
   first = queue.pop_front() else panic("that many are waiting")
-  prove queue.get(Int.max_value()) is none
+  prove queue.get(Int.max_value()) is none  // The lowest place had nothing.
   prove every at: Int { agrees_at(queue, items[1..], at) } by {
     prove agrees_at(old queue, items, at + 1)
   }

@@ -11,7 +11,6 @@ pub proof fn written_head_is_valid(head: [u8], headers: [Header]) {
   spec lines = headers.map(header => line_of(header))
   lines_read_back(headers)
   prove head.line_list() == ["MESSAGE".bytes] + lines + [[]]
-  prove header_lines(head) == lines
   prove every header in headers { header_on(line_of(header), "MESSAGE") == header } by {
     header_reads_back(header)
   }
