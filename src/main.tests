@@ -546,6 +546,16 @@ fn get_stuck(client: Str) {
   }
 }
 
+// A scene's own connections read as they write. This reads nothing until `bytes` have arrived.
+fn write_then_read(socket: net.Conn, bytes: [u8]) -> List<Frame> {
+  expect Net.write(socket, bytes) is :sent
+  wait(1s)
+
+  var wire = List<u8>()
+  while tasks.limit_waits(1s, () => Net.read(socket, edit wire, 64 << 10)) is :ok(_) {}
+  frames_in(wire)
+}
+
 type Errand = ack | nack | send | subscribe
 type Errands = List<(Errand, u16)> where it.size <= 7
 
@@ -553,10 +563,11 @@ test "all the frames that came during a round of markers are handled before the 
   errands: Errands,
 ) {
   with_broker(() => {
-    for client in ["roaster", "display"] { connect(client) }
-    subscribe("display", "s", "/a", "client")
-    settled = exchange("display", marker("/a", ""))[0].headers["ack"]
-    expect send("display", "ACK\nid:{settled}\n\n\0") == ""
+    connect("roaster")
+    display = net.connect("127.0.0.1", 8090)
+    opening = connect_frame + "SUBSCRIBE\nid:s\ndestination:/a\nack:client\n\n\0"
+    settled = write_then_read(display, opening + marker("/a", ""))[1].headers["ack"]
+    expect write_then_read(display, "ACK\nid:{settled}\n\n\0").is_empty()
     expect send("roaster", marker("/a", "x".repeat(300_000))) == ""
 
     // The frames arrive while that marker's write waits. Their receipts escape each colon, so they
@@ -574,8 +585,8 @@ test "all the frames that came during a round of markers are handled before the 
     }
 
     expect send("roaster", marker("/a", "late")) == ""
-    wire = write_bytes("display", frames, 0s).bytes() + write_bytes("display", "", 1s).bytes()
-    expect summary(frames_in(wire))[1..].join(" ") == "RECEIPT ".repeat(errands.size) + "s=late"
+    replies = write_then_read(display, frames)
+    expect summary(replies)[1..].join(" ") == "RECEIPT ".repeat(errands.size) + "s=late"
   })
 }
 
