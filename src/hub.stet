@@ -189,12 +189,36 @@ pub fn join() -> Member {
 // This is safe to repeat, as a cleanup has to be. Each subscription ends in a change of its own,
 // since a change copies what it edits, and a large one would be stopped when memory is short.
 fn leave(client: Int) {
-  for key in shared_state.read(Hub, state => state.keys_of(client)) {
-    shared_state.change(Hub, (state, _) => state.unsubscribe(Subscriber { client, key }))
+  // Each subscription that the client has is ended, and nobody else's.
+  claim any keys_of(asked) returned keys {
+    asked == client and every key in keys { unsubscribe(client, key) returned _ }
+  }
+
+  claim before unsubscribe(owner, _) { owner == client }
+  claim State.leave(_, client) returned _
+
+  keys = keys_of(client)
+  for at, key in keys {
+    invariant every done in keys[..at] { unsubscribe(client, done) returned _ }
+
+    unsubscribe(client, key)
   }
 
   // allow(slow-guard): the list of keys that it makes is empty by now.
   shared_state.change(Hub, (state, _) => state.leave(client))
+}
+
+fn keys_of(client: Int) -> List<Int> {
+  claim any State.keys_of(_, asked) returned keys { asked == client and result == keys }
+
+  shared_state.read(Hub, state => state.keys_of(client))
+}
+
+fn unsubscribe(client: Int, key: Int) {
+  claim any State.unsubscribe(_, ended) returned _ { ended == Subscriber { client, key } }
+  claim before State.unsubscribe(_, ended) { ended == Subscriber { client, key } }
+
+  shared_state.change(Hub, (state, _) => state.unsubscribe(Subscriber { client, key }))
 }
 
 pub fn Member.subscribe(self, key: Int, destination: Str) {
@@ -203,10 +227,7 @@ pub fn Member.subscribe(self, key: Int, destination: Str) {
 }
 
 // Stops new messages for this subscription. Those that are already waiting stay in the inbox.
-pub fn Member.unsubscribe(self, key: Int) {
-  subscriber = Subscriber { client: @client, key }
-  shared_state.change(Hub, (state, _) => state.unsubscribe(subscriber))
-}
+pub fn Member.unsubscribe(self, key: Int) { unsubscribe(@client, key) }
 
 pub fn Member.inbox_changed(self) -> tasks.Notify { inbox_changed.derive(@client) }
 

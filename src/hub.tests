@@ -15,6 +15,16 @@ test "nothing is kept for clients that have left" with Hub = new() {
   expect shared_state.read(Hub, state => state.clients.is_empty() and state.routes.is_empty())
 }
 
+test "when a client with four subscriptions leaves, only the logger's is left" with Hub = new() {
+  var members: List<Member> = [join(), join()]
+  for key in 1..=4 { members[0].subscribe(key, "/roaster/1") }
+  members[1].subscribe(1, "/roaster/1")
+
+  _ = members.remove(0)
+  expect shared_state.read(Hub, state => state.routes.at("/roaster/1").subscribers())
+    == [Subscriber { client: members[0].client, key: 1 }]
+}
+
 type Seat = a | b | c  // With only three clients and two destinations, drawn steps often meet.
 type Topic = x | y
 

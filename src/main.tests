@@ -205,6 +205,19 @@ test "a marker goes to each subscription that its destination has at the time" {
   })
 }
 
+test "a marker still reaches the logger once after a client with four subscriptions drops" {
+  with_broker(() => {
+    for client in ["roaster", "display", "logger"] { connect(client) }
+    for id in 0..4 { subscribe("display", "{id}", "/roaster/1") }
+    subscribe("logger", "s", "/roaster/1")
+    close("display")
+
+    wire = "SEND\ndestination:/roaster/1\nreceipt:r\n\ncrack\0"
+    expect summary(exchange("roaster", wire)) == ["RECEIPT"]
+    expect heard("logger") == ["s=crack"]
+  })
+}
+
 test "a sender's headers are passed on, but it can't forge the broker's" {
   with_broker(() => {
     connect("a")
