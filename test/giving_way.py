@@ -1,11 +1,14 @@
 #!/usr/bin/env python3
 """Fills the built broker with markers that stuck displays hold, and sees who gives way."""
+import random
 import time
+from concurrent.futures import ThreadPoolExecutor
 
 from stomp import Client, broker, encode, subscriber
 
 MIB = 1 << 20
 OUSTED = ("ERROR", {"message": "the broker is full, and this connection holds the most"}, b"")
+WAYS_TO_HOLD = ["unread", "half read", "unacknowledged", "rejected"]
 
 
 def numbered(number, size):
@@ -105,6 +108,89 @@ def subscriptions_end_nobody():
         client.call("DISCONNECT", {})
 
 
+def holder(destination, count, way, roaster):
+    """Returns a client that holds `count` markers of 1 MiB, or has held them, in the given way."""
+    display = Display(destination, "auto" if way in ["unread", "read"] else "client")
+    for number in range(count):
+        send(roaster, destination, numbered(number, MIB))
+        if way != "unread" and (way != "half read" or number < count // 2):
+            display.expect(numbered(number, MIB))
+    if way == "rejected":
+        display.client.socket.sendall(encode("NACK", {"id": display.last_ack}))
+    elif way == "partway through a frame":
+        display.client.socket.sendall(encode("SEND", {"destination": "/no"}, b"x" * MIB)[:-1])
+    elif way == "acknowledged":
+        display.client.call("ACK", {"id": display.last_ack})
+    elif way == "unsubscribed":
+        display.client.call("UNSUBSCRIBE", {"id": "s"})
+    return display.client
+
+
+def is_connected(client):
+    try:
+        client.socket.sendall(encode("DISCONNECT", {"receipt": "r"}))
+        return client.input.read().endswith(encode("RECEIPT", {"receipt-id": "r"}))
+    except ConnectionError:
+        return False
+
+
+def markers_count_however_they_are_held(heaviest_way):
+    """Markers count once each while they're held, and not at all afterward."""
+    roaster = Client()
+    past = ["read", "acknowledged", "unsubscribed"]
+    others = [holder(f"/{way}", 40, way, roaster) for way in past]
+    heaviest = holder("/heaviest", 22, heaviest_way, roaster)
+    others += [holder(f"/{way}", 17, way, roaster) for way in WAYS_TO_HOLD]
+    assert all(is_connected(client) for client in others)
+    if heaviest_way in ["unacknowledged", "partway through a frame"]:
+        assert heaviest.read() == OUSTED
+    assert not is_connected(heaviest)
+
+
+def slow_readers_get_their_errors():
+    """They share their markers, so ending one frees nothing, and each is partway through one."""
+    slow, roaster = [Display("/slow", "auto") for _ in range(4)], Client()
+    bodies = [numbered(number, MIB) for number in range(30)]
+
+    def read_slowly(display):
+        for body in bodies:
+            time.sleep(0 if display.error else 0.5)
+            display.expect(body)
+        return display.error
+
+    with ThreadPoolExecutor(len(slow)) as pool:
+        others = [holder(f"/{name}", 20, "unacknowledged", roaster) for name in "ab"]
+        errors = pool.map(read_slowly, slow)
+        send(roaster, "/slow", *bodies)
+        others.append(holder("/c", 20, "unacknowledged", roaster))
+        assert list(errors) == [OUSTED] * len(slow)
+    assert all(is_connected(client) for client in others)
+
+
+def crowd_never_costs_a_roaster(count, destinations, sizes):
+    """Roasters send markers of drawn sizes to frozen displays, while loggers come and go."""
+    modes = ["auto", "client", "client-individual"]
+    frozen = [subscriber(f"/{at % destinations}", ack=modes[at % 3]) for at in range(count)]
+
+    def roast(seed):
+        roaster, chance, sent = Client(), random.Random(seed), 0
+        for round in range(1, 21):
+            logger = subscriber(f"/log/{seed}")
+            while sent < round * 6 * MIB:
+                size = chance.choice(sizes)
+                bodies = [bytes(size)] * max(1, 50_000 // size)
+                send(roaster, f"/{chance.randrange(destinations)}", *bodies)
+                sent += size * len(bodies)
+            send(roaster, f"/log/{seed}", b"crack")
+            assert logger.read()[2] == b"crack"
+            logger.close()
+
+    with ThreadPoolExecutor(3) as pool:
+        list(pool.map(roast, range(3)))
+    for display in frozen:
+        display.close()
+
+
 if __name__ == "__main__":
     for memory, test, *arguments in [
         ("128M", displays_that_never_acknowledge, 2, "client"),
@@ -113,6 +199,14 @@ if __name__ == "__main__":
         ("128M", only_the_heaviest_is_ended, OUSTED),
         ("1G", only_the_heaviest_is_ended, None),
         ("128M", subscriptions_end_nobody),
+        *[("128M", markers_count_however_they_are_held, way) for way in WAYS_TO_HOLD],
+        ("128M", markers_count_however_they_are_held, "partway through a frame"),
+        ("128M", slow_readers_get_their_errors),
+        *[
+            ("128M", crowd_never_costs_a_roaster, count, destinations, sizes)
+            for count, destinations in [(10, 10), (450, 10), (450, 450)]
+            for sizes in [[MIB], [60_000], [1000, 4096, 30_000, 70_000, 300_000]]
+        ],
     ]:
         with broker(STET_MEMORY=memory):
             test(*arguments)

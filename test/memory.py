@@ -11,14 +11,10 @@ from stomp import PORT, Client, broker, encode, marker, subscriber
 
 
 def memory_runs_short():
-    """Several stuck clients, each within its own limit, fill the broker until they leave."""
+    """Several stuck clients, each within its own limit, never get a roaster refused."""
     stuck, roaster = [subscriber(f"/full/{number}") for number in range(10)], Client()
     for number in range(250):
-        headers = {"destination": f"/full/{number % 10}", "receipt": "r"}
-        roaster.socket.sendall(encode("SEND", headers, b"x" * (1 << 20)))
-        if (reply := roaster.read())[0] != "RECEIPT":
-            break
-    assert reply[1] == {"message": "the broker is full", "receipt-id": "r"}
+        roaster.call("SEND", {"destination": f"/full/{number % 10}"}, b"x" * (1 << 20))
 
     for client in stuck:
         client.close()
@@ -123,16 +119,12 @@ def stuck_readers_spare_a_logger():
     logger, roaster = subscriber("/log", ack="client"), Client()
     stuck = [subscriber(f"/full/{number}") for number in range(10)]
     for number in range(250):
-        headers = {"destination": f"/full/{number % len(stuck)}", "receipt": "r"}
         roaster.socket.sendall(marker("/log", b"x") * 1000)
-        roaster.socket.sendall(encode("SEND", headers, b"x" * (1 << 20)))
-        if (reply := roaster.read())[0] != "RECEIPT":
-            break
+        roaster.call("SEND", {"destination": f"/full/{number % len(stuck)}"}, b"x" * (1 << 20))
         for _ in range(1000):
             command, headers, _ = logger.read()
             assert command == "MESSAGE", headers
         logger.call("ACK", {"id": headers["ack"]})
-    assert reply[1]["message"] == "the broker is full", reply
 
 
 def markers_for_many_displays(sizes):
