@@ -6,10 +6,11 @@
   is away never reaches it.
 - **Should clients sign in?** The spec names no accounts, so `login`, `passcode` and `host` are
   ignored. Anyone who can reach the port may send and subscribe.
-- **When subscribers fill the broker, should they be sent away, or the roasters?** Today every SEND
-  is refused until they acknowledge or leave, however long that takes. Two displays that never
-  acknowledge their large markers can do that to a 128 MB broker. The alternative is to disconnect
-  whoever holds the most, which would lose that client's markers though it's within its limits.
+- **How slowly may an ended connection read, and still get its ERROR?** The ERROR can't land inside
+  a MESSAGE, so a connection that's ended to make room keeps the write that it has begun: under
+  64 KiB and one more message. It's reset if it takes 2 s over 128 KiB of that, or if there's no room
+  and that write is now the most that anyone holds. The second can reset a display that's reading,
+  since otherwise a roaster would have to wait for it.
 
 ## Rules that must always hold
 1. A marker's body arrives exactly as it was sent, NULs and all, however the network splits it.
@@ -21,9 +22,17 @@
    others. It never skips one and carries on.
 5. A client that is slow, silent or broken never makes a roaster or another display wait for it,
    and can't make the broker keep an unlimited amount for it.
-6. A receipt means that the frame took effect. A frame that's refused has no effect.
+6. A receipt means that the frame took effect. A frame that's refused has no effect, though
+   connections may have been ended in trying to make room for it.
+7. Displays that stop reading or acknowledging never get a roaster's marker refused.
+8. Nobody is ended to make room while another connection holds more, or while there's room.
+9. An ERROR never lands inside a MESSAGE.
 
 ## Other rules
+- If the sender of a SEND or SUBSCRIBE holds the most, it's ended itself, and its frame is refused.
+- Room is measured in the memory that's really in use. Ending a connection frees no marker that
+  another still holds, and the gaps that small markers leave don't fit a large one. So one frame may
+  end several connections.
 - An `ack` id means something only on the connection that was given it. On any other, even the same
   client's after a reconnection or a restart, quoting it is an error.
 - An ACK or NACK is ignored if its message is already settled, or if its subscription was on this

@@ -1,17 +1,48 @@
-// The state that all connections share: who subscribes to each destination, and the messages that
-// wait for each client. Nothing here waits for a client, since only its own task writes to it.
+// The state that all connections share: who subscribes to each destination, the messages that wait
+// for each client, and how much each holds. Nothing here waits for a client to read, since only its
+// own task writes to it.
 import shared_state { SharedState, Table, Tx, Visitor }
 import tasks
 import ./inbox { Inbox }
 import ./message { Delivery, Message }
+import ./protocol { Refusal }
 import ./route { Route, Subscriber }
 
+const min_weight_to_oust = 64 << 10
+
 const inbox_changed = tasks.Notify.new()
+const standing_changed = tasks.Notify.new()
+const room_changed = tasks.Notify.new()
 
 pub shared port Hub = SharedState<State>
 
-// `destinations` is indexed by subscription key.
-type Client { inbox: Inbox = Inbox(), destinations: Table<Int, Text> = Table() }
+// What each client still holds of the messages that have left its inbox. It changes with each ACK,
+// which is too often for a change to State.
+shared port Taken = TakenWeights { set, all }
+default Taken = TakenWeights {}
+
+type Weights = Map<Int, Int>
+type TakenWeights { by_client: Weights = Map() }
+
+fn TakenWeights.set(edit self, client: Int, weight: Int) {
+  if weight == 0 { @by_client.swap_remove(client) } else { @by_client[client] = weight }
+}
+
+fn TakenWeights.all(self) -> Weights { @by_client }
+
+// To oust a client is to end its connection to make room. It lets go of its messages at once, but
+// may finish the write that it has begun, so that its ERROR can follow.
+type Standing =
+  | staying
+  | ousted     // Its task has yet to let go of its messages.
+  | finishing  // It has let go of all but those that are being written.
+  | cut_off    // It has been ousted again, for those.
+
+type Client {
+  inbox: Inbox = Inbox(),
+  destinations: Table<Int, Text> = Table(),  // by subscription key
+  standing: Standing = :staying,
+}
 
 pub type State {
   last_client: Int = 0,
@@ -169,11 +200,80 @@ fn State.publish(edit self, edit tx: Tx, destination: Str, message: Message) {
   }
 }
 
+// What a client holds: the messages that wait for it, and those that it has taken.
+fn State.weight_of(self, client: Int, taken: Weights) -> Int {
+  @clients.at(client).inbox.weight + (taken.get(client) else 0)
+}
+
+spec fn State.held_by(self, client: Int, taken: Weights) -> Int {
+  found = @clients.get(client) else return 0
+  found.inbox.weight + (taken.get(client) else 0)
+}
+
+fn State.heaviest(self, taken: Weights) -> Int? {
+  claim if result is some(chosen) { @clients.has(chosen) and @held_by(chosen, taken) >= 64 << 10 }
+  claim every other: Int {
+    @held_by(other, taken)
+      <= if result is some(chosen) { @held_by(chosen, taken) } else { (64 << 10) - 1 }
+  }
+
+  clients = @clients.keys()
+  prove every client: Int { @clients.get(client) is none or clients.has(client) }
+  var heaviest: Int? = none, most = min_weight_to_oust - 1
+  for at, client in clients {
+    invariant every earlier in clients[..at] { @held_by(earlier, taken) <= most }
+    invariant if heaviest is some(chosen) {
+      @held_by(chosen, taken) == most and most >= min_weight_to_oust
+    } else {
+      most == min_weight_to_oust - 1
+    }
+
+    weight = @weight_of(client, taken)
+    if weight > most {
+      heaviest = client
+      most = weight
+    }
+  }
+
+  heaviest
+}
+
+// Returns the client that's ousted, or none if they all hold too little.
+fn State.oust_heaviest(edit self, taken: Weights) -> Int? {
+  claim if (old self).is_consistent() { @is_consistent() }
+  claim result == (old self).heaviest(taken)
+  claim if result is some(chosen) {
+    @clients.get(chosen) is some(now) and now.standing is not :staying and now.inbox.is_closed
+  }
+
+  // Nobody else is ended, or loses a message.
+  claim every other: Int {
+    result == other
+      or (@keeps_inbox(old self, other)
+        and @clients.get(other)?.standing == (old @clients).get(other)?.standing)
+  }
+
+  heaviest = try @heaviest(taken)
+  edit client = @clients.at_to_edit(heaviest)
+  client.standing = if client.standing is :staying { :ousted } else { :cut_off }
+  client.inbox.close()
+  heaviest
+}
+
 pub fn publish(destination: Str, message: Message) {
   shared_state.change(Hub, (state, tx) => state.publish(edit tx, destination, message))
 }
 
 pub fn client_count() -> Size { shared_state.read(Hub, state => state.clients.size()) }
+
+// What the clients that could be ousted hold between them.
+pub fn oustable_weight() -> Int {
+  taken = Taken.all()
+  shared_state.read(Hub, state => {
+    weights = state.clients.keys().map(client => state.weight_of(client, taken))
+    weights.filter(weight => weight >= min_weight_to_oust).sum()
+  })
+}
 
 pub fn subscriber_count(destination: Str) -> Size {
   shared_state.read(Hub, state => state.routes.get(destination)?.size() else 0)
@@ -204,8 +304,12 @@ fn leave(client: Int) {
     unsubscribe(client, key)
   }
 
-  // allow(slow-guard): the list of keys that it makes is empty by now.
-  shared_state.change(Hub, (state, _) => state.leave(client))
+  Taken.set(client, 0)
+  shared_state.change(Hub, (state, tx) => {
+    // allow(slow-guard): the list of keys that it makes is empty by now.
+    state.leave(client)
+    tx.wake_all(room_changed)
+  })
 }
 
 fn keys_of(client: Int) -> List<Int> {
@@ -236,9 +340,78 @@ pub fn Member.has_news(self) -> Bool {
 }
 
 pub fn Member.waiting_count(self) -> Size {
+  @check_staying()
   shared_state.read(Hub, state => state.clients.at(@client).inbox.count())
 }
 
 pub fn Member.take_waiting(self, limit: Size) -> List<Delivery> {
+  @check_staying()
   shared_state.change(Hub, (state, _) => state.clients.at_to_edit(@client).inbox.take_oldest(limit))
+}
+
+pub fn Member.set_taken_weight(self, weight: Int) { Taken.set(@client, weight) }
+
+fn Member.standing(self) -> Standing {
+  shared_state.read(Hub, state => state.clients.at(@client).standing)
+}
+
+pub fn Member.is_staying(self) -> Bool { @standing() is :staying }
+
+pub fn Member.check_staying(self) {
+  if not @is_staying() { fail Refusal.holds_the_most }
+}
+
+// Ousts clients one at a time, heaviest first, until there's room. Returns false if there's still
+// none, and fails if this client is ousted itself.
+pub fn Member.make_room(self, has_room: fn() -> Bool) -> Bool {
+  while not has_room() {
+    if is_making_room() {
+      // This waits for an ousted client's task to run, and never for its socket.
+      if not room_changed.wait_until(() => not @is_staying() or not is_making_room()) {
+        return false
+      }
+    } else if not oust_heaviest() {
+      return false
+    }
+
+    @check_staying()
+  }
+
+  true
+}
+
+fn is_making_room() -> Bool {
+  shared_state.read(
+    Hub,
+    state => state.clients.any((_, client) => client.standing is :ousted | :cut_off),
+  )
+}
+
+fn oust_heaviest() -> Bool {
+  taken = Taken.all()
+  shared_state.change(Hub, (state, tx) => {
+    client = state.oust_heaviest(taken) else return false
+    tx.wake_all(inbox_changed.derive(client))
+    tx.wake_all(standing_changed.derive(client))
+    tx.wake_all(room_changed)
+    true
+  })
+}
+
+// Returns false if the wait is canceled.
+pub fn Member.wait_until_ousted(self) -> Bool {
+  standing_changed.derive(@client).wait_until(() => not @is_staying())
+}
+
+// Records that an ousted client now holds only what it's writing. Returns when it has to give that
+// up too.
+pub fn Member.finish_within(self, timeout: Duration, weight: Int) {
+  @set_taken_weight(weight)
+  shared_state.change(Hub, (state, tx) => {
+    edit client = state.clients.at_to_edit(@client)
+    if client.standing is :ousted { client.standing = :finishing }
+    tx.wake_all(room_changed)
+  })
+
+  _ = standing_changed.derive(@client).wait_until(timeout, () => @standing() is :cut_off)
 }

@@ -25,6 +25,23 @@ test "when a client with four subscriptions leaves, only the logger's is left" w
     == [Subscriber { client: members[0].client, key: 1 }]
 }
 
+test "the heaviest are ousted first, and nobody who holds less than 64 KiB" with Hub = new() {
+  members: List<Member> = [join(), join(), join()]
+  members[0].set_taken_weight((64 << 10) - 1)
+  for at in 1..=2 { members[at].set_taken_weight(64 << 10) }
+  members[2].subscribe(1, "/a")
+  publish("/a", Message("m", Map(), ""))
+
+  for at in reverse 1..3 {
+    expect oust_heaviest()
+    expect members.find_where(member => not member.is_staying()) == at
+    expect members[at].waiting_count() fails :holds_the_most
+    members[at].finish_within(0s, 0)
+  }
+
+  expect not members[0].make_room(() => false)
+}
+
 type Seat = a | b | c  // With only three clients and two destinations, drawn steps often meet.
 type Topic = x | y
 

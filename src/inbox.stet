@@ -7,12 +7,12 @@ import ./protocol { Refusal }
 const max_weight = 32 << 20
 const batch_weight = 64 << 10
 
-// An inbox that has overflowed stays empty for good, so that its client never gets a later message
-// after one that it missed.
+// An inbox is closed when it overflows or its client is ousted. It then stays empty for good, so
+// that its client never gets a later message after one that it missed.
 pub type Inbox {
   waiting: Queue<Delivery> = Queue(),
-  weight: Int = 0,
-  has_overflowed: Bool = false,
+  pub readonly weight: Int = 0,
+  pub readonly is_closed: Bool = false,
 
   // All that was ever added to it, and all that was ever taken from it.
   pub readonly added: ProofOnly<List<Delivery>> = proof_only([]),
@@ -21,12 +21,12 @@ pub type Inbox {
   // What's taken is what was added, in order, with no gap, no repeat and nothing else.
   claim @taken.is_prefix_of(@added)
 
-  // Unless it has overflowed, all the rest is waiting.
+  // Unless it's closed, all the rest is waiting.
   claim holds(@waiting, @backlog())
   claim @weight == weight_of(@backlog()) and 0 <= @weight <= 32 << 20
 
 spec fn Inbox.backlog(self) -> [Delivery] {
-  if @has_overflowed or @taken.size > @added.size { [] } else { @added[@taken.size..] }
+  if @is_closed or @taken.size > @added.size { [] } else { @added[@taken.size..] }
 }
 
 spec fn weight_of(deliveries: [Delivery]) -> Int {
@@ -52,11 +52,11 @@ pub fn Inbox.add(edit self, delivery: Delivery) {
   claim @added == old @added + [delivery] and @taken == old @taken
 
   // It overflows just when its client would be more than 32 MiB behind.
-  claim @has_overflowed == (old @has_overflowed or weight_of(@added[@taken.size..]) > 32 << 20)
+  claim @is_closed == (old @is_closed or weight_of(@added[@taken.size..]) > 32 << 20)
 
   spec before = @backlog()
   @added = proof_only(@added + [delivery])
-  if @has_overflowed { return }
+  if @is_closed { return }
   @weight += delivery.message.weight()
   prove agrees_at(@waiting, before, before.size)
   @waiting.push_back(delivery)
@@ -64,32 +64,38 @@ pub fn Inbox.add(edit self, delivery: Delivery) {
 
   prove @added[@taken.size..] == before + [delivery]
   if @weight > max_weight {
-    self = Inbox { has_overflowed: true, added: @added, taken: @taken }
+    self = Inbox { is_closed: true, added: @added, taken: @taken }
   }
 }
 
-// Whether the client has to be told of a message, or of an overflow.
-pub fn Inbox.has_news(self) -> Bool {
-  claim result == (@has_overflowed or @taken != @added)
+pub fn Inbox.close(edit self) {
+  claim @is_closed and @weight == 0 and @added == old @added and @taken == old @taken
 
-  @has_overflowed or not @waiting.is_empty()
+  self = Inbox { is_closed: true, added: @added, taken: @taken }
+}
+
+// Whether the client has to be told of a message, or that there will be no more.
+pub fn Inbox.has_news(self) -> Bool {
+  claim result == (@is_closed or @taken != @added)
+
+  @is_closed or not @waiting.is_empty()
 }
 
 pub fn Inbox.count(self) -> Size fails Refusal {
-  claim if @has_overflowed {
+  claim if @is_closed {
     fails :too_far_behind
   } else {
     succeeds and result == @added.size - @taken.size
   }
 
-  if @has_overflowed { fail Refusal.too_far_behind }
+  if @is_closed { fail Refusal.too_far_behind }
   @waiting.size()
 }
 
 // Removes the oldest messages, until it has `limit` of them or they fill a batch.
 pub fn Inbox.take_oldest(edit self, limit: Size) -> List<Delivery> fails Refusal {
-  claim fails == old @has_overflowed
-  claim @added == old @added and @has_overflowed == old @has_overflowed
+  claim fails == old @is_closed
+  claim @added == old @added and @is_closed == old @is_closed
   claim if succeeds { @taken == old @taken + result } else { @taken == old @taken }
   claim if succeeds {
     wanted = min(limit, @added.size - (old @taken).size)

@@ -1,6 +1,7 @@
 // These tests run the real main on a simulated network and clock, so a wait takes no time and a
 // race can be repeated.
 import net
+import runtime
 import tasks
 import server/scenarios {
   checkpoint, close, send_sigterm, start, wait, write_bytes, write_bytes_until,
@@ -621,6 +622,80 @@ test "a client that reads nothing for 60 s is cut off, with no ERROR" {
     expect response.bytes().count(byte => byte == 0) <= 1  // The second marker never ends.
 
     expect summary(exchange("roaster", "SEND\ndestination:/a\nreceipt:r\n\n\0")) == ["RECEIPT"]
+  })
+}
+
+const holds_the_most = "the broker is full, and this connection holds the most"
+
+// Nothing that the broker frees ends a simulated shortage, so it ousts everyone that it may.
+fn while_full(scenario: fn()) {
+  runtime.simulate_memory_shortage(true)
+  scenario()
+  runtime.simulate_memory_shortage(false)
+}
+
+test "a sender that holds the most is ended itself, and its marker goes to nobody" {
+  with_broker(() => {
+    for client in ["roaster", "logger"] { connect(client) }
+    subscribe("roaster", "s", "/a", "client")
+    subscribe("logger", "s", "/b", "client")
+    _ = send("roaster", marker("/a", "x".repeat(90_000)) + marker("/b", "x".repeat(80_000)))
+    expect heard("logger").size == 1
+
+    while_full(() => expect_last_reply("roaster", marker("/b", "crack"), error(holds_the_most)))
+    expect summary(exchange("logger", "DISCONNECT\nreceipt:r\n\n\0")) == ["RECEIPT"]
+  })
+}
+
+test "nobody is ended for a SUBSCRIBE that would be refused anyway" {
+  with_broker(() => {
+    get_stuck("display")
+    expect send("roaster", marker("/a", "x".repeat(60_000))) == ""
+    subscribe("roaster", "s", "/b")
+    again = "SUBSCRIBE\nid:s\ndestination:/b\n\n\0"
+    while_full(() => expect_last_reply("roaster", again, error("that subscription id is in use")))
+    expect exchange("display", "").map(each => each.body.size) == [60_000, 60_000, 60_000]
+  })
+}
+
+test "whenever a display that reads is ousted, it has whole markers in order and then its ERROR" (
+  sizes: BodySizes,
+  pause: u8,
+) {
+  with_broker(() => {
+    for client in ["roaster-0", "roaster-1", "display"] { connect(client) }
+    subscribe("display", "s", "/a", "client")
+    bodies =
+      List.filled_by(4, at => "{at}".repeat(40_000)) + sizes.map(size => ".".repeat(size / 8))
+    expect send("roaster-0", bodies.map(body => marker("/a", body)).join("")) == ""
+
+    // Two roasters find the broker full as the display begins to read, or just before.
+    while_full(() => {
+      (_, wire) = simulate(
+        only: [],
+        () => tasks.all(
+          () => tasks.map_index(2, i => send("roaster-{i}", marker("/b", ""))),
+          () => {
+            _ = tasks.sleep(1ms * Int(pause))
+            write_bytes_until("display", "", 5s, reply => reply.is_closed()).bytes()
+          },
+        ),
+      )
+      var frames = frames_in(wire)
+      expect frames.pop()?.headers["message"] == holds_the_most
+      expect frames.size > 0 and summary(frames) == bodies[..frames.size].map(body => "s={body}")
+    })
+  })
+}
+
+test "a display that's ousted and doesn't read is cut off, with no ERROR inside its MESSAGE" {
+  with_broker(() => {
+    get_stuck("display")
+    expect send("roaster", marker("/a", "x".repeat(60_000))) == ""
+    while_full(() => expect_last_reply("roaster", marker("/b", ""), error("the broker is full")))
+    wait(2s)
+    response = write_bytes("display", "", 1s)
+    expect response.is_closed() and not response.bytes().contains("ERROR")
   })
 }
 

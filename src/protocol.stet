@@ -38,6 +38,7 @@ pub type Refusal =
   | too_far_behind
   | timed_out
   | broker_full
+  | holds_the_most
   | shutting_down
 
 fn Refusal.message(self) -> Text {
@@ -59,6 +60,7 @@ fn Refusal.message(self) -> Text {
     :too_far_behind => "too many messages are waiting to be read"
     :timed_out => "timed out waiting for a frame"
     :broker_full => "the broker is full"
+    :holds_the_most => "the broker is full, and this connection holds the most"
     :shutting_down => "the broker is shutting down"
   }
 }

@@ -18,7 +18,7 @@ pub type Subscriptions {
   key_base: Int,
   last_key: Int,
   pending: Map<AckId, Delivery> = Map(),
-  pending_weight: Int = 0,
+  pub readonly pending_weight: Int = 0,
 }
   claim 0 <= @key_base <= @last_key
   claim every method { @key_base == old @key_base }

@@ -1,30 +1,30 @@
 // Handles one connection: it reads each frame, acts on it, and writes the replies and the messages
 // that are waiting for this client.
 import net
-import runtime
 import semaphore { Semaphore }
 import tasks
 import uuid
-import server/config
 import server/listener { Connection, EndReason }
 import ./frame { Frame }
+import ./holdings { Holdings }
 import ./hub { Member }
-import ./message { Delivery, Message, bookkeeping_size }
+import ./message { Delivery, Message }
 import ./protocol { AckId, Refusal }
-import ./subscriptions { Subscriptions }
+import ./room
 
 const connect_timeout = 10s
 const write_size = 64 << 10  // Frames are gathered into writes of about this size.
+
+// A marker's subscribers all copy it at once, with no chance to make room in between.
+const max_copied_size = 16 << 10
 
 // The input that's kept while a write waits. A client may well send more before it reads again, and
 // if the broker didn't read either, each would wait for the other.
 const max_read_ahead = 8 << 20
 
-// Up to this many copies of a marker fit in the 64 KB that a task may use when memory is short.
-const max_ordinary_copies = 256
-
-// The memory that a connection's record may need for each unacknowledged message, as it grows.
-const pending_entry_size = 128
+// An ousted client counts as reading for as long as it takes each piece of a write in time.
+const piece_size = 128 << 10
+const ousted_piece_timeout = 2s
 
 // Busy roasters take turns with each other, so that together they get no more of the broker's time
 // than one subscriber does. Otherwise it would take markers faster than it could pass them on.
@@ -42,20 +42,24 @@ pub const options: listener.Options = listener.Options {
 
 type Phase = awaiting_connect | connected | closing
 
+// What the messages in one write count for: all of them, and those that need no acknowledgment.
+data WriteWeight { all: Int = 0, auto: Int = 0 }
+
 // `output` has the frames that are yet to be written to the connection.
 type Session {
   member: Member,
   phase: Phase = :awaiting_connect,
-  subscriptions: Subscriptions,
+  holdings: Holdings,
   output: List<u8> = [],
+  output_weight: WriteWeight = WriteWeight {},
   sent_this_turn: Int = 0,
 }
 
 pub fn handle_connection(edit connection: Connection) {
   // An ack id has its subscription's key in it. Each connection's keys begin at random, so that an
   // id from another connection, even one from before a restart, names none of this one's messages.
-  subscriptions = Subscriptions(key_base: Random.below(1 << 56))
-  var session = Session { member: hub.join(), subscriptions }
+  holdings = Holdings(key_base: Random.below(1 << 56))
+  var session = Session { member: hub.join(), holdings }
   session.run(edit connection) catch :draining {
     // No marker is taken once a shutdown has begun, so these are the last. Then send_goodbye runs.
     if session.phase is not :closing { session.deliver_or_refuse(edit connection) }
@@ -72,6 +76,7 @@ fn Session.run(edit self, edit connection: Connection) {
     timeout = if @phase is :connected { forever } else { connect_deadline - Clock.monotonic() }
     if timeout <= 0s { fail EndReason.idle }
 
+    @report_weight()
     connection.mark_idle()
     _ = connection.wait_for_more_input_or(
       @member.inbox_changed(),
@@ -105,11 +110,13 @@ fn Session.handle_input(edit self, edit connection: Connection) {
     if @output.size >= write_size { @flush(edit connection) }
 
     // One read can bring thousands of frames, and other clients mustn't wait for them all.
+    @report_weight()
     if not tasks.yield_now() { fail EndReason.draining }
   }
 }
 
 fn Session.handle_frame(edit self, edit connection: Connection, received: Frame) {
+  @member.check_staying()
   request = protocol.parse_request(received)
   if @phase is :awaiting_connect {
     if request is not :connect { fail Refusal.not_connected }
@@ -121,12 +128,13 @@ fn Session.handle_frame(edit self, edit connection: Connection, received: Frame)
     :connect => fail Refusal.already_connected
     :send(destination) => @publish(edit connection, destination, received)
     :subscribe(id, destination, mode) => {
-      check_memory()
-      check_total_memory(bookkeeping_size)
-      @member.subscribe(@subscriptions.add(id, mode), destination)
+      key = @holdings.subscriptions.add(id, mode)
+      @report_weight()
+      room.make_for_subscription(@member)
+      @member.subscribe(key, destination)
     }
     :unsubscribe(id) => @unsubscribe(edit connection, id)
-    :ack(id) => _ = @subscriptions.settle(id)
+    :ack(id) => _ = @holdings.subscriptions.settle(id)
     :nack(id) => @reject(edit connection, id)
     :disconnect => {
       @deliver_waiting(edit connection)
@@ -137,27 +145,11 @@ fn Session.handle_frame(edit self, edit connection: Connection, received: Frame)
   if received.headers.get("receipt") is some(id) { @reply(protocol.receipt_frame(id)) }
 }
 
-// Each client has limits, but together they could still use up the broker's memory.
-fn check_memory() {
-  if not config.has_memory_for_growth(3 * frame.max_body_size) { fail Refusal.broker_full }
-}
-
-// This also counts what connections hold themselves, such as their subscriptions' ids. An ordinary
-// marker isn't held to it, since that would make it easier for other clients to shut a roaster out.
-fn check_total_memory(needed: Int) {
-  limit = runtime.read(:memory_limit) else return
-  used = runtime.read(:memory) else return
-  if used + needed > limit / 10 * 7 { fail Refusal.broker_full }
-}
-
-// Once memory is half full, the clients' records of unacknowledged messages share an eighth of it
-// equally. So a careless client is refused well before a roaster is, and a careful one isn't.
-fn check_pending_share(pending_count: Size) {
-  limit = runtime.read(:memory_limit) else return
-  used = runtime.read(:memory) else return
-  needed = pending_count * pending_entry_size
-  if used + needed > limit / 2 and needed > limit / 8 / hub.client_count() {
-    fail Refusal.broker_full
+// Tells the hub what this client holds. That has to be done before any other task may run.
+fn Session.report_weight(self) {
+  // An ousted client's weight is reported as it lets go, in `write_piece`.
+  if @member.is_staying() {
+    @member.set_taken_weight(@holdings.weight() + @output_weight.auto)
   }
 }
 
@@ -171,39 +163,38 @@ fn wait_for_turn() {
 fn Session.publish(edit self, edit connection: Connection, destination: Str, received: Frame) {
   if @sent_this_turn >= turn_weight {
     // A client may be sending to itself, and its markers mustn't pile up until its input is done.
-    for delivery in @member.take_waiting(@member.waiting_count()) {
-      @deliver(edit connection, delivery)
-    }
-
+    @deliver_all(edit connection, @member.take_waiting(@member.waiting_count()))
+    @report_weight()
     wait_for_turn()
+    @member.check_staying()
     @sent_this_turn = 0
+  }
+
+  @report_weight()
+  if not listener.is_draining() {
+    room.make_for_marker(@member, destination, received.body.size)
   }
 
   // A subscriber may already have been sent away, and a receipt would say that it has this marker.
   if listener.is_draining() { fail EndReason.draining }
 
-  copies = hub.subscriber_count(destination)
-  check_memory()
-  if copies > max_ordinary_copies { check_total_memory(copies * bookkeeping_size) }
-
   id = uuid.v4(Random.bytes(16))
   message = Message("{id}", received.headers, received.body)
-  @sent_this_turn += message.weight() * copies
+  @sent_this_turn += message.weight() * hub.subscriber_count(destination)
   hub.publish(destination, message)
 }
 
 // The order matters: the inbox must have nothing left for a subscription when it's removed.
 fn Session.unsubscribe(edit self, edit connection: Connection, id: Str) {
-  key = @subscriptions.key_of(id) else fail Refusal.unknown_subscription
+  key = @holdings.subscriptions.key_of(id) else fail Refusal.unknown_subscription
   @member.unsubscribe(key)
   @deliver_waiting(edit connection)
-  @subscriptions.remove(key)
+  @holdings.subscriptions.remove(key)
 }
 
 fn Session.reject(edit self, edit connection: Connection, id: AckId) {
-  for rejected in @subscriptions.settle(id) {
-    if rejected.retry() is some(delivery) { @deliver(edit connection, delivery) }
-  }
+  retries = @holdings.subscriptions.settle(id).filter_map(rejected => rejected.retry())
+  @deliver_all(edit connection, retries)
 }
 
 // Delivers the messages that are waiting now, and none that arrive meanwhile, so that a busy
@@ -213,7 +204,7 @@ fn Session.deliver_waiting(edit self, edit connection: Connection) {
   while left > 0 {
     batch = @member.take_waiting(left)
     left -= batch.size
-    for delivery in batch { @deliver(edit connection, delivery) }
+    @deliver_all(edit connection, batch)
   }
 }
 
@@ -221,17 +212,33 @@ fn Session.deliver_or_refuse(edit self, edit connection: Connection) {
   @deliver_waiting(edit connection) catch Refusal(refusal) { @refuse(refusal) }
 }
 
+// It fails if the client is ousted meanwhile, since some of them may then have been dropped.
+fn Session.deliver_all(edit self, edit connection: Connection, take deliveries: List<Delivery>) {
+  for delivery in take deliveries { @holdings.add_due(delivery) }
+  while @holdings.take_due() is some(delivery) { @deliver(edit connection, delivery) }
+  @member.check_staying()
+}
+
 fn Session.deliver(edit self, edit connection: Connection, delivery: Delivery) {
-  ack = @subscriptions.track(delivery)
-  if ack is not none { check_pending_share(@subscriptions.pending_count()) }
-  delivery.put_frame_start(edit @output, @subscriptions.id_of(delivery.key), ack)
-  if delivery.message.frame_end.value.size < write_size {
+  ack = @holdings.subscriptions.track(delivery)
+  if ack is not none {
+    room.check_pending_share(@holdings.subscriptions.pending_count())
+  }
+
+  all = delivery.message.weight()
+  auto = if ack is none { all } else { 0 }
+  @output_weight.all += all
+  @output_weight.auto += auto
+
+  delivery.put_frame_start(edit @output, @holdings.subscriptions.id_of(delivery.key), ack)
+  if delivery.message.frame_end.value.size < max_copied_size {
     @output.extend(delivery.message.frame_end.value)
     if @output.size >= write_size { @flush(edit connection) }
   } else {
     // There may be no room for each subscriber to have a copy, so it's written from the shared one.
     @flush(edit connection)
-    connection.send_while_reading(delivery.message.frame_end.value, max_read_ahead)
+    @output_weight = WriteWeight { all, auto }
+    @write(edit connection, delivery.message.frame_end.value)
   }
 }
 
@@ -243,9 +250,28 @@ fn Session.refuse(edit self, refusal: Refusal, receipt: Text? = none) {
 }
 
 fn Session.flush(edit self, edit connection: Connection) {
-  if not @output.is_empty() {
-    connection.send_while_reading(replace(edit @output, []), max_read_ahead)
-  }
+  @write(edit connection, replace(edit @output, []))
+}
+
+// Writes bytes that count for `output_weight`.
+fn Session.write(edit self, edit connection: Connection, bytes: [u8]) {
+  for piece in bytes.chunks(piece_size) { @write_piece(edit connection, piece) }
+  @output_weight = WriteWeight {}
+}
+
+// If the client is ousted, even while the write waits, a second task lets go of its other messages.
+// If that task then ends first, it cancels the write, which resets the connection.
+fn Session.write_piece(edit self, edit connection: Connection, piece: [u8]) {
+  @report_weight()
+  deadline = Clock.monotonic() + ousted_piece_timeout
+  tasks.cancel_when_with(
+    edit @holdings,
+    () => connection.send_while_reading(piece, max_read_ahead),
+    holdings => if @member.wait_until_ousted() {
+      holdings = Holdings()
+      @member.finish_within(deadline - Clock.monotonic(), @output_weight.all)
+    },
+  )
 }
 
 // The listener calls this whenever a connection ends, unless handle_connection returned normally.

@@ -167,6 +167,20 @@ def slow_readers_get_their_errors():
     assert all(is_connected(client) for client in others)
 
 
+def gaps_are_used_again():
+    """One display's small markers lie among the others', and ending it still makes room."""
+    displays = [Display(f"/{number}", "client") for number in range(12)]
+    roaster, visitor, body, rounds_left = Client(), Client(), bytes(1500), 200
+    while rounds_left > 0:
+        for display in displays:
+            send(roaster, display.destination, body)
+            display.expect(body)
+        visitor.call("SUBSCRIBE", {"id": "s", "destination": "/visit"})
+        visitor.call("UNSUBSCRIBE", {"id": "s"})
+        rounds_left -= any(display.error for display in displays)
+    assert [display.error for display in displays if display.error] == [OUSTED]
+
+
 def crowd_never_costs_a_roaster(count, destinations, sizes):
     """Roasters send markers of drawn sizes to frozen displays, while loggers come and go."""
     modes = ["auto", "client", "client-individual"]
@@ -207,6 +221,8 @@ if __name__ == "__main__":
             for count, destinations in [(10, 10), (450, 10), (450, 450)]
             for sizes in [[MIB], [60_000], [1000, 4096, 30_000, 70_000, 300_000]]
         ],
+        ("64M", crowd_never_costs_a_roaster, 200, 200, [15_000] * 7 + [MIB]),
+        ("128M", gaps_are_used_again),
     ]:
         with broker(STET_MEMORY=memory):
             test(*arguments)

@@ -1,0 +1,68 @@
+// Whether the broker's memory has room for more. Each client has limits, but together they could
+// still use it up.
+import runtime
+import server/config
+import ./frame
+import ./hub { Member }
+import ./message { bookkeeping_size }
+import ./protocol { Refusal }
+
+const frame_room = 3 * frame.max_body_size  // to keep one marker and read the next
+
+// Up to this many copies of a marker fit in the 64 KB that a task may use when memory is short.
+const max_ordinary_copies = 256
+
+// The memory that a connection's record may need for each unacknowledged message, as it grows.
+const pending_entry_size = 128
+
+pub fn make_for_subscription(member: Member) { make(member, 0, () => bookkeeping_size) }
+
+// An ordinary marker's bookkeeping isn't counted, since that would make it easier for other
+// clients' subscriptions to shut a roaster out.
+pub fn make_for_marker(member: Member, destination: Str, body_size: Size) {
+  make(member, body_size, () => {
+    copies = hub.subscriber_count(destination)
+    if copies > max_ordinary_copies { copies * bookkeeping_size } else { 0 }
+  })
+}
+
+// `bookkeeping` gives the bytes that the frame needs, which may fall as subscribers are ousted.
+fn make(member: Member, body_size: Size, bookkeeping: fn() -> Int) {
+  has_room = member.make_room(() => {
+    // Stuck clients' buffers add up too, and past 75% the runtime stops a large marker's sender.
+    // A body is copied twice on its way to being shared.
+    needed = bookkeeping()
+    fits(needed) and stays_within(75, frame_room + 2 * body_size + needed)
+  })
+
+  if not has_room and not fits(bookkeeping()) { fail Refusal.broker_full }
+}
+
+fn fits(bookkeeping: Int) -> Bool {
+  config.has_memory_for_growth(frame_room)
+    and (bookkeeping == 0 or stays_within(70, bookkeeping) or could_free_much())
+}
+
+// This also counts what connections hold themselves, such as their subscriptions' ids.
+fn stays_within(percent: Int, needed: Int) -> Bool {
+  limit = runtime.read(:memory_limit) else return true
+  used = runtime.read(:memory) else return true
+  used + needed <= limit / 100 * percent
+}
+
+// The 70% keeps room for roasters, who don't need that while ousting would give them as much. And
+// the gaps that small messages leave count as used, so getting back under it could oust many.
+fn could_free_much() -> Bool {
+  runtime.read(:memory_limit) is some(limit) and hub.oustable_weight() > limit / 10
+}
+
+// Once memory is half full, the clients' records of unacknowledged messages share an eighth of it
+// equally. So a careless client is refused well before a roaster is, and a careful one isn't.
+pub fn check_pending_share(pending_count: Size) {
+  limit = runtime.read(:memory_limit) else return
+  used = runtime.read(:memory) else return
+  needed = pending_count * pending_entry_size
+  if used + needed > limit / 2 and needed > limit / 8 / hub.client_count() {
+    fail Refusal.broker_full
+  }
+}
