@@ -79,9 +79,13 @@ spec fn Delivery.own_headers(self, subscription: Str, ack: AckId?) -> [Header] {
     + (if @attempt > 1 { [Header { name: "redelivered", value: "true" }] } else { [] })
 }
 
+pub spec fn Delivery.frame_start(self, subscription: Str, ack: AckId?) -> [u8] {
+  "MESSAGE\n".bytes + lines_of(@own_headers(subscription, ack))
+}
+
 // Adds the start of a MESSAGE frame to `out`. The message's `frame_end` has to be written next.
 pub fn Delivery.put_frame_start(self, edit out: List<u8>, subscription: Str, ack: AckId?) {
-  claim out == old out + "MESSAGE\n".bytes + lines_of(@own_headers(subscription, ack))
+  claim out == old out + @frame_start(subscription, ack)
 
   out.extend("MESSAGE\n")
   frame.put_header(edit out, "subscription", subscription)

@@ -11,6 +11,7 @@ import ./hub { Member }
 import ./message { Delivery, Message }
 import ./protocol { AckId, Refusal }
 import ./room
+import ./subscriptions { Subscriptions }
 
 const connect_timeout = 10s
 const write_size = 64 << 10  // Frames are gathered into writes of about this size.
@@ -53,9 +54,16 @@ type Session {
   output: List<u8> = [],
   output_weight: WriteWeight = WriteWeight {},
   sent_this_turn: Int = 0,
+  written: ProofOnly<List<u8>> = proof_only([]),  // all that the connection has been given
 }
 
+spec fn Session.stream(self) -> [u8] { @written + @output }
+
 pub fn handle_connection(edit connection: Connection) {
+  // Nothing is written but what `written` records.
+  claim never uses Connection.send_while_reading except [Session.write_piece]
+  claim never uses Connection.send except [Session.write_piece]
+
   // An ack id has its subscription's key in it. Each connection's keys begin at random, so that an
   // id from another connection, even one from before a restart, names none of this one's messages.
   holdings = Holdings(key_base: Random.below(1 << 56))
@@ -220,6 +228,19 @@ fn Session.deliver_all(edit self, edit connection: Connection, take deliveries: 
 }
 
 fn Session.deliver(edit self, edit connection: Connection, delivery: Delivery) {
+  // One whole MESSAGE, head and then body, follows all that came before it.
+  claim if succeeds {
+    any Subscriptions.track(_, _) returned ack {
+      @stream()
+        == (old self).stream()
+          + delivery.frame_start((old @holdings).subscriptions.id_of(delivery.key), ack)
+          + delivery.message.frame_end.value
+    }
+  }
+
+  // It stops partway through one only if the connection is aborted, which no ERROR follows.
+  claim succeeds or fails :aborted or @stream() == (old self).stream()
+
   ack = @holdings.subscriptions.track(delivery)
   if ack is not none {
     room.check_pending_share(@holdings.subscriptions.pending_count())
@@ -250,18 +271,40 @@ fn Session.refuse(edit self, refusal: Refusal, receipt: Text? = none) {
 }
 
 fn Session.flush(edit self, edit connection: Connection) {
+  claim if succeeds { @written == (old self).stream() and @output == [] } else { fails :aborted }
+
   @write(edit connection, replace(edit @output, []))
 }
 
 // Writes bytes that count for `output_weight`.
 fn Session.write(edit self, edit connection: Connection, bytes: [u8]) {
-  for piece in bytes.chunks(piece_size) { @write_piece(edit connection, piece) }
+  claim if succeeds { @written == old @written + bytes } else { fails :aborted }
+  claim @output == old @output
+
+  var done = 0
+  while done < bytes.size {
+    invariant 0 <= done <= bytes.size and @written == old @written + bytes[..done]
+
+    end = min(done + piece_size, bytes.size)
+    @write_piece(edit connection, bytes[done..end])
+    done = end
+  }
+
   @output_weight = WriteWeight {}
 }
 
 // If the client is ousted, even while the write waits, a second task lets go of its other messages.
 // If that task then ends first, it cancels the write, which resets the connection.
 fn Session.write_piece(edit self, edit connection: Connection, piece: [u8]) {
+  // This ties `written` to what the connection is really given.
+  claim before Connection.send_while_reading(_, bytes, _) { bytes == piece }
+  claim Connection.send_while_reading.calls.size <= 1
+  claim if succeeds {
+    Connection.send_while_reading returned _ and @written == old @written + piece
+  } else {
+    fails :aborted
+  }
+
   @report_weight()
   deadline = Clock.monotonic() + ousted_piece_timeout
   tasks.cancel_when_with(
@@ -271,7 +314,11 @@ fn Session.write_piece(edit self, edit connection: Connection, piece: [u8]) {
       holdings = Holdings()
       @member.finish_within(deadline - Clock.monotonic(), @output_weight.all)
     },
-  )
+  ) catch _ {
+    fail EndReason.aborted
+  }
+
+  @written = proof_only(@written + piece)
 }
 
 // The listener calls this whenever a connection ends, unless handle_connection returned normally.

@@ -29,6 +29,19 @@ def largest_body_in_pieces():
         assert logger.read()[2] == body
 
 
+def bodies_of_each_size_for_two_subscriptions():
+    display, roaster = subscriber("/roaster/1"), Client()
+    display.call("SUBSCRIBE", {"id": "t", "destination": "/roaster/1"})
+    chance = random.Random(1)
+    bodies = [(b"a\0" + chance.randbytes(size))[:size] for size in [5, 70_000, 0, 1 << 20]]
+    for body in bodies:
+        roaster.call("SEND", {"destination": "/roaster/1", "content-length": len(body)}, body)
+    frames = [display.read() for _ in range(8)]
+    seen = [(command, headers["subscription"], body) for command, headers, body in frames]
+    assert seen == [("MESSAGE", id, body) for body in bodies for id in "st"]
+    display.call("DISCONNECT", {})
+
+
 def slow_reader():
     stuck, display, roaster = subscriber("/slow"), subscriber("/slow"), Client()
     for number in range(100):
@@ -184,6 +197,7 @@ if __name__ == "__main__":
     with broker():
         many_clients()
         largest_body_in_pieces()
+        bodies_of_each_size_for_two_subscriptions()
         slow_reader()
         never_acknowledging()
         writer_that_reads_late()
