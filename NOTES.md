@@ -1,11 +1,6 @@
 # Notes
 
 ## Open questions
-- **Should a marker wait for a logger that is offline?** The spec speaks only of distributing
-  events, so every destination is a topic and nothing is stored. A marker that's sent while a logger
-  is away never reaches it.
-- **Should clients sign in?** The spec names no accounts, so `login`, `passcode` and `host` are
-  ignored. Anyone who can reach the port may send and subscribe.
 - **How slowly may an ended connection read, and still get its ERROR?** The ERROR can't land inside
   a MESSAGE, so a connection that's ended to make room keeps the write that it has begun: under
   64 KiB and one more message. It's reset if it takes 2 s over 128 KiB of that, or if there's no room
@@ -48,8 +43,7 @@
 - A `message-id` is a random UUID, so it isn't used again after a restart.
 - A frame with a `transaction` header is refused, so that it doesn't take effect uncommitted.
 - A colon in a header's value is accepted without its escape.
-- If so many large frames arrive at the same moment that they don't fit in memory, some of their
-  senders may be reset with no ERROR. A marker that has no receipt may or may not have gone out.
+- A marker that has no receipt may or may not have gone out.
 - A client that has connected may stay silent between frames for as long as it likes.
 - On SIGTERM the broker takes no more markers, and exits within 4 s. Each client gets the markers and
   receipts that wait for it, and then an ERROR that says why. One that hasn't read them in about
