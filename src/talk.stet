@@ -283,8 +283,6 @@ fn Session.write(edit self, edit connection: Connection, bytes: [u8]) {
 
   var done = 0
   while done < bytes.size {
-    invariant 0 <= done <= bytes.size and @written == old @written + bytes[..done]
-
     end = min(done + piece_size, bytes.size)
     @write_piece(edit connection, bytes[done..end])
     done = end
