@@ -1,16 +1,13 @@
 # Notes
 
 ## Open questions
-- **How slowly may an ended connection read, and still get its ERROR?** The ERROR can't land inside
-  a MESSAGE, so a connection that's ended to make room keeps the write that it has begun: under
-  64 KiB and one more message. It's reset if it takes 2 s over 128 KiB of that, or if there's no room
-  and that write is now the most that anyone holds. The second can reset a display that's reading,
-  since otherwise a roaster would have to wait for it.
+- **Should a SUBSCRIBE that resumes make room in a full broker?** For now it doesn't, and it's never
+  refused for room. It adds no markers, and making room could drop the very backlog that it came for.
 
 ## Rules that must always hold
 1. A marker's body arrives exactly as it was sent, NULs and all, however the network splits it.
-2. Acknowledging a message never settles a message of another subscription, even on the same
-   connection and destination.
+2. Acknowledging a message never settles a message of another subscription, durable or not, even on
+   the same connection and destination.
 3. In `client` mode an acknowledgment settles that message and the earlier ones, and no later one.
    In `client-individual` mode it settles only that message.
 4. A subscription gets every marker that's sent to its destination while it lasts, in order, and no
@@ -20,11 +17,21 @@
 6. A receipt means that the frame took effect. A frame that's refused has no effect, though
    connections may have been ended in trying to make room for it.
 7. Displays that stop reading or acknowledging never get a roaster's marker refused.
-8. Nobody is ended to make room while another connection holds more, or while there's room.
+8. No connection is ended and no away subscription is dropped to make room while another of either
+   holds more, or while there's room.
 9. An ERROR never lands inside a MESSAGE.
+10. After `resumed:true`, a logger gets every marker sent since its subscription began that it hasn't
+    acknowledged or rejected three times, and never one whose ACK got a receipt.
+11. An absent logger never makes a roaster wait, or gets its marker refused.
 
 ## Other rules
 - If the sender of a SEND or SUBSCRIBE holds the most, it's ended itself, and its frame is refused.
+- A slow reader can miss its ERROR. A connection that's ended to make room keeps the write that it
+  has begun: under 64 KiB and one more message. It's reset if it takes 2 s over 128 KiB of that, or
+  if there's no room and that write is now the most that anyone holds.
+- A connection whose durable subscription is taken over, or passes 64 MiB, keeps its write in the
+  same way, but has the usual 60 s in place of those 2 s. Its other durable subscriptions go away at
+  once.
 - Room is measured in the memory that's really in use. Ending a connection frees no marker that
   another still holds, and the gaps that small markers leave don't fit a large one. So one frame may
   end several connections.
@@ -34,7 +41,12 @@
   connection and has ended. One for any other id that the connection wasn't given is an error.
 - A redelivery counts as the newest message of its subscription, so acknowledging a message that came
   before it doesn't settle it.
-- Markers that were sent before an UNSUBSCRIBE or a DISCONNECT arrive before its receipt.
+- Markers that were sent before an UNSUBSCRIBE or a DISCONNECT arrive before its receipt, even a
+  durable subscription's backlog. Other frames are handled while a backlog is being collected, so
+  their receipts may come in the middle of it.
+- A durable subscription's markers are in order among themselves, but not with those of the
+  connection's other subscriptions.
+- A kept marker has `redelivered:true` just if the broker has begun to write it before.
 - A SEND's receipt means that the marker is queued for its subscribers, and not that they've read it.
 - A SEND's headers are passed on, apart from `receipt` and those that the broker sets: `message-id`,
   `subscription`, `ack`, `redelivered` and `content-length`. Of repeated headers, only the first is.
@@ -47,4 +59,5 @@
 - A client that has connected may stay silent between frames for as long as it likes.
 - On SIGTERM the broker takes no more markers, and exits within 4 s. Each client gets the markers and
   receipts that wait for it, and then an ERROR that says why. One that hasn't read them in about
-  3 s is cut off without the rest, or the ERROR. Unacknowledged markers aren't kept.
+  3 s is cut off without the rest, or the ERROR. Unacknowledged markers aren't kept, and nor are
+  durable subscriptions.
