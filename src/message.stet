@@ -10,7 +10,8 @@ const reserved_headers = [
   "message-id", "subscription", "ack", "redelivered", "content-length", "receipt",
 ]
 
-const max_attempts = 3  // so that a message which a client always rejects doesn't circle forever
+// so that a message which a client always rejects doesn't circle forever
+pub const max_attempts = 3
 pub const bookkeeping_size = 256  // roughly the memory that a message needs besides its bytes
 
 // `frame_end` is the part of a MESSAGE frame that's the same for all subscribers, who share it.
