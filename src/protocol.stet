@@ -32,6 +32,10 @@ pub type Refusal =
   | duplicate_subscription
   | unknown_subscription
   | too_many_subscriptions
+  | durable_in_use
+  | durable_differs
+  | too_many_durables
+  | taken_over
   | unknown_ack_mode
   | unknown_ack
   | too_many_unacknowledged
@@ -54,6 +58,10 @@ fn Refusal.message(self) -> Text {
     :duplicate_subscription => "that subscription id is in use"
     :unknown_subscription => "no subscription has that id"
     :too_many_subscriptions => "too many subscriptions"
+    :durable_in_use => "that durable name is in use"
+    :durable_differs => "that durable name has another destination or mode"
+    :too_many_durables => "too many durable subscriptions"
+    :taken_over => "another connection took over a durable subscription"
     :unknown_ack_mode => "ack must be auto, client or client-individual"
     :unknown_ack => "no message was sent with that ack id"
     :too_many_unacknowledged => "too many messages are unacknowledged"
