@@ -41,9 +41,9 @@
   connection and has ended. One for any other id that the connection wasn't given is an error.
 - A redelivery counts as the newest message of its subscription, so acknowledging a message that came
   before it doesn't settle it.
-- Markers that were sent before an UNSUBSCRIBE or a DISCONNECT arrive before its receipt, even a
-  durable subscription's backlog. Other frames are handled while a backlog is being collected, so
-  their receipts may come in the middle of it.
+- Markers that were sent before an UNSUBSCRIBE or a DISCONNECT arrive before its receipt. That
+  includes a durable subscription's whole backlog, unless the UNSUBSCRIBE is for another subscription.
+  Other frames are handled while a backlog is being collected, so their receipts may come amid it.
 - A durable subscription's markers are in order among themselves, but not with those of the
   connection's other subscriptions.
 - A kept marker has `redelivered:true` just if the broker has begun to write it before.

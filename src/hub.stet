@@ -3,9 +3,11 @@
 // own task writes to it.
 import shared_state { SharedState, Table, Tx, Visitor }
 import tasks
+import ./backlog { Answer, Given }
+import ./durables { Registry, Terms }
 import ./inbox { Inbox }
 import ./message { Delivery, Message }
-import ./protocol { Refusal }
+import ./protocol { AckId, Refusal }
 import ./route { Route, Subscriber }
 
 const min_weight_to_oust = 64 << 10
@@ -15,6 +17,19 @@ const standing_changed = tasks.Notify.new()
 const room_changed = tasks.Notify.new()
 
 pub shared port Hub = SharedState<State>
+
+shared port Durables = Registry {
+  would_resume,
+  subscribe,
+  unsubscribe,
+  send_away,
+  publish,
+  due_count,
+  give,
+  settle,
+}
+
+default Durables = Registry()
 
 // What each client still holds of the messages that have left its inbox. It changes with each ACK,
 // which is too often for a change to State.
@@ -30,8 +45,9 @@ fn TakenWeights.set(edit self, client: Int, weight: Int) {
 
 fn TakenWeights.all(self) -> Weights { @by_client }
 
-// To oust a client is to end its connection to make room. It lets go of its messages at once, but
-// may finish the write that it has begun, so that its ERROR can follow.
+// To oust a client is to end its connection, to make room or because it has lost a durable
+// subscription. It lets go of its messages at once, but may finish the write that it has begun, so
+// that its ERROR can follow.
 type Standing =
   | staying
   | ousted     // Its task has yet to let go of its messages.
@@ -42,6 +58,7 @@ type Client {
   inbox: Inbox = Inbox(),
   destinations: Table<Int, Text> = Table(),  // by subscription key
   standing: Standing = :staying,
+  loss: Refusal? = none,  // why it was ousted, unless that was to make room
 }
 
 pub type State {
@@ -260,8 +277,20 @@ fn State.oust_heaviest(edit self, taken: Weights) -> Int? {
   heaviest
 }
 
-pub fn publish(destination: Str, message: Message) {
+fn State.oust_for_loss(edit self, loser: Int, loss: Refusal) {
+  edit client = @clients.at_to_edit(loser)
+  client.standing = :ousted
+  client.loss = loss
+  client.inbox.close()
+}
+
+// Returns the number of copies that connections are to write.
+pub fn publish(destination: Str, message: Message) -> ignorable Int {
   shared_state.change(Hub, (state, tx) => state.publish(edit tx, destination, message))
+  reach = Durables.publish(destination, message)
+  for client in reach.kept { inbox_changed.derive(client).wake_all() }
+  for client in reach.overflowed { oust_for_loss(client, :too_many_unacknowledged) }
+  subscriber_count(destination) + reach.kept.size
 }
 
 pub fn client_count() -> Size { shared_state.read(Hub, state => state.clients.size()) }
@@ -297,6 +326,7 @@ fn leave(client: Int) {
   claim before unsubscribe(owner, _) { owner == client }
   claim State.leave(_, client) returned _
 
+  Durables.send_away(client)
   keys = keys_of(client)
   for at, key in keys {
     invariant every done in keys[..at] { unsubscribe(client, done) returned _ }
@@ -333,6 +363,32 @@ pub fn Member.subscribe(self, key: Int, destination: Str) {
 // Stops new messages for this subscription. Those that are already waiting stay in the inbox.
 pub fn Member.unsubscribe(self, key: Int) { unsubscribe(@client, key) }
 
+pub fn Member.would_resume(self, terms: Terms) -> Bool { Durables.would_resume(@client, terms) }
+
+// Returns whether the subscription was resumed.
+pub fn Member.subscribe_durably(self, key: Int, terms: Terms) -> Bool {
+  start = Durables.subscribe(Subscriber { client: @client, key }, terms)
+  if start is :resumed(some(loser)) { oust_for_loss(loser, :taken_over) }
+  start is :resumed(_)
+}
+
+pub fn Member.drop_durable(self, key: Int, name: Str) {
+  Durables.unsubscribe(name, Subscriber { client: @client, key })
+}
+
+// The number of a durable subscription's markers that are yet to be written.
+pub fn due_count(name: Str) -> Int { Durables.due_count(name) }
+
+pub fn Member.take_kept(self, key: Int, name: Str) -> Given? {
+  @check_staying()
+  Durables.give(name, Subscriber { client: @client, key })
+}
+
+// Returns how many markers are to come again.
+pub fn Member.settle_kept(self, ack: AckId, name: Str, answer: Answer) -> Int {
+  Durables.settle(name, Subscriber { client: @client, key: ack.key }, ack.number, answer)
+}
+
 pub fn Member.inbox_changed(self) -> tasks.Notify { inbox_changed.derive(@client) }
 
 pub fn Member.has_news(self) -> Bool {
@@ -357,8 +413,12 @@ fn Member.standing(self) -> Standing {
 
 pub fn Member.is_staying(self) -> Bool { @standing() is :staying }
 
+fn Member.loss(self) -> Refusal? {
+  shared_state.read(Hub, state => state.clients.at(@client).loss)
+}
+
 pub fn Member.check_staying(self) {
-  if not @is_staying() { fail Refusal.holds_the_most }
+  if not @is_staying() { fail (@loss() else Refusal.holds_the_most) }
 }
 
 // Ousts clients one at a time, heaviest first, until there's room. Returns false if there's still
@@ -389,13 +449,29 @@ fn is_making_room() -> Bool {
 
 fn oust_heaviest() -> Bool {
   taken = Taken.all()
-  shared_state.change(Hub, (state, tx) => {
-    client = state.oust_heaviest(taken) else return false
-    tx.wake_all(inbox_changed.derive(client))
-    tx.wake_all(standing_changed.derive(client))
-    tx.wake_all(room_changed)
-    true
+  ousted = shared_state.change(Hub, (state, tx) => {
+    chosen = state.oust_heaviest(taken)
+    if chosen is some(client) { wake_ousted(edit tx, client) }
+    chosen
   })
+
+  Durables.send_away(ousted else return false)
+  true
+}
+
+fn oust_for_loss(client: Int, loss: Refusal) {
+  shared_state.change(Hub, (state, tx) => {
+    state.oust_for_loss(client, loss)
+    wake_ousted(edit tx, client)
+  })
+
+  Durables.send_away(client)
+}
+
+fn wake_ousted(edit tx: Tx, client: Int) {
+  tx.wake_all(inbox_changed.derive(client))
+  tx.wake_all(standing_changed.derive(client))
+  tx.wake_all(room_changed)
 }
 
 // Returns false if the wait is canceled.
@@ -404,7 +480,7 @@ pub fn Member.wait_until_ousted(self) -> Bool {
 }
 
 // Records that an ousted client now holds only what it's writing. Returns when it has to give that
-// up too.
+// up too. The timeout is only for one that was ousted to make room.
 pub fn Member.finish_within(self, timeout: Duration, weight: Int) {
   @set_taken_weight(weight)
   shared_state.change(Hub, (state, tx) => {
@@ -413,5 +489,6 @@ pub fn Member.finish_within(self, timeout: Duration, weight: Int) {
     tx.wake_all(room_changed)
   })
 
-  _ = standing_changed.derive(@client).wait_until(timeout, () => @standing() is :cut_off)
+  patience = if @loss() is none { timeout } else { forever }
+  _ = standing_changed.derive(@client).wait_until(patience, () => @standing() is :cut_off)
 }

@@ -2,6 +2,7 @@
 import ./frame { Frame, Malformed }
 
 const version = "1.2"
+const max_durable_name_size = 255
 
 pub type AckMode = auto | client | client_individual
 
@@ -14,7 +15,7 @@ pub type Request =
   | connect
   | disconnect
   | send(destination: Text)
-  | subscribe(id: Text, destination: Text, mode: AckMode)
+  | subscribe(id: Text, destination: Text, mode: AckMode, durable: Text?)
   | unsubscribe(id: Text)
   | ack(AckId)
   | nack(AckId)
@@ -32,6 +33,9 @@ pub type Refusal =
   | duplicate_subscription
   | unknown_subscription
   | too_many_subscriptions
+  | bad_durable_name
+  | durable_needs_acks
+  | durable_needs_receipt
   | durable_in_use
   | durable_differs
   | too_many_durables
@@ -58,6 +62,9 @@ fn Refusal.message(self) -> Text {
     :duplicate_subscription => "that subscription id is in use"
     :unknown_subscription => "no subscription has that id"
     :too_many_subscriptions => "too many subscriptions"
+    :bad_durable_name => "a durable name must be 1 to {max_durable_name_size} bytes"
+    :durable_needs_acks => "a durable subscription needs acknowledgments"
+    :durable_needs_receipt => "a durable subscription needs a receipt"
     :durable_in_use => "that durable name is in use"
     :durable_differs => "that durable name has another destination or mode"
     :too_many_durables => "too many durable subscriptions"
@@ -74,9 +81,10 @@ fn Refusal.message(self) -> Text {
 }
 
 pub fn parse_request(received: Frame) -> Request fails Refusal {
-  // A subscription has the id, destination and mode that its frame asks for.
+  // A subscription has the id, destination, mode and durable name that its frame asks for.
   claim if succeeds and received.command == "SUBSCRIBE" {
-    result is :subscribe(id, destination, mode)
+    result is :subscribe(id, destination, mode, durable)
+      and received.headers.get("durable") == durable
       and received.headers.get("id") == id
       and received.headers.get("destination") == destination
       and (mode is :client) == (received.headers.get("ack") == "client")
@@ -112,8 +120,12 @@ pub fn parse_request(received: Frame) -> Request fails Refusal {
     }
     "DISCONNECT" => :disconnect
     "SEND" => :send(required(received, "destination"))
-    "SUBSCRIBE" =>
-      :subscribe(required(received, "id"), required(received, "destination"), ack_mode(received))
+    "SUBSCRIBE" => :subscribe(
+      required(received, "id"),
+      required(received, "destination"),
+      ack_mode(received),
+      received.headers.get("durable"),
+    )
     "UNSUBSCRIBE" => :unsubscribe(required(received, "id"))
     "ACK" => :ack(ack_id(received))
     "NACK" => :nack(ack_id(received))
@@ -124,6 +136,13 @@ pub fn parse_request(received: Frame) -> Request fails Refusal {
   if request is not :send(_) and not received.body.is_empty() { fail Refusal.unexpected_body }
   if received.headers.has("transaction") { fail Refusal.no_transactions }
   request
+}
+
+// The checks of a durable SUBSCRIBE that need only its frame. They come after the check of its id.
+pub fn check_durable(name: Str, mode: AckMode, has_receipt: Bool) fails Refusal {
+  if not 1 <= name.size <= max_durable_name_size { fail Refusal.bad_durable_name }
+  if mode is :auto { fail Refusal.durable_needs_acks }
+  if not has_receipt { fail Refusal.durable_needs_receipt }
 }
 
 fn required(received: Frame, name: Str) -> Text fails Refusal {
@@ -168,6 +187,10 @@ pub fn connected_frame() -> List<u8> {
 
 pub fn receipt_frame(receipt: Str) -> List<u8> {
   frame.encode("RECEIPT", [("receipt-id", receipt)])
+}
+
+pub fn durable_receipt_frame(receipt: Str, is_resumed: Bool) -> List<u8> {
+  frame.encode("RECEIPT", [("receipt-id", receipt), ("resumed", "{is_resumed}")])
 }
 
 // `receipt` is the receipt header of the frame that's refused.

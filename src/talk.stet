@@ -5,6 +5,8 @@ import semaphore { Semaphore }
 import tasks
 import uuid
 import server/listener { Connection, EndReason }
+import ./backlog { Answer }
+import ./durables { Terms }
 import ./frame { Frame }
 import ./holdings { Holdings }
 import ./hub { Member }
@@ -22,6 +24,11 @@ const max_copied_size = 16 << 10
 // The input that's kept while a write waits. A client may well send more before it reads again, and
 // if the broker didn't read either, each would wait for the other.
 const max_read_ahead = 8 << 20
+
+// Durable subscriptions' markers are written in rounds of about this weight, with the client's
+// frames handled in between. The ACKs for a whole backlog could be more than is read ahead.
+const round_weight = 1 << 20
+const whole_backlog = Int.max_value()
 
 // An ousted client counts as reading for as long as it takes each piece of a write in time.
 const piece_size = 128 << 10
@@ -51,6 +58,7 @@ type Session {
   member: Member,
   phase: Phase = :awaiting_connect,
   holdings: Holdings,
+  durable_names: Map<Int, Text> = Map(),  // by subscription key
   output: List<u8> = [],
   output_weight: WriteWeight = WriteWeight {},
   sent_this_turn: Int = 0,
@@ -70,7 +78,7 @@ pub fn handle_connection(edit connection: Connection) {
   var session = Session { member: hub.join(), holdings }
   session.run(edit connection) catch :draining {
     // No marker is taken once a shutdown has begun, so these are the last. Then send_goodbye runs.
-    if session.phase is not :closing { session.deliver_or_refuse(edit connection) }
+    if session.phase is not :closing { session.deliver_or_refuse(edit connection, whole_backlog) }
     session.flush(edit connection)
     connection.mark_idle()
     if session.phase is not :closing { fail EndReason.draining }
@@ -89,9 +97,9 @@ fn Session.run(edit self, edit connection: Connection) {
     _ = connection.wait_for_more_input_or(
       @member.inbox_changed(),
       timeout,
-      () => @member.has_news(),
+      () => @member.has_news() or @durable_names.any((_, name) => hub.due_count(name) > 0),
     )
-    @deliver_or_refuse(edit connection)
+    @deliver_or_refuse(edit connection, round_weight)
     @handle_input(edit connection)
     @flush(edit connection)
   }
@@ -135,17 +143,22 @@ fn Session.handle_frame(edit self, edit connection: Connection, received: Frame)
   match request {
     :connect => fail Refusal.already_connected
     :send(destination) => @publish(edit connection, destination, received)
-    :subscribe(id, destination, mode) => {
+    :subscribe(id, destination, mode, durable) => {
       key = @holdings.subscriptions.add(id, mode)
       @report_weight()
+      if durable is some(name) {
+        return @subscribe_durably(key, Terms { name, destination, mode }, received)
+      }
+
       room.make_for_subscription(@member)
       @member.subscribe(key, destination)
     }
     :unsubscribe(id) => @unsubscribe(edit connection, id)
-    :ack(id) => _ = @holdings.subscriptions.settle(id)
-    :nack(id) => @reject(edit connection, id)
+    :ack(id) => @settle(edit connection, id, :ack)
+    :nack(id) => @settle(edit connection, id, :nack)
     :disconnect => {
       @deliver_waiting(edit connection)
+      @deliver_backlogs(edit connection, whole_backlog)
       @phase = :closing
     }
   }
@@ -188,21 +201,46 @@ fn Session.publish(edit self, edit connection: Connection, destination: Str, rec
 
   id = uuid.v4(Random.bytes(16))
   message = Message("{id}", received.headers, received.body)
-  @sent_this_turn += message.weight() * hub.subscriber_count(destination)
-  hub.publish(destination, message)
+  copies = hub.publish(destination, message)
+  @sent_this_turn += message.weight() * copies
+}
+
+fn Session.subscribe_durably(edit self, key: Int, terms: Terms, received: Frame) {
+  protocol.check_durable(terms.name, terms.mode, received.headers.has("receipt"))
+
+  // Resuming needs no room, and making some could drop the backlog that the logger has come for.
+  if not @member.would_resume(terms) { room.make_for_subscription(@member) }
+  is_resumed = @member.subscribe_durably(key, terms)
+  @durable_names[key] = terms.name
+  @reply(protocol.durable_receipt_frame(received.headers["receipt"], is_resumed))
 }
 
 // The order matters: the inbox must have nothing left for a subscription when it's removed.
 fn Session.unsubscribe(edit self, edit connection: Connection, id: Str) {
   key = @holdings.subscriptions.key_of(id) else fail Refusal.unknown_subscription
-  @member.unsubscribe(key)
-  @deliver_waiting(edit connection)
+  if copy @durable_names.get(key) is some(name) {
+    @deliver_waiting(edit connection)
+    @deliver_kept(edit connection, key, hub.due_count(name), whole_backlog)
+    @member.drop_durable(key, name)
+    @durable_names.swap_remove(key)
+  } else {
+    @member.unsubscribe(key)
+    @deliver_waiting(edit connection)
+  }
+
   @holdings.subscriptions.remove(key)
 }
 
-fn Session.reject(edit self, edit connection: Connection, id: AckId) {
-  retries = @holdings.subscriptions.settle(id).filter_map(rejected => rejected.retry())
-  @deliver_all(edit connection, retries)
+fn Session.settle(edit self, edit connection: Connection, id: AckId, answer: Answer) {
+  if @durable_names.get(id.key) is some(name) {
+    retry_count = @member.settle_kept(id, name, answer)
+    @deliver_kept(edit connection, id.key, retry_count, whole_backlog)
+  } else if answer is :nack {
+    retries = @holdings.subscriptions.settle(id).filter_map(rejected => rejected.retry())
+    @deliver_all(edit connection, retries)
+  } else {
+    _ = @holdings.subscriptions.settle(id)
+  }
 }
 
 // Delivers the messages that are waiting now, and none that arrive meanwhile, so that a busy
@@ -216,8 +254,35 @@ fn Session.deliver_waiting(edit self, edit connection: Connection) {
   }
 }
 
-fn Session.deliver_or_refuse(edit self, edit connection: Connection) {
-  @deliver_waiting(edit connection) catch Refusal(refusal) { @refuse(refusal) }
+// The durable subscriptions that have markers due share `weight` equally.
+fn Session.deliver_backlogs(edit self, edit connection: Connection, weight: Int) {
+  due = @durable_names
+    .map((key, name) => (key, hub.due_count(name)))
+    .filter(((_, count)) => count > 0)
+  for (key, count) in due {
+    @deliver_kept(edit connection, key, count, weight / due.size)
+  }
+}
+
+// Delivers a durable subscription's next `count` markers, but stops once they count for `weight`.
+fn Session.deliver_kept(edit self, edit connection: Connection, key: Int, count: Int, weight: Int) {
+  var left = weight
+  for _ in 0..count {
+    given = @member.take_kept(key, @durable_names[key]) else panic("that many are due")
+    delivery = Delivery { key, message: given.kept.message, attempt: given.kept.deliveries }
+    @put_message(edit connection, delivery, AckId { key, number: given.number })
+    left -= delivery.message.weight()
+    if left <= 0 { return }
+  }
+}
+
+fn Session.deliver_or_refuse(edit self, edit connection: Connection, backlog_weight: Int) {
+  {
+    @deliver_waiting(edit connection)
+    @deliver_backlogs(edit connection, backlog_weight)
+  } catch Refusal(refusal) {
+    @refuse(refusal)
+  }
 }
 
 // It fails if the client is ousted meanwhile, since some of them may then have been dropped.
@@ -244,6 +309,19 @@ fn Session.deliver(edit self, edit connection: Connection, delivery: Delivery) {
   ack = @holdings.subscriptions.track(delivery)
   if ack is not none {
     room.check_pending_share(@holdings.subscriptions.pending_count())
+  }
+
+  @put_message(edit connection, delivery, ack)
+}
+
+fn Session.put_message(edit self, edit connection: Connection, delivery: Delivery, ack: AckId?) {
+  claim if succeeds {
+    @stream()
+      == (old self).stream()
+        + delivery.frame_start((old @holdings).subscriptions.id_of(delivery.key), ack)
+        + delivery.message.frame_end.value
+  } else {
+    fails :aborted
   }
 
   all = delivery.message.weight()
