@@ -26,6 +26,7 @@
 
 ## Other rules
 - If the sender of a SEND or SUBSCRIBE holds the most, it's ended itself, and its frame is refused.
+- If a connection and an away subscription tie for holding the most, the subscription goes first.
 - A slow reader can miss its ERROR. A connection that's ended to make room keeps the write that it
   has begun: under 64 KiB and one more message. It's reset if it takes 2 s over 128 KiB of that, or
   if there's no room and that write is now the most that anyone holds.

@@ -99,3 +99,32 @@ pub fn Registry.settle(edit self, name: Str, holder: Subscriber, number: Int, an
   edit durable = @by_name[name]
   durable.backlog.settle(number, durable.mode, answer)
 }
+
+// Adds what each client's durable subscriptions hold to its entry in `weights`.
+pub fn Registry.with_held_weights(self, take weights: Map<Int, Int>) -> Map<Int, Int> {
+  for _, durable in @by_name {
+    if durable.holder is some(holder) {
+      weights.get_or_insert(holder.client, 0) += durable.backlog.weight()
+    }
+  }
+
+  weights
+}
+
+pub fn Registry.away_weights(self) -> List<Int> {
+  @by_name.filter_map((_, each) => if each.holder is none { each.backlog.weight() } else { none })
+}
+
+// Drops the away subscription that holds the most, if that's `at_least`, and returns its name.
+pub fn Registry.drop_heaviest_away(edit self, at_least: Int) -> Text? {
+  var heaviest: Text? = none, most = at_least
+  for name, durable in @by_name {
+    if durable.holder is none and durable.backlog.weight() >= most {
+      heaviest = name
+      most = durable.backlog.weight()
+    }
+  }
+
+  @by_name.swap_remove(try heaviest)
+  heaviest
+}

@@ -27,6 +27,9 @@ shared port Durables = Registry {
   due_count,
   give,
   settle,
+  with_held_weights,
+  away_weights,
+  drop_heaviest_away,
 }
 
 default Durables = Registry()
@@ -217,6 +220,9 @@ fn State.publish(edit self, edit tx: Tx, destination: Str, message: Message) {
   }
 }
 
+// What each client holds outside its inbox, which includes its durable subscriptions' markers.
+fn taken_weights() -> Weights { Durables.with_held_weights(Taken.all()) }
+
 // What a client holds: the messages that wait for it, and those that it has taken.
 fn State.weight_of(self, client: Int, taken: Weights) -> Int {
   @clients.at(client).inbox.weight + (taken.get(client) else 0)
@@ -253,6 +259,11 @@ fn State.heaviest(self, taken: Weights) -> Int? {
   }
 
   heaviest
+}
+
+// What an away subscription has to hold, to be dropped before any client is ousted.
+fn State.weight_to_match(self, taken: Weights) -> Int {
+  @heaviest(taken).map(client => @weight_of(client, taken)) else min_weight_to_oust
 }
 
 // Returns the client that's ousted, or none if they all hold too little.
@@ -295,13 +306,14 @@ pub fn publish(destination: Str, message: Message) -> ignorable Int {
 
 pub fn client_count() -> Size { shared_state.read(Hub, state => state.clients.size()) }
 
-// What the clients that could be ousted hold between them.
+// What's held by the clients that could be ousted and the away subscriptions that could be dropped.
 pub fn oustable_weight() -> Int {
-  taken = Taken.all()
-  shared_state.read(Hub, state => {
-    weights = state.clients.keys().map(client => state.weight_of(client, taken))
-    weights.filter(weight => weight >= min_weight_to_oust).sum()
-  })
+  taken = taken_weights()
+  weights = shared_state.read(
+    Hub,
+    state => state.clients.keys().map(client => state.weight_of(client, taken)),
+  )
+  (weights + Durables.away_weights()).filter(weight => weight >= min_weight_to_oust).sum()
 }
 
 pub fn subscriber_count(destination: Str) -> Size {
@@ -421,8 +433,8 @@ pub fn Member.check_staying(self) {
   if not @is_staying() { fail (@loss() else Refusal.holds_the_most) }
 }
 
-// Ousts clients one at a time, heaviest first, until there's room. Returns false if there's still
-// none, and fails if this client is ousted itself.
+// Ousts clients and drops away subscriptions, one at a time and heaviest first, until there's room.
+// Returns false if there's still none, and fails if this client is ousted itself.
 pub fn Member.make_room(self, has_room: fn() -> Bool) -> Bool {
   while not has_room() {
     if is_making_room() {
@@ -448,7 +460,10 @@ fn is_making_room() -> Bool {
 }
 
 fn oust_heaviest() -> Bool {
-  taken = Taken.all()
+  taken = taken_weights()
+  to_match = shared_state.read(Hub, state => state.weight_to_match(taken))
+  if Durables.drop_heaviest_away(to_match) is not none { return true }
+
   ousted = shared_state.change(Hub, (state, tx) => {
     chosen = state.oust_heaviest(taken)
     if chosen is some(client) { wake_ousted(edit tx, client) }

@@ -42,6 +42,30 @@ test "the heaviest are ousted first, and nobody who holds less than 64 KiB" with
   expect not members[0].make_room(() => false)
 }
 
+test "an ousted client's durable subscriptions are then ranked one by one" with Hub = new() {
+  (logger, display) = (join(), join())
+  names = ["a", "b", "c"]
+  for key, size in [100_000, 70_000, 60_000] {
+    _ = logger.subscribe_durably(key, Terms {
+      name: names[key],
+      destination: names[key],
+      mode: :client,
+    })
+
+    publish(names[key], Message("m", Map(), List.filled(size, u8(0))))
+  }
+
+  display.set_taken_weight(80_000)
+  for (staying, kept) in [(true, "abc"), (true, "bc"), (false, "bc"), (false, "c")] {
+    expect oust_heaviest() and not logger.is_staying()
+    expect display.is_staying() == staying
+    expect names.filter(name => due_count(name) == 1).join("") == kept
+    if not staying { display.finish_within(0s, 0) }
+  }
+
+  expect not oust_heaviest()
+}
+
 type Seat = a | b | c  // With only three clients and two destinations, drawn steps often meet.
 type Topic = x | y
 

@@ -1004,6 +1004,16 @@ test "a durable SUBSCRIBE gets the first refusal that applies, and disturbs nobo
   })
 }
 
+test "a logger can resume and collect its markers while the broker is full" {
+  with_broker(() => {
+    for client in ["roaster", "logger"] { connect(client) }
+    begin("logger", durable_frame("s", "log"))
+    reconnect("logger")
+    roast(["x".repeat(90_000)])
+    while_full(() => { expect resume("logger", durable_frame("s", "log")).size == 1 })
+  })
+}
+
 // ACK and NACK choose among the messages that the connection was given, settled or not.
 type Action =
   | subscribe(Id, Topic, Mode)

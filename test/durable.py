@@ -1,0 +1,174 @@
+#!/usr/bin/env python3
+"""Runs durable subscriptions on the built broker, at full size and short of memory."""
+import time
+from concurrent.futures import ThreadPoolExecutor
+
+from giving_way import MIB, OUSTED, Display, numbered, send
+from stomp import Client, broker, encode
+
+
+def request(name, destination, mode="client"):
+    headers = {"id": name, "destination": destination, "ack": mode, "durable": name}
+    return encode("SUBSCRIBE", {**headers, "receipt": name})
+
+
+def logger(name, destination, resumed, mode="client"):
+    client = Client()
+    client.socket.sendall(request(name, destination, mode))
+    reply = client.read()
+    assert reply == ("RECEIPT", {"receipt-id": name, "resumed": resumed}, b""), reply
+    return client
+
+
+def leave_away(name, destination, mode="client"):
+    client = logger(name, destination, "false", mode)
+    client.call("DISCONNECT", {})
+    client.close()
+
+
+def send_large(roaster, destination, count):
+    for number in range(count):
+        send(roaster, destination, numbered(number, MIB))
+
+
+def expect_large(client, count):
+    for number in range(count):
+        assert (frame := client.read())[2] == numbered(number, MIB), frame[:2]
+    client.call("DISCONNECT", {})
+
+
+def takeover_from_a_stuck_logger():
+    stuck = logger("big", "/big", "false")
+    send_large(Client(), "/big", 20)
+    start = time.monotonic()
+    expect_large(logger("big", "/big", "true"), 20)
+    assert time.monotonic() - start < 10
+    stuck.close()
+
+
+def four_backlogs_on_one_connection():
+    counts, roaster, client = {"a": 63, "b": 63, "c": 63, "d": 64}, Client(), Client()
+    for name, count in counts.items():
+        leave_away(name, f"/{name}")
+        send_large(roaster, f"/{name}", count)
+
+    client.socket.sendall(b"".join(request(name, f"/{name}") for name in counts))
+    resumed, read = {}, {}
+    for _ in range(4 + 3 * 63):
+        command, headers, body = client.read()
+        if command == "RECEIPT":
+            resumed[headers["receipt-id"]], read[headers["receipt-id"]] = headers["resumed"], 0
+        else:
+            assert body == numbered(read[headers["subscription"]], MIB), headers
+            read[headers["subscription"]] += 1
+    assert resumed == {"a": "true", "b": "true", "c": "true", "d": "false"}
+    assert read == {"a": 63, "b": 63, "c": 63, "d": 0}
+    client.call("DISCONNECT", {})
+
+
+def overflow_ends_the_connection(is_reading):
+    careless, roaster = logger("log", "/log", "false"), Client()
+    careless.socket.sendall(request("spare", "/spare"))
+    assert careless.read()[0] == "RECEIPT"
+    for number in range(64):
+        send(roaster, "/log", numbered(number, MIB))
+        if is_reading and number < 63:
+            assert careless.read()[2] == numbered(number, MIB)
+
+    while (frame := careless.read())[0] == "MESSAGE":
+        assert not is_reading
+    assert frame[1] == {"message": "too many messages are unacknowledged"}
+    send_large(roaster, "/spare", 1)
+    expect_large(logger("log", "/log", "false"), 0)
+    expect_large(logger("spare", "/spare", "true"), 1)
+
+
+def only_the_heaviest_is_dropped(is_a_connected):
+    a, display, roaster = logger("a", "/a", "false"), Display("/c", "client"), Client()
+    if not is_a_connected:
+        a.call("DISCONNECT", {})
+    leave_away("b", "/b")
+    send_large(roaster, "/b", 5)
+    for number in range(50):
+        send(roaster, "/a", numbered(number, MIB))
+        assert not is_a_connected or a.read()[2] == numbered(number, MIB)
+    for number in range(40):
+        send(roaster, "/c", numbered(number, MIB))
+        display.expect(numbered(number, MIB))
+
+    assert not is_a_connected or a.read() == OUSTED
+    expect_large(logger("b", "/b", "true"), 5)
+    expect_large(logger("a", "/a", "false"), 0)
+    display.client.socket.sendall(encode("NACK", {"id": display.last_ack}))
+    expect_large(display.client, 40)
+
+
+def logger_restarts_while_the_roaster_sends():
+    def roast(numbers):
+        for first in numbers[::1000]:
+            send(roaster, "/roaster/1", *(numbered(first + at, 100) for at in range(1000)))
+
+    mode, roaster = "client-individual", Client()
+    leave_away("log", "/roaster/1", mode)
+    roast(range(50_000))
+    with ThreadPoolExecutor(1) as pool:
+        roasting = pool.submit(roast, range(50_000, 100_000))
+        for first in range(0, 100_000, 10_000):
+            client = logger("log", "/roaster/1", "true", mode)
+            for number in range(first, first + 10_000):
+                _, headers, body = client.read()
+                assert body == numbered(number, 100), (number, body)
+                receipt = {"receipt": "r"} if number == first + 9999 else {}
+                client.socket.sendall(encode("ACK", {"id": headers["ack"], **receipt}))
+            while client.read()[0] != "RECEIPT":
+                pass
+            client.close()
+        roasting.result()
+    logger("log", "/roaster/1", "true", mode).call("DISCONNECT", {})
+
+
+def acks_are_heard_amid_the_longest_backlog():
+    """The logger's ACKs are far more than the broker would read ahead of its writes."""
+    mode, roaster, count = "client-individual", Client(), 190_000
+    leave_away("log", "/a", mode)
+    for _ in range(count // 1000):
+        send(roaster, "/a", *[b""] * 1000)
+
+    client, commands = logger("log", "/a", "true", mode), []
+    for _ in range(2 * count):
+        command, headers, _ = client.read()
+        commands.append(command)
+        if command == "MESSAGE":
+            client.socket.sendall(encode("ACK", {"id": headers["ack"], "receipt": "r" * 100}))
+    assert commands.count("RECEIPT") == count and commands.index("RECEIPT") < count
+    client.call("DISCONNECT", {})
+
+
+def absent_loggers_never_cost_a_roaster(destinations, size, rounds):
+    """All 256 are away, and a 1 MiB marker still gets through after each round of theirs."""
+    for number in range(256):
+        leave_away(str(number), f"/{number % destinations}")
+    roaster, display = Client(), Display("/large", "auto")
+    for turn in range(rounds):
+        send(roaster, f"/{turn % destinations}", *[bytes(size)] * min(100, MIB // (size + 1) + 1))
+        send(roaster, "/large", bytes(MIB))
+        display.expect(bytes(MIB))
+    assert display.error is None
+
+
+if __name__ == "__main__":
+    for memory, test, *arguments in [
+        ("1G", takeover_from_a_stuck_logger),
+        ("1G", four_backlogs_on_one_connection),
+        *[("1G", overflow_ends_the_connection, is_reading) for is_reading in [True, False]],
+        *[("128M", only_the_heaviest_is_dropped, is_connected) for is_connected in [False, True]],
+        ("1G", logger_restarts_while_the_roaster_sends),
+        ("64M", acks_are_heard_amid_the_longest_backlog),
+        *[
+            (memory, absent_loggers_never_cost_a_roaster, *load)
+            for memory in ["64M", "128M"]
+            for load in [(1, 0, 200), (16, 0, 1500), (256, 4000, 500), (256, MIB, 200)]
+        ],
+    ]:
+        with broker(STET_MEMORY=memory):
+            test(*arguments)
