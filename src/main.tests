@@ -7,7 +7,7 @@ import server/scenarios {
   checkpoint, close, send_sigterm, start, wait, write_bytes, write_bytes_until,
 }
 import ./frame { Frame }
-import ./model { Client, Id, Mode, Model, Topic }
+import ./model { Client, Id, Mode, Model, Name, Topic }
 
 with scenarios
 
@@ -1014,9 +1014,46 @@ test "a logger can resume and collect its markers while the broker is full" {
   })
 }
 
+test "when an ACK, a takeover and a roaster race, only a marker whose ACK got a receipt is gone" {
+  with_broker(() => {
+    for client in ["roaster", "x", "y"] { connect(client) }
+    request = durable_frame("s", "log")
+    begin("x", request)
+    roast(["1", "2"])
+    ack = "ACK\nid:{exchange("x", "")[0].headers["ack"]}\nreceipt:r\n\n\0"
+    (replies, kept, _) = simulate(
+      only: [],
+      () => tasks.all(
+        () => exchange("x", ack),
+        () => resume("y", request),
+        () => roast(["3", "4"]),
+      ),
+    )
+
+    expect replies.last()?.headers["message"] == taken_over
+    left = if summary(replies).has("RECEIPT") { "s=2 s=3 s=4" } else { "s=1 s=2 s=3 s=4" }
+    expect (summary(kept) + heard("y")).join(" ") == left
+  })
+}
+
+test "a backlog of several rounds all comes before an UNSUBSCRIBE's or a DISCONNECT's receipt" {
+  with_broker(() => {
+    for client in ["roaster", "logger"] { connect(client) }
+    request = durable_frame("s", "log")
+    begin("logger", request)
+    reconnect("logger")
+    for _ in 0..20 { roast(["x".repeat(60_000)]) }
+
+    ending = each("UNSUBSCRIBE\nid:s", "DISCONNECT")
+    commands = exchange("logger", "{request}{ending}\nreceipt:r\n\n\0").map(each => each.command)
+    expect commands.join(" ") == "RECEIPT {"MESSAGE ".repeat(20)}RECEIPT"
+  })
+}
+
 // ACK and NACK choose among the messages that the connection was given, settled or not.
 type Action =
   | subscribe(Id, Topic, Mode)
+  | subscribe_durably(Id, Name)
   | unsubscribe(Id)
   | send(Topic)
   | ack(u8)
@@ -1033,6 +1070,8 @@ type Trial {
   model: Model = Model {},
   writer: Client = :display,
   unsent: List<Text> = [],
+  resumed: List<Text> = [],  // the `resumed` headers that the unsent frames' receipts should have
+  is_taking_over: Bool = false,  // whether they take a durable subscription from the other client
   checked: Size = 0,  // how many of the model's messages have been compared
   acks: Map<Int, Text> = Map(),  // by place in the model, for connections that are still open
   past_acks: List<Text> = [],  // for connections that have closed
@@ -1054,6 +1093,10 @@ fn Trial.step(edit self, client: Client, action: Action) {
       @model.subscribe(client, id, topic, mode)
       @queue("SUBSCRIBE", "id:{id.name}\ndestination:/{topic.name}\nack:{mode.header}")
     }
+    :subscribe_durably(id, name) => if @model.holder_of(name) != client {
+      @step(client, :unsubscribe(id))
+      @subscribe_durably(id, name)
+    }
     :unsubscribe(id) => if @model.has(client, id) {
       @model.unsubscribe(client, id)
       @queue("UNSUBSCRIBE", "id:{id.name}")
@@ -1072,6 +1115,24 @@ fn Trial.step(edit self, client: Client, action: Action) {
   }
 }
 
+fn Trial.subscribe_durably(edit self, id: Id, name: Name) {
+  if @model.holder_of(name) is not none {
+    @compare()
+    @is_taking_over = true
+  }
+
+  is_resumed = @model.subscribe_durably(@writer, id, name)
+  @resumed.push("{is_resumed}")
+  terms = "durable:{name.name}\ndestination:/{name.topic.name}\nack:{name.mode.header}"
+  @queue("SUBSCRIBE", "id:{id.name}\n{terms}")
+}
+
+// Moves the ack ids of this client's connection to `past_acks`.
+fn Trial.retire_acks(edit self, client: Client) {
+  @past_acks.extend(@acks.filter((at, _) => @model.given[at].to.client == client).values())
+  @acks.retain((at, _) => @model.given[at].to.client != client)
+}
+
 fn Trial.answer(edit self, at: Int, is_rejection: Bool) {
   @model.answer(at, is_rejection)
   @queue(if is_rejection { "NACK" } else { "ACK" }, "id:{@acks[at]}")
@@ -1085,45 +1146,66 @@ fn Trial.reconnect(edit self, exit: Exit) {
     expect_last_reply(@writer.name, refused, error("transactions aren't supported"))
   }
 
-  own = @acks.keys().filter(at => @model.given[at].to.client == @writer).map(at => @acks[at])
-  @acks.retain((at, _) => @model.given[at].to.client != @writer)
-  strays = @past_acks + @acks.values()
+  strays = @past_acks + @acks.filter((at, _) => @model.given[at].to.client != @writer).values()
   if exit is :stray_ack(choice) and not strays.is_empty() {
     stray = "ACK\nid:{strays[Int(choice) % strays.size]}\n\n\0"
     expect_last_reply(@writer.name, stray, error("no message was sent with that ack id"))
   }
 
-  close(@writer.name)
-  for id in Id.all { @model.unsubscribe(@writer, id) }
-  @past_acks.extend(own)
-  connect(@writer.name)
+  @model.leave(@writer)
+  @retire_acks(@writer)
+  reconnect(@writer.name)
 }
 
 // Writes the unsent frames, and expects each client to get just what the model gave it.
 fn Trial.compare(edit self) {
   for client in Client.all.sorted_by(each => each != @writer) {
+    if client != @writer and @is_taking_over {
+      expect_last_reply(client.name, "", error(taken_over))
+      @retire_acks(client)
+      reconnect(client.name)
+    }
+
     written: List<Text> = if client == @writer { @unsent } else { [] }
     frames = exchange(client.name, written.join(""))
     receipts = frames.filter_map(each => each.headers.get("receipt-id"))
     expect receipts == List.filled_by(written.size, number => "{number}")
 
-    messages = frames.filter(each => each.command != "RECEIPT")
+    if client == @writer {
+      expect frames.filter_map(each => each.headers.get("resumed")) == @resumed
+    }
+
     places = List
       .filled_by(@model.given.size - @checked, offset => @checked + offset)
       .filter(at => @model.given[at].to.client == client)
-    expect summary(messages)
-      == places.map(at => "{@model.given[at].to.id.name}={body_of(@model.given[at].marker)}")
-    for index, at in places { @compare_headers(messages[index].headers, at) }
+    @compare_messages(frames.filter(each => each.command != "RECEIPT"), places)
   }
 
   @unsent.clear()
+  @resumed.clear()
+  @is_taking_over = false
   @checked = @model.given.size
+}
+
+// Each id's messages are in the model's order, and so are all the ordinary subscriptions' together.
+fn Trial.compare_messages(edit self, messages: [Frame], take places: List<Int>) {
+  expect messages.size == places.size
+  var ordinary = List<Int>()
+  for message in messages {
+    next = places.find_where(at => @model.given[at].to.id.name == message.headers["subscription"])
+    at = places.remove(next else panic("the model has no such message"))
+    expect message.body == body_of(@model.given[at].marker)
+    @compare_headers(message.headers, at)
+    if @model.given[at].to.name is none { ordinary.push(at) }
+  }
+
+  expect ordinary.is_sorted()
 }
 
 fn Trial.compare_headers(edit self, headers: frame.Headers, at: Int) {
   given = copy @model.given[at]
   expect headers["destination"] == "/{given.to.topic.name}"
-  expect headers.has("redelivered") == (given.attempt > 1)
+  expect headers.has("redelivered") == (given.attempt > 1 or given.was_seen)
   expect headers.has("ack") == (given.to.mode != :auto)
   if headers.get("ack") is some(ack) {
     // An ack id names one message among all that the broker has sent, on any connection.
@@ -1136,19 +1218,11 @@ fn Trial.compare_headers(edit self, headers: frame.Headers, at: Int) {
   expect @message_ids.all((marker, known) => (known == id) == (marker == given.marker))
 }
 
-test "a mix of frames from two clients agrees with a plain model" (steps: Steps) {
+fn run_trial(steps: [(Client, Action)]) {
   with_broker(() => {
-    opening: List<(Client, Action)> = [
-      (:display, :subscribe(:x, :a, :cumulative)),
-      (:display, :subscribe(:y, :a, :cumulative)),
-      (:logger, :subscribe(:x, :a, :individual)),
-      (:logger, :send(:a)),
-      (:logger, :send(:a)),
-      (:logger, :send(:a)),
-    ]
     var trial = Trial {}
     for client in Client.all { connect(client.name) }
-    for (client, action) in opening + steps { trial.step(client, action) }
+    for (client, action) in steps { trial.step(client, action) }
     trial.compare()
 
     // Only a NACK shows whether a message is still pending, so each gets one, oldest first.
@@ -1162,4 +1236,28 @@ test "a mix of frames from two clients agrees with a plain model" (steps: Steps)
       trial.compare()
     }
   })
+}
+
+test "a mix of frames from two clients agrees with a plain model" (steps: Steps) {
+  opening: List<(Client, Action)> = [
+    (:display, :subscribe(:x, :a, :cumulative)),
+    (:display, :subscribe(:y, :a, :cumulative)),
+    (:logger, :subscribe(:x, :a, :individual)),
+    (:logger, :send(:a)),
+    (:logger, :send(:a)),
+    (:logger, :send(:a)),
+  ]
+  run_trial(opening + steps)
+}
+
+test "a mix that begins with durable subscriptions and ends by resuming them agrees too" (
+  steps: Steps,
+) {
+  both: List<(Client, Action)> = [
+    (:logger, :subscribe_durably(:x, :log)),
+    (:logger, :subscribe_durably(:y, :audit)),
+  ]
+  markers = List.filled(3, (Client.display, Action.send(:a)))
+  restart: List<(Client, Action)> = [(:logger, :leave(:drop))]
+  run_trial(both + markers + steps + restart + both)
 }

@@ -4,6 +4,7 @@ import time
 from concurrent.futures import ThreadPoolExecutor
 
 from giving_way import MIB, OUSTED, Display, numbered, send
+from run import prompt_logger_outlasts_a_flood
 from stomp import Client, broker, encode
 
 
@@ -144,6 +145,13 @@ def acks_are_heard_amid_the_longest_backlog():
     client.call("DISCONNECT", {})
 
 
+def prompt_durable_logger_outlasts_a_flood():
+    def subscribe(destination, ack):
+        return logger("log", destination, "false", ack)
+
+    prompt_logger_outlasts_a_flood("client-individual", wants_receipts=True, subscribe=subscribe)
+
+
 def absent_loggers_never_cost_a_roaster(destinations, size, rounds):
     """All 256 are away, and a 1 MiB marker still gets through after each round of theirs."""
     for number in range(256):
@@ -163,6 +171,7 @@ if __name__ == "__main__":
         *[("1G", overflow_ends_the_connection, is_reading) for is_reading in [True, False]],
         *[("128M", only_the_heaviest_is_dropped, is_connected) for is_connected in [False, True]],
         ("1G", logger_restarts_while_the_roaster_sends),
+        ("1G", prompt_durable_logger_outlasts_a_flood),
         ("64M", acks_are_heard_amid_the_longest_backlog),
         *[
             (memory, absent_loggers_never_cost_a_roaster, *load)

@@ -98,10 +98,10 @@ def many_roasters_at_once():
     logger.call("DISCONNECT", {})
 
 
-def prompt_logger_outlasts_a_flood(mode, wants_receipts):
+def prompt_logger_outlasts_a_flood(mode, wants_receipts, subscribe=subscriber):
     """A logger that reads and acknowledges at once gets far more markers than its limits hold."""
     destination = f"/flood/{mode}/{wants_receipts}"
-    logger, roasters = subscriber(destination, ack=mode), [Client() for _ in range(16)]
+    logger, roasters = subscribe(destination, ack=mode), [Client() for _ in range(16)]
     count, answers = 25_000, queue.SimpleQueue()
     wire = marker(destination, b"x") * count
     ending = b"\nreceipt:r\n\n\0" if wants_receipts else b"\n\n\0"
