@@ -1,8 +1,11 @@
 // The markers that one durable subscription keeps, whichever connection has it.
+must only panic explicitly
+
 import ./message { Message, max_attempts }
 import ./protocol { AckMode, Refusal }
 import ./shelf { Kept, Shelf }
 
+// The claims spell this limit out as README.md gives it, so that a slip here can't pass.
 const max_weight = 64 << 20
 
 pub type Answer = ack | nack
@@ -18,17 +21,119 @@ pub type Backlog {
   last_place: Int = 0,
   last_number: Int = 0,
   last_given: Int = 0,
+  numbers: ProofOnly<SpecMap<Int, Int>> = proof_only(SpecMap<Int, Int>()),  // the pending, by place
+}
+  claim 0 <= @last_given <= @last_number and 0 <= @last_place
+  claim @waiting.weight + @pending.weight <= 64 << 20
+
+  // Each marker is kept just once.
+  claim every place: Int {
+    if @waiting.at(place) is some(kept) {
+      kept.place == place and place <= @last_place and not @numbers.has(kept.place)
+    }
+  }
+  claim every number: Int {
+    if @pending.at(number) is some(kept) {
+      1 <= number <= @last_number
+        and kept.place <= @last_place
+        and @numbers.get(kept.place) == number
+    }
+  }
+  claim every place: Int {
+    if @numbers.get(place) is some(number) { @pending.at(number)?.place == place }
+  }
+
+  // A rejected marker stays until it has been written again.
+  claim every number in @last_given + 1..@last_number + 1 { @pending.at(number) is not none }
+
+// The marker that has this place, unless it has been settled for good.
+pub spec fn Backlog.kept(self, place: Int) -> Kept? {
+  if not Int.min_value() <= place <= Int.max_value() { return none }
+  if @numbers.get(place) is some(number) { @pending.at(number) } else { @waiting.at(place) }
 }
 
-pub fn Backlog.new() -> Backlog { Backlog {} }
+// Whether this is the `earlier` backlog with one more marker, placed after all the others.
+pub spec fn Backlog.has_added(self, earlier: Backlog, message: Message) -> Bool {
+  @last_place == earlier.last_place + 1 and every place: Int {
+    if place <= earlier.last_place {
+      @kept(place) == earlier.kept(place)
+    } else {
+      earlier.kept(place) is none
+        and @kept(place)
+          == if place == @last_place { Kept { place: @last_place, message } } else { none }
+    }
+  }
+}
+
+// Whether an answer to `number` is meant for the marker at `place`, in the words of SPEC.md.
+spec fn Backlog.covers(self, number: Int, mode: AckMode, place: Int) -> Bool {
+  if not Int.min_value() <= place <= Int.max_value() { return false }
+  @numbers.get(place) is some(own) and (own == number or (mode is :client and own < number))
+}
+
+// An ACK or a third NACK removes a marker, and any other NACK is just counted.
+spec fn is_answered(was: Kept?, answer: Answer, now: Kept?) -> Bool {
+  before = was else return false
+  if answer is :ack or before.rejections >= 2 { return now is none }
+  now == Kept { ..before, rejections: before.rejections + 1 }
+}
+
+// Whether this is the `earlier` backlog with just the markers that `number` covers answered.
+pub spec fn Backlog.has_settled(
+  self,
+  earlier: Backlog,
+  number: Int,
+  mode: AckMode,
+  answer: Answer,
+) -> Bool {
+  @last_place == earlier.last_place and every place: Int {
+    if earlier.covers(number, mode, place) {
+      is_answered(earlier.kept(place), answer, @kept(place))
+    } else {
+      @kept(place) == earlier.kept(place)
+    }
+  }
+}
+
+// Whether this has just the `earlier` backlog's markers, all waiting to be given.
+pub spec fn Backlog.is_rewound(self, earlier: Backlog) -> Bool {
+  @last_number == 0 and @last_place == earlier.last_place and every place: Int {
+    @kept(place) == earlier.kept(place) and @waiting.at(place) == earlier.kept(place)
+  }
+}
+
+spec fn Backlog.has_given_all(self) -> Bool {
+  @last_given == @last_number and every place: Int { @waiting.at(place) is none }
+}
+
+// Whether this has the `earlier` backlog's markers, and only their deliveries may differ.
+pub spec fn Backlog.keeps_all(self, earlier: Backlog) -> Bool {
+  @last_place == earlier.last_place and every place: Int {
+    @kept(place)?.message == earlier.kept(place)?.message
+      and @kept(place)?.rejections == earlier.kept(place)?.rejections
+  }
+}
+
+pub fn Backlog.new() -> Backlog {
+  claim every place: Int { result.kept(place) is none }
+
+  Backlog {}
+}
 
 pub fn Backlog.weight(self) -> Int { @waiting.weight + @pending.weight }
 
 // The number of markers that are yet to be written.
-pub fn Backlog.due_count(self) -> Int { @waiting.size() + (@last_number - @last_given) }
+pub fn Backlog.due_count(self) -> Int {
+  claim result > 0 or @has_given_all()
+
+  @waiting.size().checked_add(@last_number - @last_given) else panic("they're all in memory")
+}
 
 // Returns false if the marker would pass the limit.
 pub fn Backlog.add(edit self, message: Message) -> Bool {
+  claim result == ((old self).weight() + message.weight() <= 64 << 20)
+  claim if result { @has_added(old self, message) } else { identical(self, old self) }
+
   if message.weight() > max_weight - @weight() { return false }
   @last_place += 1
   @waiting.put(@last_place, Kept { place: @last_place, message })
@@ -37,21 +142,72 @@ pub fn Backlog.add(edit self, message: Message) -> Bool {
 
 // Returns the next marker to write: one that was rejected, or else the oldest that's waiting.
 pub fn Backlog.give(edit self) -> Given? {
-  number = @last_given + 1
-  var kept = @pending.remove(number) else try @waiting.remove(try @waiting.lowest())
+  claim (result is none) == (old self).has_given_all()
+
+  // The marker is one that's kept, and the number is new and names it.
+  claim if result is some(given) {
+    (old self).kept(given.kept.place) is some(was)
+      and given.kept.message == was.message
+      and given.kept.rejections == was.rejections
+      and given.kept.deliveries == was.deliveries + 1
+      and given.number == old @last_given + 1
+      and given.number == @last_given
+      and @numbers.get(given.kept.place) == given.number
+  }
+
+  // Unless it was rejected on this connection, it's the oldest that was waiting.
+  claim if result is some(given) and old @last_given == old @last_number {
+    (old @waiting).at(given.kept.place) is not none
+      and every place: Int { @waiting.at(place) is none or place > given.kept.place }
+  }
+
+  // It loses nothing, and the others go on waiting.
+  claim @keeps_all(old self)
+  claim every place: Int {
+    result?.kept.place == place or @waiting.at(place) == (old @waiting).at(place)
+  }
+
+  var kept = if @last_given < @last_number {
+    try @pending.remove(@last_given + 1)
+  } else {
+    try @waiting.remove(try @waiting.lowest())
+  }
+
   kept.deliveries += 1
-  @pending.put(number, kept)
-  @last_given = number
-  @last_number = max(@last_number, number)
-  Given { number, kept }
+  @last_given += 1
+  @last_number = max(@last_number, @last_given)
+  @numbers = proof_only(@numbers.with_entry(kept.place, @last_given))
+  @pending.put(@last_given, kept)
+  Given { number: @last_given, kept }
 }
 
 // Acknowledges or rejects the markers that `number` covers. Returns how many are to come again.
 pub fn Backlog.settle(edit self, number: Int, mode: AckMode, answer: Answer) -> Int fails Refusal {
+  claim succeeds == (1 <= number <= old @last_given)
+  claim if succeeds {
+    @has_settled(old self, number, mode, answer)
+  } else {
+    identical(self, old self)
+  }
+
+  claim @last_given == old @last_given
+
   if not 1 <= number <= @last_given { fail Refusal.unknown_ack }
   newest = @last_number
   if mode is :client {
-    while @pending.lowest() is some(oldest) and oldest <= number { @settle_one(oldest, answer) }
+    while @pending.lowest() is some(oldest) and oldest <= number {
+      invariant @last_given == old @last_given and @last_place == old @last_place
+      invariant every place: Int {
+        if (old self).covers(number, mode, place) and not @covers(number, mode, place) {
+          is_answered((old self).kept(place), answer, @kept(place))
+        } else {
+          @kept(place) == (old self).kept(place)
+            and @covers(number, mode, place) == (old self).covers(number, mode, place)
+        }
+      }
+
+      @settle_one(oldest, answer)
+    }
   } else {
     @settle_one(number, answer)
   }
@@ -60,16 +216,34 @@ pub fn Backlog.settle(edit self, number: Int, mode: AckMode, answer: Answer) -> 
 }
 
 fn Backlog.settle_one(edit self, number: Int, answer: Answer) {
+  proved require number <= @last_given
+  claim @last_given == old @last_given and @last_place == old @last_place
+  claim every place: Int {
+    if (old @numbers).get(place) == number {
+      is_answered((old self).kept(place), answer, @kept(place))
+        and not @covers(@last_given, :client, place)
+    } else {
+      @kept(place) == (old self).kept(place) and @numbers.get(place) == (old @numbers).get(place)
+    }
+  }
+
   kept = @pending.remove(number) else return
+  @numbers = proof_only(@numbers.without(kept.place))
   if answer is :nack and kept.rejections < max_attempts - 1 {
     @last_number += 1
+    @numbers = proof_only(@numbers.with_entry(kept.place, @last_number))
     @pending.put(@last_number, Kept { ..kept, rejections: kept.rejections + 1 })
   }
 }
 
 // Makes every marker wait again, for a new connection.
 pub fn Backlog.rewind(edit self) {
+  claim @is_rewound(old self)
+
   while @pending.lowest() is some(number) and @pending.remove(number) is some(kept) {
+    invariant every place: Int { @kept(place) == (old self).kept(place) }
+
+    @numbers = proof_only(@numbers.without(kept.place))
     @waiting.put(kept.place, kept)
   }
 

@@ -263,6 +263,9 @@ fn State.heaviest(self, taken: Weights) -> Int? {
 
 // What an away subscription has to hold, to be dropped before any client is ousted.
 fn State.weight_to_match(self, taken: Weights) -> Int {
+  claim result >= 64 << 10 and every client: Int { @held_by(client, taken) <= result }
+  claim result == if @heaviest(taken) is some(client) { @held_by(client, taken) } else { 64 << 10 }
+
   @heaviest(taken).map(client => @weight_of(client, taken)) else min_weight_to_oust
 }
 
@@ -289,6 +292,12 @@ fn State.oust_heaviest(edit self, taken: Weights) -> Int? {
 }
 
 fn State.oust_for_loss(edit self, loser: Int, loss: Refusal) {
+  claim if (old self).is_consistent() { @is_consistent() }
+  claim @clients.get(loser) is some(now) and now.standing is :ousted and now.inbox.is_closed
+  claim every other: Int {
+    other == loser or identical(@clients.get(other), (old @clients).get(other))
+  }
+
   edit client = @clients.at_to_edit(loser)
   client.standing = :ousted
   client.loss = loss
