@@ -394,6 +394,7 @@ pub fn Member.subscribe_durably(self, key: Int, terms: Terms) -> Bool {
 }
 
 pub fn Member.drop_durable(self, key: Int, name: Str) {
+  @check_staying()
   Durables.unsubscribe(name, Subscriber { client: @client, key })
 }
 

@@ -66,6 +66,15 @@ test "an ousted client's durable subscriptions are then ranked one by one" with 
   expect not oust_heaviest()
 }
 
+test "a client that's ousted amid its UNSUBSCRIBE is told why, and drops nothing" with Hub = new() {
+  logger = join()
+  _ = logger.subscribe_durably(1, Terms { name: "log", destination: "/a", mode: :client })
+  publish("/a", Message("m", Map(), List.filled(70_000, u8(0))))
+  expect oust_heaviest()
+  expect logger.drop_durable(1, "log") fails :holds_the_most
+  expect due_count("log") == 1
+}
+
 type Seat = a | b | c  // With only three clients and two destinations, drawn steps often meet.
 type Topic = x | y
 
