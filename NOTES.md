@@ -3,6 +3,10 @@
 ## Open questions
 - **Should a SUBSCRIBE that resumes make room in a full broker?** For now it doesn't, and it's never
   refused for room. It adds no markers, and making room could drop the very backlog that it came for.
+- **May an away subscription under 64 KiB be dropped, to save a marker?** Ranking it like a connection
+  says no, but 256 of them can fill a 20 MB broker, against rule 11. For now, when a SEND would
+  otherwise be refused, they're dropped, heaviest first, until it fits or they hold under 64 KiB
+  between them. A SUBSCRIBE never drops one.
 
 ## Rules that must always hold
 1. A marker's body arrives exactly as it was sent, NULs and all, however the network splits it.
@@ -18,7 +22,7 @@
    connections may have been ended in trying to make room for it.
 7. Displays that stop reading or acknowledging never get a roaster's marker refused.
 8. No connection is ended and no away subscription is dropped to make room while another of either
-   holds more, or while there's room.
+   holds more, or while there's room. A connection under 64 KiB doesn't count, as it's never ended.
 9. An ERROR never lands inside a MESSAGE.
 10. After `resumed:true`, a logger gets every marker sent since its subscription began that it hasn't
     acknowledged or rejected three times, and never one whose ACK got a receipt.

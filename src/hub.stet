@@ -325,6 +325,12 @@ pub fn oustable_weight() -> Int {
   (weights + Durables.away_weights()).filter(weight => weight >= min_weight_to_oust).sum()
 }
 
+// Drops the heaviest away subscription, if those that are away hold enough between them to be
+// ousted.
+pub fn drop_one_of_the_away() -> Bool {
+  Durables.away_weights().sum() >= min_weight_to_oust and Durables.drop_heaviest_away(0) is not none
+}
+
 pub fn subscriber_count(destination: Str) -> Size {
   shared_state.read(Hub, state => state.routes.get(destination)?.size() else 0)
 }

@@ -15,19 +15,27 @@ const max_ordinary_copies = 256
 // The memory that a connection's record may need for each unacknowledged message, as it grows.
 const pending_entry_size = 128
 
-pub fn make_for_subscription(member: Member) { make(member, 0, () => bookkeeping_size) }
+pub fn make_for_subscription(member: Member) {
+  if not make(member, 0, () => bookkeeping_size) { fail Refusal.broker_full }
+}
+
+pub fn make_for_marker(member: Member, destination: Str, body_size: Size) {
+  while not make(member, body_size, () => marker_bookkeeping(destination)) {
+    // Absent loggers mustn't get a marker refused, even if each holds too little to be ranked.
+    if not hub.drop_one_of_the_away() { fail Refusal.broker_full }
+  }
+}
 
 // An ordinary marker's bookkeeping isn't counted, since that would make it easier for other
 // clients' subscriptions to shut a roaster out.
-pub fn make_for_marker(member: Member, destination: Str, body_size: Size) {
-  make(member, body_size, () => {
-    copies = hub.subscriber_count(destination)
-    if copies > max_ordinary_copies { copies * bookkeeping_size } else { 0 }
-  })
+fn marker_bookkeeping(destination: Str) -> Int {
+  copies = hub.subscriber_count(destination)
+  if copies > max_ordinary_copies { copies * bookkeeping_size } else { 0 }
 }
 
 // `bookkeeping` gives the bytes that the frame needs, which may fall as subscribers are ousted.
-fn make(member: Member, body_size: Size, bookkeeping: fn() -> Int) {
+// Returns whether it now fits.
+fn make(member: Member, body_size: Size, bookkeeping: fn() -> Int) -> Bool {
   has_room = member.make_room(() => {
     // Stuck clients' buffers add up too, and past 75% the runtime stops a large marker's sender.
     // A body is copied twice on its way to being shared.
@@ -35,7 +43,7 @@ fn make(member: Member, body_size: Size, bookkeeping: fn() -> Int) {
     fits(needed) and stays_within(75, frame_room + 2 * body_size + needed)
   })
 
-  if not has_room and not fits(bookkeeping()) { fail Refusal.broker_full }
+  has_room or fits(bookkeeping())
 }
 
 fn fits(bookkeeping: Int) -> Bool {

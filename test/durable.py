@@ -164,6 +164,16 @@ def absent_loggers_never_cost_a_roaster(destinations, size, rounds):
     assert display.error is None
 
 
+def small_backlogs_give_way_together():
+    """Each holds less than 64 KiB, but between them they would fill this broker."""
+    roaster = Client()
+    for number in range(256):
+        leave_away(str(number), f"/{number}")
+    for number in range(256):
+        send(roaster, f"/{number}", bytes(60_000 if number else 5))
+    assert logger("0", "/0", "true").read()[2] == bytes(5)
+
+
 if __name__ == "__main__":
     for memory, test, *arguments in [
         ("1G", takeover_from_a_stuck_logger),
@@ -172,6 +182,7 @@ if __name__ == "__main__":
         *[("128M", only_the_heaviest_is_dropped, is_connected) for is_connected in [False, True]],
         ("1G", logger_restarts_while_the_roaster_sends),
         ("1G", prompt_durable_logger_outlasts_a_flood),
+        ("20M", small_backlogs_give_way_together),
         ("64M", acks_are_heard_amid_the_longest_backlog),
         *[
             (memory, absent_loggers_never_cost_a_roaster, *load)
