@@ -196,7 +196,6 @@ pub fn Backlog.settle(edit self, number: Int, mode: AckMode, answer: Answer) -> 
   newest = @last_number
   if mode is :client {
     while @pending.lowest() is some(oldest) and oldest <= number {
-      invariant @last_given == old @last_given and @last_place == old @last_place
       invariant every place: Int {
         if (old self).covers(number, mode, place) and not @covers(number, mode, place) {
           is_answered((old self).kept(place), answer, @kept(place))

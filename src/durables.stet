@@ -254,13 +254,6 @@ pub fn Registry.drop_heaviest_away(edit self, at_least: Int) -> Text? {
       none => most == at_least
     }
 
-    invariant every each, other in @by_name {
-      _rest.has(each)
-        or other.holder is not none
-        or other.backlog.weight() < most
-        or (other.backlog.weight() == most and heaviest is not none)
-    }
-
     if durable.holder is none and durable.backlog.weight() >= most {
       heaviest = name
       most = durable.backlog.weight()
