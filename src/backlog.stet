@@ -133,6 +133,7 @@ pub fn Backlog.due_count(self) -> Int {
 pub fn Backlog.add(edit self, message: Message) -> Bool {
   claim result == ((old self).weight() + message.weight() <= 64 << 20)
   claim if result { @has_added(old self, message) } else { identical(self, old self) }
+  claim identical(@pending, old @pending) and @last_given == old @last_given
 
   if message.weight() > max_weight - @weight() { return false }
   @last_place += 1
@@ -161,8 +162,9 @@ pub fn Backlog.give(edit self) -> Given? {
       and every place: Int { @waiting.at(place) is none or place > given.kept.place }
   }
 
-  // It loses nothing, and the others go on waiting.
+  // It loses nothing, earlier numbers name what they did, and the others go on waiting.
   claim @keeps_all(old self)
+  claim every number in 1..old @last_given + 1 { @pending.at(number) == (old @pending).at(number) }
   claim every place: Int {
     result?.kept.place == place or @waiting.at(place) == (old @waiting).at(place)
   }
@@ -190,7 +192,7 @@ pub fn Backlog.settle(edit self, number: Int, mode: AckMode, answer: Answer) -> 
     identical(self, old self)
   }
 
-  claim @last_given == old @last_given
+  claim identical(@waiting, old @waiting) and @last_given == old @last_given
 
   if not 1 <= number <= @last_given { fail Refusal.unknown_ack }
   newest = @last_number

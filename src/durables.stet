@@ -179,6 +179,10 @@ pub fn Registry.publish(edit self, destination: Str, message: Message) -> Reach 
 pub fn Registry.due_count(self, name: Str) -> Int { @by_name.get(name)?.backlog.due_count() else 0 }
 
 pub fn Registry.give(edit self, name: Str, holder: Subscriber) -> Given? fails Refusal {
+  claim if succeeds {
+    any Backlog.give(_) returned given { result == given }
+  }
+
   claim succeeds == (old self).is_held(name, holder)
   claim every other: Text { other == name or @keeps(old self, other) }
   claim if succeeds {
