@@ -3,6 +3,9 @@
 // They're edited in place, and not in a shared_state, since they change with each delivery and each
 // ACK, and one ACK may settle 64 MiB of small markers just when there's no memory for a draft.
 // So a panic in an edit would end the whole broker.
+//
+// Edits `take` their Terms and Messages. To lend such a record to a port's edit, the runtime asks
+// for room to copy all of the caller's memory, and ends the connection if there's none.
 must only panic explicitly
 
 import ./backlog { Answer, Backlog, Given }
@@ -62,7 +65,7 @@ pub fn Registry.would_resume(self, client: Int, terms: Terms) -> Bool fails Refu
   true
 }
 
-pub fn Registry.subscribe(edit self, holder: Subscriber, terms: Terms) -> Start fails Refusal {
+pub fn Registry.subscribe(edit self, holder: Subscriber, take terms: Terms) -> Start fails Refusal {
   claim every other: Text { other == terms.name or @keeps(old self, other) }
   claim if succeeds { @is_held(terms.name, holder) } else { identical(self, old self) }
   claim if succeeds {
@@ -127,7 +130,7 @@ pub fn Registry.send_away(edit self, client: Int) {
 }
 
 // Each subscription to this destination keeps the marker, or else is dropped.
-pub fn Registry.publish(edit self, destination: Str, message: Message) -> Reach {
+pub fn Registry.publish(edit self, destination: Str, take message: Message) -> Reach {
   claim every name: Text {
     if (old @by_name).get(name) is some(was) and was.destination == destination {
       if was.backlog.weight() + message.weight() > 64 << 20 {

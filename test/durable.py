@@ -174,6 +174,23 @@ def small_backlogs_give_way_together():
     assert logger("0", "/0", "true").read()[2] == bytes(5)
 
 
+def large_connection_needs_no_more_room():
+    """This connection's ids take 16 MB, and the broker hasn't that much to spare."""
+    client = logger("log", "/log", "false")
+    for number in range(999):
+        client.call("SUBSCRIBE", {"id": f"{number:16000}", "destination": "/wide"})
+    leave_away("a", "/a")
+    send_large(Client(), "/a", 22)
+
+    send(client, "/log", b"crack")
+    client.socket.sendall(encode("NACK", {"id": client.read()[1]["ack"]}))
+    client.call("ACK", {"id": client.read()[1]["ack"]})
+    client.call("UNSUBSCRIBE", {"id": "log"})
+    client.socket.sendall(request("a", "/a"))
+    assert client.read()[1]["resumed"] == "true"
+    expect_large(client, 22)
+
+
 if __name__ == "__main__":
     for memory, test, *arguments in [
         ("1G", takeover_from_a_stuck_logger),
@@ -183,6 +200,7 @@ if __name__ == "__main__":
         ("1G", logger_restarts_while_the_roaster_sends),
         ("1G", prompt_durable_logger_outlasts_a_flood),
         ("20M", small_backlogs_give_way_together),
+        ("64M", large_connection_needs_no_more_room),
         ("64M", acks_are_heard_amid_the_longest_backlog),
         *[
             (memory, absent_loggers_never_cost_a_roaster, *load)
