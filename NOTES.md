@@ -3,10 +3,10 @@
 ## Open questions
 - **Should a SUBSCRIBE that resumes make room in a full broker?** For now it doesn't, and it's never
   refused for room. It adds no markers, and making room could drop the very backlog that it came for.
-- **May an away subscription under 64 KiB be dropped, to save a marker?** Ranking it like a connection
-  says no, but 256 of them can fill a 20 MB broker, against rule 11. For now, when a SEND would
-  otherwise be refused, they're dropped, heaviest first, until it fits or they hold under 64 KiB
-  between them. A SUBSCRIBE never drops one.
+- **May an away subscription under 64 KiB be dropped, to save a marker?** Ranking it like a
+  connection says no, but 256 of them can fill a 20 MB broker, against rule 11. For now, when a SEND
+  would otherwise be refused, they're dropped, heaviest first, until it fits or they hold under 64
+  KiB between them. A SUBSCRIBE never drops one.
 
 ## Rules that must always hold
 1. A marker's body arrives exactly as it was sent, NULs and all, however the network splits it.
@@ -47,8 +47,9 @@
 - A redelivery counts as the newest message of its subscription, so acknowledging a message that came
   before it doesn't settle it.
 - Markers that were sent before an UNSUBSCRIBE or a DISCONNECT arrive before its receipt. That
-  includes a durable subscription's whole backlog, unless the UNSUBSCRIBE is for another subscription.
-  Other frames are handled while a backlog is being collected, so their receipts may come amid it.
+  includes a durable subscription's whole backlog, unless the UNSUBSCRIBE is for another
+  subscription. Other frames are handled while a backlog is being collected, so their receipts may
+  come amid it.
 - A durable subscription's markers are in order among themselves, but not with those of the
   connection's other subscriptions.
 - A kept marker has `redelivered:true` just if the broker has begun to write it before.
