@@ -1,12 +1,13 @@
 # Notes
 
 ## Open questions
-- **Should a SUBSCRIBE that resumes make room in a full broker?** For now it doesn't, and it's never
-  refused for room. It adds no markers, and making room could drop the very backlog that it came for.
-- **May an away subscription under 64 KiB be dropped, to save a marker?** Ranking it like a
-  connection says no, but 256 of them can fill a 20 MB broker, against rule 11. For now, when a SEND
-  would otherwise be refused, they're dropped, heaviest first, until it fits or they hold under 64
-  KiB between them. A SUBSCRIBE never drops one.
+- **Should `latest:true` add anything when a durable subscription is resumed?** For now it doesn't,
+  since that subscription began earlier. It would repeat a marker, or bring back one that was
+  acknowledged, against rules 10 and 12. So a logger can send the same SUBSCRIBE every time.
+- **May latest markers be forgotten when memory is short?** For now they are, before any connection
+  is ended, away subscription dropped or frame refused. Destinations have no limit, so keeping them
+  all would fill the broker for good. Under 64 KiB of them is always kept. As with ending a
+  connection, the frame may still be refused afterward, so rule 6 now names this too.
 
 ## Rules that must always hold
 1. A marker's body arrives exactly as it was sent, NULs and all, however the network splits it.
@@ -15,11 +16,11 @@
 3. In `client` mode an acknowledgment settles that message and the earlier ones, and no later one.
    In `client-individual` mode it settles only that message.
 4. A subscription gets every marker that's sent to its destination while it lasts, in order, and no
-   others. It never skips one and carries on.
+   others, apart from a latest marker that it asks for. It never skips one and carries on.
 5. A client that is slow, silent or broken never makes a roaster or another display wait for it,
    and can't make the broker keep an unlimited amount for it.
 6. A receipt means that the frame took effect. A frame that's refused has no effect, though
-   connections may have been ended in trying to make room for it.
+   connections may have been ended, and latest markers forgotten, in trying to make room for it.
 7. Displays that stop reading or acknowledging never get a roaster's marker refused.
 8. No connection is ended and no away subscription is dropped to make room while another of either
    holds more, or while there's room. A connection under 64 KiB doesn't count, as it's never ended.
@@ -27,10 +28,16 @@
 10. After `resumed:true`, a logger gets every marker sent since its subscription began that it hasn't
     acknowledged or rejected three times, and never one whose ACK got a receipt.
 11. An absent logger never makes a roaster wait, or gets its marker refused.
+12. A subscription that begins with the latest marker gets each later one too, in order, with no gap
+    or repeat, even if roasters are sending as it subscribes.
+13. A subscription that doesn't ask for the latest marker never gets one from before it began.
 
 ## Other rules
 - If the sender of a SEND or SUBSCRIBE holds the most, it's ended itself, and its frame is refused.
 - If a connection and an away subscription tie for holding the most, the subscription goes first.
+- A SUBSCRIBE that resumes makes no room, and is never refused for room.
+- When a SEND would otherwise be refused, away subscriptions under 64 KiB are dropped, heaviest
+  first, until it fits or they hold under 64 KiB between them. A SUBSCRIBE never drops one.
 - A slow reader can miss its ERROR. A connection that's ended to make room keeps the write that it
   has begun: under 64 KiB and one more message. It's reset if it takes 2 s over 128 KiB of that, or
   if there's no room and that write is now the most that anyone holds.
