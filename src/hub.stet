@@ -6,6 +6,7 @@ import tasks
 import ./backlog { Answer, Given }
 import ./durables { Registry, Terms }
 import ./inbox { Inbox }
+import ./latest { LatestMarkers }
 import ./message { Delivery, Message }
 import ./protocol { AckId, Refusal }
 import ./route { Route, Subscriber }
@@ -33,6 +34,9 @@ shared port Durables = Registry {
 }
 
 default Durables = Registry()
+
+shared port Latest = LatestMarkers { get, put, forget_some }
+default Latest = LatestMarkers()
 
 // What each client still holds of the messages that have left its inbox. It changes with each ACK,
 // which is too often for a change to State.
@@ -307,6 +311,7 @@ fn State.oust_for_loss(edit self, loser: Int, loss: Refusal) {
 // Returns the number of copies that connections are to write.
 pub fn publish(destination: Str, message: Message) -> ignorable Int {
   shared_state.change(Hub, (state, tx) => state.publish(edit tx, destination, message))
+  Latest.put(destination, message)
   reach = Durables.publish(destination, message)
   for client in reach.kept { inbox_changed.derive(client).wake_all() }
   for client in reach.overflowed { oust_for_loss(client, :too_many_unacknowledged) }
@@ -329,6 +334,16 @@ pub fn oustable_weight() -> Int {
 // ousted.
 pub fn drop_one_of_the_away() -> Bool {
   Durables.away_weights().sum() >= min_weight_to_oust and Durables.drop_heaviest_away(0) is not none
+}
+
+// Forgets latest markers until there's room, but not the `spared` destination's. Returns false if
+// there's still none.
+pub fn forget_latest_until(has_room: fn() -> Bool, spared: Text? = none) -> Bool {
+  while not has_room() {
+    if not Latest.forget_some(spared) { return false }
+  }
+
+  true
 }
 
 pub fn subscriber_count(destination: Str) -> Size {
@@ -449,10 +464,11 @@ pub fn Member.check_staying(self) {
   if not @is_staying() { fail (@loss() else Refusal.holds_the_most) }
 }
 
-// Ousts clients and drops away subscriptions, one at a time and heaviest first, until there's room.
-// Returns false if there's still none, and fails if this client is ousted itself.
+// Forgets latest markers, and then ousts clients and drops away subscriptions, one at a time and
+// heaviest first, until there's room. Returns false if there's still none, and fails if this client
+// is ousted itself.
 pub fn Member.make_room(self, has_room: fn() -> Bool) -> Bool {
-  while not has_room() {
+  while not forget_latest_until(has_room) {
     if is_making_room() {
       // This waits for an ousted client's task to run, and never for its socket.
       if not room_changed.wait_until(() => not @is_staying() or not is_making_room()) {

@@ -75,6 +75,17 @@ test "a client that's ousted amid its UNSUBSCRIBE is told why, and drops nothing
   expect due_count("log") == 1
 }
 
+test "latest markers are forgotten before anyone is ousted, and only for room" with Hub = new() {
+  (roaster, display) = (join(), join())
+  display.set_taken_weight(1 << 20)
+  for name in ["/a", "/b"] {
+    publish(name, Message("m", Map(), List.filled(70_000, u8(0))))
+  }
+
+  expect roaster.make_room(() => Latest.get("/a") is none)
+  expect display.is_staying() and Latest.get("/b") is not none
+}
+
 type Seat = a | b | c  // With only three clients and two destinations, drawn steps often meet.
 type Topic = x | y
 
