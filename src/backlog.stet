@@ -114,10 +114,20 @@ pub spec fn Backlog.keeps_all(self, earlier: Backlog) -> Bool {
   }
 }
 
-pub fn Backlog.new() -> Backlog {
-  claim every place: Int { result.kept(place) is none }
+// Whether this has just the `first` marker, if there is one, with no deliveries or rejections.
+pub spec fn Backlog.has_only(self, first: Message?) -> Bool {
+  every place: Int {
+    @kept(place)
+      == if place == 1 and first is some(message) { Kept { place: 1, message } } else { none }
+  }
+}
 
-  Backlog {}
+pub fn Backlog.new(first: Message? = none) -> Backlog {
+  claim result.has_only(first)
+
+  var backlog = Backlog {}
+  if first is some(message) and not backlog.add(message) { panic("a marker is far under 64 MiB") }
+  backlog
 }
 
 pub fn Backlog.weight(self) -> Int { @waiting.weight + @pending.weight }

@@ -19,7 +19,7 @@ const max_durables = 256
 pub data Terms { name: Text, destination: Text, mode: AckMode }
 
 // A subscription with no holder is away.
-type Durable { destination: Text, mode: AckMode, holder: Subscriber?, backlog: Backlog = Backlog() }
+type Durable { destination: Text, mode: AckMode, holder: Subscriber?, backlog: Backlog }
 
 pub type Registry { by_name: Map<Text, Durable> = Map() }
   claim @by_name.size <= 256
@@ -65,7 +65,13 @@ pub fn Registry.would_resume(self, client: Int, terms: Terms) -> Bool fails Refu
   true
 }
 
-pub fn Registry.subscribe(edit self, holder: Subscriber, take terms: Terms) -> Start fails Refusal {
+// A new subscription begins with `first`. One that's resumed doesn't, since it began earlier.
+pub fn Registry.subscribe(
+  edit self,
+  holder: Subscriber,
+  take terms: Terms,
+  take first: Message? = none,
+) -> Start fails Refusal {
   claim every other: Text { other == terms.name or @keeps(old self, other) }
   claim if succeeds { @is_held(terms.name, holder) } else { identical(self, old self) }
   claim if succeeds {
@@ -73,12 +79,12 @@ pub fn Registry.subscribe(edit self, holder: Subscriber, take terms: Terms) -> S
     now.destination == terms.destination and now.mode == terms.mode
   }
 
-  // A name that exists is resumed with all of its markers, and a new one has none.
+  // A name that exists is resumed with just its own markers, and a new one has just `first`.
   claim if succeeds {
     backlog = @by_name[terms.name].backlog
     match (old @by_name).get(terms.name) {
       some(was) => result == :resumed(was.holder?.client) and backlog.is_rewound(was.backlog)
-      none => result is :fresh and every place: Int { backlog.kept(place) is none }
+      none => result is :fresh and backlog.has_only(old first)
     }
   }
 
@@ -90,7 +96,14 @@ pub fn Registry.subscribe(edit self, holder: Subscriber, take terms: Terms) -> S
   }
 
   if not @would_resume(holder.client, terms) {
-    @by_name[terms.name] = Durable { destination: terms.destination, mode: terms.mode, holder }
+    backlog = Backlog(first)
+    @by_name[terms.name] = Durable {
+      destination: terms.destination,
+      mode: terms.mode,
+      holder,
+      backlog,
+    }
+
     return :fresh
   }
 

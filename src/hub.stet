@@ -155,16 +155,27 @@ fn State.leave(edit self, client: Int) {
   @clients.remove(client)
 }
 
-fn State.subscribe(edit self, subscriber: Subscriber, destination: Str) {
+fn State.subscribe(edit self, subscriber: Subscriber, destination: Str, first: Message?) {
   require not @clients.at(subscriber.client).destinations.has(subscriber.key)
   claim if (old self).is_consistent() { @is_consistent() }
-  claim every client: Int { @keeps_inbox(old self, client) }
+  claim every client: Int {
+    (client == subscriber.client and first is not none) or @keeps_inbox(old self, client)
+  }
+
+  claim if first is some(message) and (old @clients).get(subscriber.client) is some(was) {
+    @clients.get(subscriber.client) is some(now)
+      and now.inbox.added == was.inbox.added + [Delivery { key: subscriber.key, message }]
+      and now.inbox.taken == was.inbox.taken
+  }
+
   claim @destination_of(subscriber) == destination
   claim every other: Subscriber {
     other == subscriber or @destination_of(other) == (old self).destination_of(other)
   }
 
-  @clients.at_to_edit(subscriber.client).destinations.put(subscriber.key, destination)
+  edit client = @clients.at_to_edit(subscriber.client)
+  client.destinations.put(subscriber.key, destination)
+  if first is some(message) { client.inbox.add(Delivery { key: subscriber.key, message }) }
   @routes.get_or_insert(destination, Route()).add(subscriber)
 }
 
@@ -397,9 +408,23 @@ fn unsubscribe(client: Int, key: Int) {
   shared_state.change(Hub, (state, _) => state.unsubscribe(Subscriber { client, key }))
 }
 
-pub fn Member.subscribe(self, key: Int, destination: Str) {
+// The marker that a new subscription begins with. Nothing may wait between this and subscribing, or
+// the subscription would miss those that are sent meanwhile.
+fn first_marker(destination: Str, wants_latest: Bool) -> Message? {
+  if wants_latest { Latest.get(destination) } else { none }
+}
+
+// Returns the weight that it adds to the inbox.
+pub fn Member.subscribe(
+  self,
+  key: Int,
+  destination: Str,
+  wants_latest: Bool = false,
+) -> ignorable Int {
   subscriber = Subscriber { client: @client, key }
-  shared_state.change(Hub, (state, _) => state.subscribe(subscriber, destination))
+  first = first_marker(destination, wants_latest)
+  shared_state.change(Hub, (state, _) => state.subscribe(subscriber, destination, first))
+  first?.weight() else 0
 }
 
 // Stops new messages for this subscription. Those that are already waiting stay in the inbox.
@@ -408,8 +433,9 @@ pub fn Member.unsubscribe(self, key: Int) { unsubscribe(@client, key) }
 pub fn Member.would_resume(self, terms: Terms) -> Bool { Durables.would_resume(@client, terms) }
 
 // Returns whether the subscription was resumed.
-pub fn Member.subscribe_durably(self, key: Int, terms: Terms) -> Bool {
-  start = Durables.subscribe(Subscriber { client: @client, key }, terms)
+pub fn Member.subscribe_durably(self, key: Int, terms: Terms, wants_latest: Bool = false) -> Bool {
+  first = first_marker(terms.destination, wants_latest)
+  start = Durables.subscribe(Subscriber { client: @client, key }, terms, first)
   if start is :resumed(some(loser)) { oust_for_loss(loser, :taken_over) }
   start is :resumed(_)
 }
@@ -467,8 +493,8 @@ pub fn Member.check_staying(self) {
 // Forgets latest markers, and then ousts clients and drops away subscriptions, one at a time and
 // heaviest first, until there's room. Returns false if there's still none, and fails if this client
 // is ousted itself.
-pub fn Member.make_room(self, has_room: fn() -> Bool) -> Bool {
-  while not forget_latest_until(has_room) {
+pub fn Member.make_room(self, has_room: fn() -> Bool, spared: Text? = none) -> Bool {
+  while not forget_latest_until(has_room, spared) {
     if is_making_room() {
       // This waits for an ousted client's task to run, and never for its socket.
       if not room_changed.wait_until(() => not @is_staying() or not is_making_room()) {

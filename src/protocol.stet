@@ -15,7 +15,7 @@ pub type Request =
   | connect
   | disconnect
   | send(destination: Text)
-  | subscribe(id: Text, destination: Text, mode: AckMode, durable: Text?)
+  | subscribe(id: Text, destination: Text, mode: AckMode, durable: Text?, wants_latest: Bool)
   | unsubscribe(id: Text)
   | ack(AckId)
   | nack(AckId)
@@ -41,6 +41,7 @@ pub type Refusal =
   | too_many_durables
   | taken_over
   | unknown_ack_mode
+  | bad_latest
   | unknown_ack
   | too_many_unacknowledged
   | too_far_behind
@@ -70,6 +71,7 @@ fn Refusal.message(self) -> Text {
     :too_many_durables => "too many durable subscriptions"
     :taken_over => "another connection took over a durable subscription"
     :unknown_ack_mode => "ack must be auto, client or client-individual"
+    :bad_latest => "latest must be true or false"
     :unknown_ack => "no message was sent with that ack id"
     :too_many_unacknowledged => "too many messages are unacknowledged"
     :too_far_behind => "too many messages are waiting to be read"
@@ -81,9 +83,12 @@ fn Refusal.message(self) -> Text {
 }
 
 pub fn parse_request(received: Frame) -> Request fails Refusal {
-  // A subscription has the id, destination, mode and durable name that its frame asks for.
+  // A subscription has the id, destination, mode and durable name that its frame asks for, and it
+  // wants the latest marker just if the frame says so.
   claim if succeeds and received.command == "SUBSCRIBE" {
-    result is :subscribe(id, destination, mode, durable)
+    result is :subscribe(id, destination, mode, durable, wants_latest)
+      and (received.headers.get("latest") else "false")
+        == (if wants_latest { "true" } else { "false" })
       and received.headers.get("durable") == durable
       and received.headers.get("id") == id
       and received.headers.get("destination") == destination
@@ -125,6 +130,7 @@ pub fn parse_request(received: Frame) -> Request fails Refusal {
       required(received, "destination"),
       ack_mode(received),
       received.headers.get("durable"),
+      asks_for_latest(received),
     )
     "UNSUBSCRIBE" => :unsubscribe(required(received, "id"))
     "ACK" => :ack(ack_id(received))
@@ -156,6 +162,14 @@ fn ack_mode(received: Frame) -> AckMode fails Refusal {
     "client" => :client
     "client-individual" => :client_individual
     else => fail Refusal.unknown_ack_mode
+  }
+}
+
+fn asks_for_latest(received: Frame) -> Bool fails Refusal {
+  match received.headers.get("latest") else "false" {
+    "true" => true
+    "false" => false
+    else => fail Refusal.bad_latest
   }
 }
 

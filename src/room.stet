@@ -15,8 +15,10 @@ const max_ordinary_copies = 256
 // The memory that a connection's record may need for each unacknowledged message, as it grows.
 const pending_entry_size = 128
 
-pub fn make_for_subscription(member: Member) {
-  if not make(member, 0, () => bookkeeping_size) { fail Refusal.broker_full }
+// Making room mustn't forget the very marker that the subscription has come for.
+pub fn make_for_subscription(member: Member, destination: Str, wants_latest: Bool) {
+  spared: Text? = if wants_latest { destination } else { none }
+  if not make(member, 0, () => bookkeeping_size, spared) { fail Refusal.broker_full }
 }
 
 pub fn make_for_marker(member: Member, destination: Str, body_size: Size) {
@@ -35,8 +37,8 @@ fn marker_bookkeeping(destination: Str) -> Int {
 
 // `bookkeeping` gives the bytes that the frame needs, which may fall as subscribers are ousted.
 // Returns whether it now fits.
-fn make(member: Member, body_size: Size, bookkeeping: fn() -> Int) -> Bool {
-  has_room = member.make_room(() => {
+fn make(member: Member, body_size: Size, bookkeeping: fn() -> Int, spared: Text? = none) -> Bool {
+  has_room = member.make_room(spared: spared, () => {
     // Stuck clients' buffers add up too, and past 75% the runtime stops a large marker's sender.
     // A body is copied twice on its way to being shared.
     needed = bookkeeping()

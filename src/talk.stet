@@ -143,15 +143,16 @@ fn Session.handle_frame(edit self, edit connection: Connection, received: Frame)
   match request {
     :connect => fail Refusal.already_connected
     :send(destination) => @publish(edit connection, destination, received)
-    :subscribe(id, destination, mode, durable) => {
+    :subscribe(id, destination, mode, durable, wants_latest) => {
+      if wants_latest { @end_turn_if_spent(edit connection) }
       key = @holdings.subscriptions.add(id, mode)
       @report_weight()
       if durable is some(name) {
-        return @subscribe_durably(key, Terms { name, destination, mode }, received)
+        return @subscribe_durably(key, Terms { name, destination, mode }, wants_latest, received)
       }
 
-      room.make_for_subscription(@member)
-      @member.subscribe(key, destination)
+      room.make_for_subscription(@member, destination, wants_latest)
+      @sent_this_turn += @member.subscribe(key, destination, wants_latest)
     }
     :unsubscribe(id) => @unsubscribe(edit connection, id)
     :ack(id) => @settle(edit connection, id, :ack)
@@ -181,16 +182,20 @@ fn wait_for_turn() {
   }
 }
 
-fn Session.publish(edit self, edit connection: Connection, destination: Str, received: Frame) {
+fn Session.end_turn_if_spent(edit self, edit connection: Connection) {
   if @sent_this_turn >= turn_weight {
-    // A client may be sending to itself, and its markers mustn't pile up until its input is done.
+    // A client may be sending to itself or asking for many latest markers, and they mustn't pile up
+    // until its input is done.
     @deliver_all(edit connection, @member.take_waiting(@member.waiting_count()))
     @report_weight()
     wait_for_turn()
     @member.check_staying()
     @sent_this_turn = 0
   }
+}
 
+fn Session.publish(edit self, edit connection: Connection, destination: Str, received: Frame) {
+  @end_turn_if_spent(edit connection)
   @report_weight()
   if not listener.is_draining() {
     room.make_for_marker(@member, destination, received.body.size)
@@ -205,12 +210,21 @@ fn Session.publish(edit self, edit connection: Connection, destination: Str, rec
   @sent_this_turn += message.weight() * copies
 }
 
-fn Session.subscribe_durably(edit self, key: Int, terms: Terms, received: Frame) {
+fn Session.subscribe_durably(
+  edit self,
+  key: Int,
+  terms: Terms,
+  wants_latest: Bool,
+  received: Frame,
+) {
   protocol.check_durable(terms.name, terms.mode, received.headers.has("receipt"))
 
   // Resuming needs no room, and making some could drop the backlog that the logger has come for.
-  if not @member.would_resume(terms) { room.make_for_subscription(@member) }
-  is_resumed = @member.subscribe_durably(key, terms)
+  if not @member.would_resume(terms) {
+    room.make_for_subscription(@member, terms.destination, wants_latest)
+  }
+
+  is_resumed = @member.subscribe_durably(key, terms, wants_latest)
   @durable_names[key] = terms.name
   @reply(protocol.durable_receipt_frame(received.headers["receipt"], is_resumed))
 }
