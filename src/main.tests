@@ -1203,10 +1203,16 @@ test "when late joiners race two roasters, each gets an unbroken run up to the l
   })
 }
 
+table Wish | header: Str {
+  unstated | ""
+  declined | "\nlatest:false"
+  latest   | "\nlatest:true"
+}
+
 // ACK and NACK choose among the messages that the connection was given, settled or not.
 type Action =
-  | subscribe(Id, Topic, Mode)
-  | subscribe_durably(Id, Name)
+  | subscribe(Id, Topic, Mode, Wish)
+  | subscribe_durably(Id, Name, Wish)
   | unsubscribe(Id)
   | send(Topic)
   | ack(u8)
@@ -1241,14 +1247,15 @@ fn Trial.step(edit self, client: Client, action: Action) {
   if client != @writer { @compare() }
   @writer = client
   match action {
-    :subscribe(id, topic, mode) => {
+    :subscribe(id, topic, mode, wish) => {
       @step(client, :unsubscribe(id))
       @model.subscribe(client, id, topic, mode)
-      @queue("SUBSCRIBE", "id:{id.name}\ndestination:/{topic.name}\nack:{mode.header}")
+      if wish is :latest { @model.give_latest() }
+      @queue("SUBSCRIBE", "id:{id.name}\ndestination:/{topic.name}\nack:{mode.header}{wish.header}")
     }
-    :subscribe_durably(id, name) => if @model.holder_of(name) != client {
+    :subscribe_durably(id, name, wish) => if @model.holder_of(name) != client {
       @step(client, :unsubscribe(id))
-      @subscribe_durably(id, name)
+      @subscribe_durably(id, name, wish)
     }
     :unsubscribe(id) => if @model.has(client, id) {
       @model.unsubscribe(client, id)
@@ -1268,16 +1275,17 @@ fn Trial.step(edit self, client: Client, action: Action) {
   }
 }
 
-fn Trial.subscribe_durably(edit self, id: Id, name: Name) {
+fn Trial.subscribe_durably(edit self, id: Id, name: Name, wish: Wish) {
   if @model.holder_of(name) is not none {
     @compare()
     @is_taking_over = true
   }
 
   is_resumed = @model.subscribe_durably(@writer, id, name)
+  if wish is :latest and not is_resumed { @model.give_latest() }
   @resumed.push("{is_resumed}")
   terms = "durable:{name.name}\ndestination:/{name.topic.name}\nack:{name.mode.header}"
-  @queue("SUBSCRIBE", "id:{id.name}\n{terms}")
+  @queue("SUBSCRIBE", "id:{id.name}\n{terms}{wish.header}")
 }
 
 // Moves the ack ids of this client's connection to `past_acks`.
@@ -1393,9 +1401,9 @@ fn run_trial(steps: [(Client, Action)]) {
 
 test "a mix of frames from two clients agrees with a plain model" (steps: Steps) {
   opening: List<(Client, Action)> = [
-    (:display, :subscribe(:x, :a, :cumulative)),
-    (:display, :subscribe(:y, :a, :cumulative)),
-    (:logger, :subscribe(:x, :a, :individual)),
+    (:display, :subscribe(:x, :a, :cumulative, :unstated)),
+    (:display, :subscribe(:y, :a, :cumulative, :unstated)),
+    (:logger, :subscribe(:x, :a, :individual, :unstated)),
     (:logger, :send(:a)),
     (:logger, :send(:a)),
     (:logger, :send(:a)),
@@ -1407,10 +1415,21 @@ test "a mix that begins with durable subscriptions and ends by resuming them agr
   steps: Steps,
 ) {
   both: List<(Client, Action)> = [
-    (:logger, :subscribe_durably(:x, :log)),
-    (:logger, :subscribe_durably(:y, :audit)),
+    (:logger, :subscribe_durably(:x, :log, :unstated)),
+    (:logger, :subscribe_durably(:y, :audit, :unstated)),
   ]
   markers = List.filled(3, (Client.display, Action.send(:a)))
   restart: List<(Client, Action)> = [(:logger, :leave(:drop))]
   run_trial(both + markers + steps + restart + both)
+}
+
+test "a mix whose subscriptions begin with the latest marker agrees too" (steps: Steps) {
+  late: List<(Client, Action)> = [
+    (:display, :subscribe(:x, :a, :cumulative, :latest)),
+    (:logger, :subscribe_durably(:x, :log, :latest)),
+    (:logger, :subscribe_durably(:y, :audit, :latest)),
+  ]
+  markers = List.filled(2, (Client.display, Action.send(:a)))
+  restart: List<(Client, Action)> = [(:logger, :leave(:drop))]
+  run_trial(markers + late + steps + restart + late)
 }

@@ -38,6 +38,7 @@ pub data Model {
   subscriptions: List<Subscription> = [],
   given: List<Given> = [],
   owed: Map<Name, List<Owed>> = Map(),
+  latest: Map<Topic, Int> = Map(),
   last_serial: Int = 0,
   last_marker: Int = 0,
 }
@@ -56,6 +57,14 @@ pub fn Model.subscribe(
 ) {
   @last_serial += 1
   @subscriptions.push(Subscription { serial: @last_serial, client, id, topic, mode, name })
+}
+
+// The subscription that has just begun asked for the latest marker.
+pub fn Model.give_latest(edit self) {
+  to = copy @subscriptions[@subscriptions.size - 1]
+  marker = @latest.get(to.topic) else return
+  @given.push(Given { to, marker, is_pending: to.mode != :auto })
+  if to.name is some(name) { @owed[name].push(Owed { marker, is_seen: true }) }
 }
 
 pub fn Model.holder_of(self, name: Name) -> Client? {
@@ -107,6 +116,7 @@ fn Model.end(edit self, client: Client, id: Id) {
 // Returns the marker's number.
 pub fn Model.send(edit self, topic: Topic) -> Int {
   @last_marker += 1
+  @latest[topic] = @last_marker
   for to in @subscriptions.filter(each => each.topic == topic) {
     @given.push(Given { to, marker: @last_marker, is_pending: to.mode != :auto })
   }
