@@ -4,10 +4,11 @@
 - **Should `latest:true` add anything when a durable subscription is resumed?** For now it doesn't,
   since that subscription began earlier. It would repeat a marker, or bring back one that was
   acknowledged, against rules 10 and 12. So a logger can send the same SUBSCRIBE every time.
-- **May latest markers be forgotten when memory is short?** For now they are, before any connection
-  is ended, away subscription dropped or frame refused. Destinations have no limit, so keeping them
-  all would fill the broker for good. Under 64 KiB of them is always kept. As with ending a
-  connection, the frame may still be refused afterward, so rule 6 now names this too.
+- **May latest markers be forgotten when memory is short?** For now they are, once about half of it
+  is in use, and before any connection is ended, away subscription dropped or frame refused.
+  Destinations have no limit, so keeping them all would fill the broker for good. None is forgotten
+  while they count for under 64 KiB in all. As with ending a connection, the frame may still be
+  refused afterward, so rule 6 now names this too.
 
 ## Rules that must always hold
 1. A marker's body arrives exactly as it was sent, NULs and all, however the network splits it.

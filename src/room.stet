@@ -38,6 +38,7 @@ fn marker_bookkeeping(destination: Str) -> Int {
 // `bookkeeping` gives the bytes that the frame needs, which may fall as subscribers are ousted.
 // Returns whether it now fits.
 fn make(member: Member, body_size: Size, bookkeeping: fn() -> Int, spared: Text? = none) -> Bool {
+  keep_half_free(2 * body_size, spared)
   has_room = member.make_room(spared: spared, () => {
     // Stuck clients' buffers add up too, and past 75% the runtime stops a large marker's sender.
     // A body is copied twice on its way to being shared.
@@ -46,6 +47,17 @@ fn make(member: Member, body_size: Size, bookkeeping: fn() -> Int, spared: Text?
   })
 
   has_room or fits(bookkeeping())
+}
+
+// Nobody is ousted for a frame until it has arrived, but latest markers mustn't crowd it out.
+pub fn make_for_partial_frame(size: Size) {
+  if size > frame.max_head_size { keep_half_free(size) }
+}
+
+// Latest markers give way well before the broker is full. Left to fill it, they'd keep it so for
+// good, and clients need memory that no room is made for, such as for input that's read ahead.
+fn keep_half_free(needed: Int, spared: Text? = none) {
+  _ = hub.forget_latest_until(() => stays_within(50, needed), spared)
 }
 
 fn fits(bookkeeping: Int) -> Bool {
@@ -69,10 +81,14 @@ fn could_free_much() -> Bool {
 // Once memory is half full, the clients' records of unacknowledged messages share an eighth of it
 // equally. So a careless client is refused well before a roaster is, and a careful one isn't.
 pub fn check_pending_share(pending_count: Size) {
-  limit = runtime.read(:memory_limit) else return
-  used = runtime.read(:memory) else return
-  needed = pending_count * pending_entry_size
-  if used + needed > limit / 2 and needed > limit / 8 / hub.client_count() {
+  if not hub.forget_latest_until(() => may_leave_pending(pending_count)) {
     fail Refusal.broker_full
   }
+}
+
+fn may_leave_pending(pending_count: Size) -> Bool {
+  limit = runtime.read(:memory_limit) else return true
+  used = runtime.read(:memory) else return true
+  needed = pending_count * pending_entry_size
+  used + needed <= limit / 2 or needed <= limit / 8 / hub.client_count()
 }

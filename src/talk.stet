@@ -116,7 +116,7 @@ fn Session.handle_input(edit self, edit connection: Connection) {
       return @refuse(:malformed(malformed), malformed.receipt)
     }
 
-    decoded = next else return
+    decoded = next else return room.make_for_partial_frame(connection.buffered_size())
     connection.skip(decoded.size)
     left -= padding + decoded.size
     @handle_frame(edit connection, decoded.frame) catch Refusal(refusal) {
