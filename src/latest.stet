@@ -27,18 +27,40 @@ pub type LatestMarkers {
   base_credit: Int = 0,
   last_serial: Int = 0,
 }
+  claim @by_destination.is_valid()
+  claim @weight == @by_destination.entries().sum(entry => entry.value.message.weight())
+    and @weight >= 0
 
-pub fn LatestMarkers.new() -> LatestMarkers { LatestMarkers {} }
+spec fn LatestMarkers.at(self, destination: Text) -> Message? {
+  @by_destination.value_of(destination)?.message
+}
+
+spec fn LatestMarkers.weight_at(self, destination: Text?) -> Int {
+  if destination is some(name) and @at(name) is some(message) { message.weight() } else { 0 }
+}
+
+pub fn LatestMarkers.new() -> LatestMarkers {
+  claim every name: Text { result.at(name) is none }
+
+  LatestMarkers {}
+}
 
 pub fn LatestMarkers.get(self, destination: Str) -> Message? {
+  claim result == @at(destination)
+
   @by_destination.get(destination)?.message
 }
 
 pub fn LatestMarkers.put(edit self, destination: Str, take message: Message) {
-  credit = @base_credit + credit_scale / message.weight()
+  claim every name: Text {
+    @at(name) == if name == destination { old message } else { (old self).at(name) }
+  }
+
+  credit =
+    @base_credit.checked_add(credit_scale / message.weight()) else panic("that takes 2^47 markers")
   @last_serial += 1
   rank = (credit, @last_serial)
-  @weight += message.weight()
+  @weight = @weight.checked_add(message.weight()) else panic("they're all in memory")
   if @by_destination.put(destination, Ranked { rank, message }) is some(replaced) {
     @weight -= replaced.message.weight()
     _ = @by_rank.remove(replaced.rank)
@@ -50,6 +72,15 @@ pub fn LatestMarkers.put(edit self, destination: Str, take message: Message) {
 // Forgets a batch of markers, but not the `spared` destination's. Returns false if the others count
 // for too little.
 pub fn LatestMarkers.forget_some(edit self, take spared: Text?) -> Bool {
+  // A marker is kept or forgotten, so an earlier one never passes for the latest.
+  claim every name: Text {
+    @at(name) == (old self).at(name) or (@at(name) is none and old spared != name)
+  }
+
+  // Some are forgotten just if the others count for 64 KiB.
+  claim result == (old @weight - (old self).weight_at(old spared) >= 64 << 10)
+  claim if result { @weight < old @weight } else { identical(self, old self) }
+
   start = @weight
   spared_weight = spared.map(name => @get(name)?.weight() else 0) else 0
   while @weight - spared_weight >= min_weight_to_forget and start - @weight < batch_weight {
