@@ -321,6 +321,10 @@ fn State.oust_for_loss(edit self, loser: Int, loss: Refusal) {
 
 // Returns the number of copies that connections are to write.
 pub fn publish(destination: Str, message: Message) -> ignorable Int {
+  // Each marker becomes the latest of its own destination, whoever is subscribed.
+  claim Latest.put(destination, message) returned _
+  claim Latest.put.calls.size == 1
+
   shared_state.change(Hub, (state, tx) => state.publish(edit tx, destination, message))
   Latest.put(destination, message)
   reach = Durables.publish(destination, message)
@@ -411,6 +415,8 @@ fn unsubscribe(client: Int, key: Int) {
 // The marker that a new subscription begins with. Nothing may wait between this and subscribing, or
 // the subscription would miss those that are sent meanwhile.
 fn first_marker(destination: Str, wants_latest: Bool) -> Message? {
+  claim if wants_latest { Latest.get(destination) returned result } else { result is none }
+
   if wants_latest { Latest.get(destination) } else { none }
 }
 
@@ -421,6 +427,10 @@ pub fn Member.subscribe(
   destination: Str,
   wants_latest: Bool = false,
 ) -> ignorable Int {
+  claim before State.subscribe(_, _, name, given) {
+    name == destination and first_marker(destination, wants_latest) returned given
+  }
+
   subscriber = Subscriber { client: @client, key }
   first = first_marker(destination, wants_latest)
   shared_state.change(Hub, (state, _) => state.subscribe(subscriber, destination, first))
@@ -434,6 +444,10 @@ pub fn Member.would_resume(self, terms: Terms) -> Bool { Durables.would_resume(@
 
 // Returns whether the subscription was resumed.
 pub fn Member.subscribe_durably(self, key: Int, terms: Terms, wants_latest: Bool = false) -> Bool {
+  claim before Durables.subscribe(_, asked, given) {
+    asked == terms and first_marker(terms.destination, wants_latest) returned given
+  }
+
   first = first_marker(terms.destination, wants_latest)
   start = Durables.subscribe(Subscriber { client: @client, key }, terms, first)
   if start is :resumed(some(loser)) { oust_for_loss(loser, :taken_over) }
