@@ -427,6 +427,7 @@ pub fn Member.subscribe(
   destination: Str,
   wants_latest: Bool = false,
 ) -> ignorable Int {
+  claim State.subscribe returned _
   claim before State.subscribe(_, _, name, given) {
     name == destination and first_marker(destination, wants_latest) returned given
   }
@@ -444,6 +445,7 @@ pub fn Member.would_resume(self, terms: Terms) -> Bool { Durables.would_resume(@
 
 // Returns whether the subscription was resumed.
 pub fn Member.subscribe_durably(self, key: Int, terms: Terms, wants_latest: Bool = false) -> Bool {
+  claim if succeeds { Durables.subscribe returned _ }
   claim before Durables.subscribe(_, asked, given) {
     asked == terms and first_marker(terms.destination, wants_latest) returned given
   }
