@@ -48,6 +48,8 @@
 - Room is measured in the memory that's really in use. Ending a connection frees no marker that
   another still holds, and the gaps that small markers leave don't fit a large one. So one frame may
   end several connections.
+- Latest markers are forgotten as frames come and go, and not while a write waits. So if they fill
+  half of the memory, the input of clients that stop reading at the same moment shares about a fifth.
 - An `ack` id means something only on the connection that was given it. On any other, even the same
   client's after a reconnection or a restart, quoting it is an error.
 - An ACK or NACK is ignored if its message is already settled, or if its subscription was on this

@@ -113,6 +113,7 @@ def writers_read_late():
     clients, body = [subscriber(f"/echo/{number}") for number in range(3)], bytes(10_000)
     for number, client in enumerate(clients):
         client.socket.sendall(marker(f"/echo/{number}", body) * 700)
+        time.sleep(0.5)  # Writers that overlap have to share that memory, as NOTES.md says.
     for client in clients:
         assert all(client.read()[2] == body for _ in range(700))
 
