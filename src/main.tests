@@ -145,6 +145,26 @@ test "an ERROR names the receipt of the frame that caused it" {
   })
 }
 
+test "an ERROR for a bad header names the receipt, whether that comes before or after it" {
+  with_broker(() => {
+    for client in ["roaster", "logger"] { connect(client) }
+    subscribe("logger", "s", "/a")
+    (bad, message) = each(
+      (concat(["note:a\\tb\n"]), "a header has an undefined escape"),
+      (concat(["note\n"]), "a header needs a name and a colon"),
+      (concat(["note:caf", [0xE9], "\n"]), "the headers aren't UTF-8"),
+    )
+    lines = each(concat([bad, "receipt:r7\n"]), concat(["receipt:r7\n", bad]))
+    wire = concat(["SEND\ndestination:/a\n", lines, "\ncrack\0"])
+    expect_last_reply("roaster", wire, "ERROR\nmessage:{message}\nreceipt-id:r7\n\n\0")
+
+    reconnect("roaster")
+    unreadable = "SEND\ndestination:/a\nreceipt:a\\tb\n\ncrack\0"
+    expect_last_reply("roaster", unreadable, error("a header has an undefined escape"))
+    expect heard("logger").is_empty()
+  })
+}
+
 test "a client has ten seconds to connect, and may then be silent between frames but not in one" {
   with_broker(() => {
     connect("quiet")
