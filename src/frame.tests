@@ -87,3 +87,63 @@ fn expect_round_trip(name: Str, value: Str, body: [u8], following: [u8]) {
   expect decode(wire + following) == whole
   for size in 0..wire.size { expect decode(wire[..size]) is none }
 }
+
+type Line =
+  | plain
+  | receipt(Text)
+  | unreadable_receipt(is_utf8: Bool)
+  | bad_escape
+  | no_colon
+  | no_name
+  | not_utf8
+  | bad_length
+  | too_many
+
+type Ending = blank_line | nul | too_large
+type Lines = List<Line> where it.size <= 8
+
+fn Line.bytes(self) -> List<u8> {
+  match self {
+    :plain => concat(["receipts:receipt:x\n"])
+    :receipt(id) => {
+      var line = List<u8>()
+      put_header(edit line, "receipt", id.replace("\0", "").first_bytes(100))
+      line
+    }
+    :unreadable_receipt(true) => concat(["receipt:a\\tb\n"])
+    :unreadable_receipt(false) => concat(["receipt:caf", [0xE9], "\n"])
+    :bad_escape => concat(["note:a\\tb\n"])
+    :no_colon => concat(["receipt\n"])
+    :no_name => concat([":receipt\n"])
+    :not_utf8 => concat(["note:caf", [0xE9], "\n"])
+    :bad_length => concat(["content-length:x\n"])
+    :too_many => concat(["a:1\n".repeat(129)])
+  }
+}
+
+test "whatever is wrong with a frame, its refusal has its first receipt if that can be read" (
+  lines: Lines,
+  ending: Ending,
+  has_crlf: Bool,
+) {
+  last = match ending {
+    :blank_line => "content-length:0\n\nreceipt:body\n\0"
+    :nul => "receipt:unfinished\0\nreceipt:next\n\n\0"
+    :too_large => "receipt:{"x".repeat(16_384)}\n\n\0"
+  }
+
+  wire = concat(["SEND\n", lines.flat_map(line => line.bytes()), last])
+  first = lines.first_where(line => line is :receipt(_) | :unreadable_receipt(_))
+  expected: Text? = if first is some(:receipt(id)) {
+    id.replace("\0", "").first_bytes(100)
+  } else {
+    none
+  }
+
+  _ = decode(if has_crlf { wire.replace("\n", "\r\n") } else { wire }) catch malformed {
+    expect malformed.receipt == expected
+    return
+  }
+
+  panic("each ending is refused")
+}
