@@ -70,6 +70,8 @@
   frame is held to.
 - A `message-id` is a random UUID, so it isn't used again after a restart.
 - A frame with a `transaction` header is refused, so that it doesn't take effect uncommitted.
+- The ERROR for a bad frame has a `receipt-id` whenever the frame's first `receipt` header can be
+  read: its line is whole, within the first 16 KiB, and UTF-8 with no undefined escape.
 - A colon in a header's value is accepted without its escape.
 - A marker that has no receipt may or may not have gone out.
 - A client that has connected may stay silent between frames for as long as it likes.

@@ -24,8 +24,8 @@ pub table Problem  | message: Str {
   body_too_large   | "the body is too large"
 }
 
-// `receipt` is the frame's receipt header, if its head could be read.
-pub data Malformed { problem: Problem, receipt: Text? = none }
+// `receipt` is the frame's receipt header, if that can be read.
+pub data Malformed { problem: Problem, receipt: Text? }
 
 // Returns the size of the blank lines that `input` begins with, which may come between frames.
 pub fn padding_size(input: [u8]) -> Int {
@@ -73,15 +73,35 @@ pub fn decode(input: [u8]) -> Decoded? fails Malformed {
   // Its headers can be written again, as they are when a marker is passed on.
   claim if succeeds and result is some(decoded) { are_writable(decoded.frame.headers) }
 
-  head_size = try measure_head(input)
-  head = parse_head(input[..head_size])
-  body_size = try (measure_body(input[head_size..], declared_size(head.headers)) catch problem {
-    fail Malformed { problem, receipt: head.headers.get("receipt") }
-  })
-
-  end = head_size + body_size
-  Decoded { frame: Frame { ..head, body: input[head_size..end] }, size: end + 1 }
+  {
+    head_size = try measure_head(input)
+    head = parse_head(input[..head_size])
+    end = head_size + try measure_body(input[head_size..], declared_size(head.headers))
+    Decoded { frame: Frame { ..head, body: input[head_size..end] }, size: end + 1 }
+  } catch problem {
+    fail Malformed { problem, receipt: receipt_in(input) }
+  }
 }
+
+// Finds the first receipt header among the whole lines of a head, whatever is wrong with the rest.
+fn receipt_in(input: [u8]) -> Text? {
+  (head, _) = input.first_items(max_head_size).cut(0)
+  (first_line, some(headers)) = head.cut('\n') else return none
+  var rest = headers
+  while rest.cut('\n') is (line, some(later)) and not without_cr(line).is_empty() {
+    if without_cr(line).strip_prefix("receipt:") is some(raw) {
+      value = try raw.utf8()
+      if not has_escapes(without_cr(first_line).utf8_lossy()) { return value }
+      return unescape(value) catch _ { return none }
+    }
+
+    rest = later
+  }
+
+  none
+}
+
+fn without_cr(line: [u8]) -> [u8] { line.strip_suffix("\r") else line }
 
 // Wherever the network splits the input, a frame that's read from the first part is the one that
 // would have been read from the whole, and a first part is refused only if the whole is.
@@ -117,7 +137,7 @@ fn outcome(input: [u8]) -> Outcome {
 }
 
 // Returns the size of the head, with its blank line, or none if more of it is still to come.
-fn measure_head(input: [u8]) -> Int? fails Malformed {
+fn measure_head(input: [u8]) -> Int? fails Problem {
   claim if succeeds and result is some(size) { is_head(input, size) }
   claim if succeeds { (result else input.size) <= max_head_size }
   claim if succeeds {
@@ -136,8 +156,8 @@ fn measure_head(input: [u8]) -> Int? fails Malformed {
   }
 
   for at, byte in input {
-    if at >= max_head_size { fail Malformed { problem: :head_too_large } }
-    if byte == 0 { fail Malformed { problem: :unfinished_head } }
+    if at >= max_head_size { fail Problem.head_too_large }
+    if byte == 0 { fail Problem.unfinished_head }
     if byte == '\n' and (input[..at].ends_with("\n") or input[..at].ends_with("\n\r")) {
       return at + 1
     }
@@ -147,15 +167,15 @@ fn measure_head(input: [u8]) -> Int? fails Malformed {
 }
 
 // Returns a frame with no body.
-fn parse_head(bytes: [u8]) -> Frame fails Malformed {
+fn parse_head(bytes: [u8]) -> Frame fails Problem {
   claim if grammar.is_valid_head(bytes) { succeeds and says(bytes, result) }
   claim if succeeds and not bytes.has(0) { are_writable(result.headers) }
 
-  text = bytes.utf8() else fail Malformed { problem: :not_utf8 }
+  text = bytes.utf8() else fail Problem.not_utf8
   lines = text.lines()
   [command, .., _blank] = lines else panic("a head ends with a blank line")
   header_lines = lines[1..lines.size - 1]
-  if header_lines.size > max_headers { fail Malformed { problem: :too_many_headers } }
+  if header_lines.size > max_headers { fail Problem.too_many_headers }
 
   var headers = Map<Text, Text>()
   prove if grammar.is_valid_head(bytes) {
@@ -170,8 +190,8 @@ fn parse_head(bytes: [u8]) -> Frame fails Malformed {
     }
 
     prove bytes.has(0) or not line.has(0)
-    (raw_name, some(raw_value)) = line.cut(':') else fail Malformed { problem: :bad_header }
-    if raw_name.is_empty() { fail Malformed { problem: :bad_header } }
+    (raw_name, some(raw_value)) = line.cut(':') else fail Problem.bad_header
+    if raw_name.is_empty() { fail Problem.bad_header }
     name = if has_escapes(command) { unescape(raw_name) } else { copy raw_name }
     value = if has_escapes(command) { unescape(raw_value) } else { copy raw_value }
     if not headers.has(name) { headers[name] = value }  // Of repeated headers, the first counts.
@@ -183,7 +203,7 @@ fn parse_head(bytes: [u8]) -> Frame fails Malformed {
 // The frames that open a connection have no escapes, so that STOMP 1.0 can read them.
 fn has_escapes(command: Str) -> Bool { command is not ("CONNECT" | "STOMP" | "CONNECTED") }
 
-fn unescape(raw: Str) -> Text fails Malformed {
+fn unescape(raw: Str) -> Text fails Problem {
   claim if grammar.unescaped(raw) is some(meant) { succeeds and result == meant } else { fails }
   claim if succeeds {
     (raw.has(0) or not result.has(0)) and (raw.size == 0 or result.size > 0)
@@ -203,7 +223,7 @@ fn unescape(raw: Str) -> Text fails Malformed {
       some('n') => "\n"
       some('c') => ":"
       some('\\') => "\\"
-      else => fail Malformed { problem: :bad_escape }
+      else => fail Problem.bad_escape
     })
 
     rest = escape[1..]
