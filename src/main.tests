@@ -1453,3 +1453,31 @@ test "a mix whose subscriptions begin with the latest marker agrees too" (steps:
   restart: List<(Client, Action)> = [(:logger, :leave(:drop))]
   run_trial(markers + late + steps + restart + late)
 }
+
+// Has a durable logger read `count` markers, and leaves the broker waiting to write it a large one.
+// Returns the logger's socket, and the markers that it read.
+fn fall_behind(count: Int, mode: Str) -> (net.Conn, List<Frame>) {
+  connect("roaster")
+  logger = net.connect("127.0.0.1", 8090)
+  _ = write_then_read(logger, connect_frame + durable_frame("s", "log", mode))
+  for number in 0..count { roast(["{number}"]) }
+  read = write_then_read(logger, "")
+  roast([".".repeat(150_000)])
+  (logger, read)
+}
+
+test "an ACK or a NACK counts as reading for the 60 s, but only if it settles a message" {
+  with_broker(() => {
+    (logger, read) = fall_behind(2, each("client", "client-individual"))
+    (command, is_repeated) = (each("ACK", "NACK"), each(false, true))
+    for at in 0..2 {
+      wait(50s)
+      _ = Net.write(logger, answer(command, read[if is_repeated { 0 } else { at }]))
+    }
+
+    wait(50s)
+    expect (Net.write(logger, "\n") is :closed) == is_repeated
+    wait(12s)
+    expect Net.write(logger, "\n") is :closed
+  })
+}

@@ -13,8 +13,8 @@ def request(name, destination, mode="client"):
     return encode("SUBSCRIBE", {**headers, "receipt": name})
 
 
-def logger(name, destination, resumed, mode="client"):
-    client = Client()
+def logger(name, destination, resumed, mode="client", **socket_options):
+    client = Client(**socket_options)
     client.socket.sendall(request(name, destination, mode))
     reply = client.read()
     assert reply == ("RECEIPT", {"receipt-id": name, "resumed": resumed}, b""), reply

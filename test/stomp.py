@@ -11,10 +11,14 @@ PORT = int(os.environ["PORT"])
 
 
 class Client:
-    def __init__(self):
-        self.socket = socket.create_connection(("127.0.0.1", PORT), timeout=60)
+    def __init__(self, receive_buffer=None, piece_size=None):
+        self.socket = socket.socket()
+        if receive_buffer:
+            self.socket.setsockopt(socket.SOL_SOCKET, socket.SO_RCVBUF, receive_buffer)
+        self.socket.settimeout(60)
+        self.socket.connect(("127.0.0.1", PORT))
         self.socket.setsockopt(socket.IPPROTO_TCP, socket.TCP_NODELAY, 1)
-        self.input = self.socket.makefile("rb")
+        self.input = self.socket.makefile("rb", piece_size)
         self.socket.sendall(encode("CONNECT", {"accept-version": "1.2", "host": "roastery"}))
         assert self.read()[0] == "CONNECTED"
 
@@ -45,8 +49,8 @@ def encode(command, headers, body=b""):
     return "\n".join(lines).encode() + b"\n\n" + body + b"\0"
 
 
-def subscriber(destination, **headers):
-    client = Client()
+def subscriber(destination, receive_buffer=None, **headers):
+    client = Client(receive_buffer)
     client.call("SUBSCRIBE", {"id": "s", "destination": destination, **headers})
     return client
 

@@ -1,0 +1,106 @@
+#!/usr/bin/env python3
+"""Acknowledges markers while the built broker is still writing others, and sees that it counts."""
+import time
+
+from durable import leave_away, logger, send_large
+from giving_way import MIB, numbered, send
+from stomp import Client, broker, encode, subscriber
+
+MODES = ["client", "client-individual"]
+
+
+def expect(client, number, size):
+    """Reads this marker, and returns its ack id."""
+    _, headers, body = client.read()
+    assert body == numbered(number, size), (number, headers, body[:10])
+    return headers["ack"]
+
+
+def acknowledge(client, *ids):
+    client.socket.sendall(b"".join(encode("ACK", {"id": id}) for id in ids))
+
+
+def send_range(roaster, first, last, size):
+    count = max(1, 100_000 // size)
+    for start in range(first, last + 1, count):
+        numbers = range(start, min(start + count, last + 1))
+        send(roaster, "/a", *(numbered(number, size) for number in numbers))
+
+
+def slow_logger(mode, kept):
+    """Returns a logger that has resumed with this many markers, and reads 1 KiB at a time."""
+    leave_away("log", "/a", mode)
+    send_range(Client(), 1, kept, 100)
+    return logger("log", "/a", "true", mode, piece_size=1024)
+
+
+def take_five_a_second(client, count):
+    for number in range(1, count + 1):
+        acknowledge(client, expect(client, number, 100))
+        time.sleep(0.2)
+
+
+def slow_logger_resumes_where_it_left_off(mode):
+    client = slow_logger(mode, 2000)
+    take_five_a_second(client, 20)
+    time.sleep(1)
+    client.close()
+    expect(logger("log", "/a", "true", mode), 21, 100)
+
+
+def redeliveries_are_acknowledged_as_they_come(is_durable):
+    client = logger("log", "/a", "false") if is_durable else subscriber("/a", ack="client")
+    roaster = Client()
+    for number in range(1, 51):
+        send_range(roaster, number, number, MIB)
+        last = expect(client, number, MIB)
+
+    client.socket.sendall(encode("NACK", {"id": last}))
+    for number in range(1, 71):
+        acknowledge(client, expect(client, number, MIB))
+        time.sleep(0.01)
+        if number == 30:
+            time.sleep(1)
+            send_range(roaster, 51, 70, MIB)
+    client.call("DISCONNECT", {})
+
+
+def logger_acknowledges_partway_through_catching_up(mode):
+    client, roaster, ids = subscriber("/a", 64 << 10, ack=mode), Client(), []
+    for number in range(1, 41):
+        send_range(roaster, number, number, MIB)
+        ids.append(expect(client, number, MIB))
+    send_range(roaster, 41, 70, MIB)
+    ids += [expect(client, number, MIB) for number in range(41, 51)]
+
+    acknowledge(client, *ids)
+    time.sleep(1)
+    for number in range(51, 71):
+        acknowledge(client, expect(client, number, MIB))
+    client.call("DISCONNECT", {})
+
+
+def prompt_logger_stays_within_its_share():
+    roaster = Client()
+    leave_away("absent", "/b")
+    send_large(roaster, "/b", 50)
+    idle, client = [Client() for _ in range(200)], subscriber("/a", 64 << 10, ack="client")
+    send_range(roaster, 1, 1000, 20_000)
+    for number in range(1, 1001):
+        acknowledge(client, expect(client, number, 20_000))
+        time.sleep(0.001)
+    for each in [client, *idle]:
+        each.call("DISCONNECT", {})
+
+
+if __name__ == "__main__":
+    for mode in MODES:
+        with broker():
+            slow_logger_resumes_where_it_left_off(mode)
+        with broker():
+            logger_acknowledges_partway_through_catching_up(mode)
+    for is_durable in [True, False]:
+        with broker():
+            redeliveries_are_acknowledged_as_they_come(is_durable)
+    with broker(STET_MEMORY="128M"):
+        prompt_logger_stays_within_its_share()
