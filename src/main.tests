@@ -1481,3 +1481,55 @@ test "an ACK or a NACK counts as reading for the 60 s, but only if it settles a 
     expect Net.write(logger, "\n") is :closed
   })
 }
+
+type Deed = ack(u8) | nack(u8) | send(u16) | subscribe
+type Deeds = List<(Deed, Bool)> where it.size <= 8  // each with whether it asks for a receipt
+type Parting = closes | is_taken_over | freezes | stops_mid_frame | is_refused | disconnects
+type Fate = unanswered | acknowledged | rejected
+
+test "what a logger acknowledges while a write waits is gone, however its connection ends" (
+  is_cumulative: Bool,
+  deeds: Deeds,
+  parting: Parting,
+) {
+  with_broker(() => {
+    mode = if is_cumulative { "client" } else { "client-individual" }
+    (logger, read) = fall_behind(4, mode)
+    var wire = "", fates = List.filled(read.size, Fate.unanswered)
+    for number, (deed, wants_receipt) in deeds {
+      receipt = if wants_receipt { "\nreceipt:{number}" } else { "" }
+      match deed {
+        :ack(choice) | :nack(choice) => {
+          at = Int(choice) % read.size
+          command = if deed is :ack(_) { "ACK" } else { "NACK" }
+          wire.add(answer(command + receipt, read[at]))
+          for edit fate in fates[(if is_cumulative { 0 } else { at })..at + 1] {
+            if fate is :unanswered {
+              fate = if deed is :ack(_) { :acknowledged } else { :rejected }
+            }
+          }
+        }
+        :send(size) => wire.add(marker("/other{receipt}", "x".repeat(size)))
+        :subscribe => wire.add("SUBSCRIBE\nid:{number}\ndestination:/quiet{receipt}\n\n\0")
+      }
+    }
+
+    // An ACK that's behind the end of the conversation is no part of it.
+    wire.add(match parting {
+      :stops_mid_frame => answer("ACK", read[3]).trim_suffix("\0")
+      :is_refused => "FLY\n\n\0" + answer("ACK", read[3])
+      :disconnects => "DISCONNECT\n\n\0" + answer("ACK", read[3])
+      :closes | :is_taken_over | :freezes => ""
+    })
+
+    expect Net.write(logger, wire) is :sent
+    if parting is :closes { Net.close(logger) }
+    if parting is :freezes { wait(62s) }
+
+    connect("next")
+    var kept = resume("next", durable_frame("s", "log", mode))
+    expect kept.pop()?.body.size == 150_000
+    left = [0, 1, 2, 3].filter(at => fates[at] is not :acknowledged)
+    expect summary(kept) == left.map(at => "s={at}")
+  })
+}

@@ -1,10 +1,11 @@
 #!/usr/bin/env python3
 """Acknowledges markers while the built broker is still writing others, and sees that it counts."""
+import itertools
 import time
 
 from durable import leave_away, logger, send_large
 from giving_way import MIB, numbered, send
-from stomp import Client, broker, encode, subscriber
+from stomp import Client, broker, encode, marker, subscriber
 
 MODES = ["client", "client-individual"]
 
@@ -93,6 +94,67 @@ def prompt_logger_stays_within_its_share():
         each.call("DISCONNECT", {})
 
 
+def only_what_is_unacknowledged_counts(mode, is_durable, first, ahead, count):
+    """The logger gets 70 large markers, and acknowledges only `count`, while a write waits.
+    `first` is handled before that write, and `ahead` comes just before the ACKs."""
+    if is_durable:
+        client = logger("log", "/a", "false", mode, receive_buffer=64 << 10)
+    else:
+        client = subscriber("/a", 64 << 10, ack=mode)
+    client.call("SUBSCRIBE", {"id": "other", "destination": "/other"})
+    roaster, ids, waiting = Client(), [], 60 if is_durable else 70
+    for number in range(1, 41):
+        send_range(roaster, number, number, MIB)
+        ids.append(expect(client, number, MIB))
+    send_range(roaster, 41, waiting, MIB)
+    client.socket.sendall(first)
+    for number in range(41, 46):
+        expect(client, number, MIB)
+
+    client.socket.sendall(ahead)
+    acknowledge(client, *ids[:count])
+    time.sleep(0.5)
+    send_range(roaster, waiting + 1, 70, MIB)
+    number = 46
+    while number <= 70 and (frame := client.read())[0] == "MESSAGE":
+        assert frame[2] == numbered(number, MIB)
+        number += 1
+    if 70 - count < 64:
+        assert number == 71, (number, frame)
+        client.call("DISCONNECT", {})
+    else:
+        assert frame[1] == {"message": "too many messages are unacknowledged"}, frame[:2]
+
+
+def burst_of_acks_outlives_its_connection(does_close, is_behind):
+    """The logger is back before the broker could have worked through its last ACKs."""
+    client = slow_logger("client-individual", 20_000 if is_behind else 2000)
+    ids = [expect(client, number, 100) for number in range(1, 2001)]
+    acknowledge(client, *ids[:-1])
+    if does_close:
+        client.close()
+    expect(logger("log", "/a", "true", "client-individual"), 2000, 100)
+
+
+def receipts_never_crowd_out_acks(is_durable):
+    """One NACK rejects them all, and the ACKs that follow are far more input than is kept."""
+    client = logger("log", "/a", "false") if is_durable else subscriber("/a", ack="client")
+    roaster, count = Client(), 20_000
+    send_range(roaster, 1, count, 100)
+    last = [expect(client, number, 100) for number in range(1, count + 1)][-1]
+
+    client.socket.sendall(encode("NACK", {"id": last}))
+    receipts = []
+    while len(receipts) < count:
+        command, headers, _ = client.read()
+        if command == "MESSAGE":
+            number = headers["ack"].split("-")[1]
+            client.socket.sendall(encode("ACK", {"id": headers["ack"], "receipt": f"{number:2000}"}))
+        else:
+            receipts.append(int(headers["receipt-id"]))
+    assert receipts == sorted(set(receipts))
+
+
 if __name__ == "__main__":
     for mode in MODES:
         with broker():
@@ -104,3 +166,19 @@ if __name__ == "__main__":
             redeliveries_are_acknowledged_as_they_come(is_durable)
     with broker(STET_MEMORY="128M"):
         prompt_logger_stays_within_its_share()
+
+    for mode, is_durable in itertools.product(MODES, [True, False]):
+        for first, ahead, count in [
+            (b"", b"", 7),
+            (b"", b"", 6),
+            (b"", marker("/nowhere", b"") * 100_000, 7),
+            (encode("UNSUBSCRIBE", {"id": "other"}), marker("/nowhere", bytes(MIB)) * 7, 7),
+        ]:
+            with broker():
+                only_what_is_unacknowledged_counts(mode, is_durable, first, ahead, count)
+    for does_close, is_behind in itertools.product([True, False], repeat=2):
+        with broker():
+            burst_of_acks_outlives_its_connection(does_close, is_behind)
+    for is_durable in [True, False]:
+        with broker():
+            receipts_never_crowd_out_acks(is_durable)
