@@ -1,14 +1,7 @@
 # Notes
 
 ## Open questions
-- **Should `latest:true` add anything when a durable subscription is resumed?** For now it doesn't,
-  since that subscription began earlier. It would repeat a marker, or bring back one that was
-  acknowledged, against rules 10 and 12. So a logger can send the same SUBSCRIBE every time.
-- **May latest markers be forgotten when memory is short?** For now they are, once about half of it
-  is in use, and before any connection is ended, away subscription dropped or frame refused.
-  Destinations have no limit, so keeping them all would fill the broker for good. None is forgotten
-  while they count for under 64 KiB in all. As with ending a connection, the frame may still be
-  refused afterward, so rule 6 now names this too.
+There are none.
 
 ## Rules that must always hold
 1. A marker's body arrives exactly as it was sent, NULs and all, however the network splits it.
@@ -27,11 +20,18 @@
    holds more, or while there's room. A connection under 64 KiB doesn't count, as it's never ended.
 9. An ERROR never lands inside a MESSAGE.
 10. After `resumed:true`, a logger gets every marker sent since its subscription began that it hasn't
-    acknowledged or rejected three times, and never one whose ACK got a receipt.
+    acknowledged or rejected three times, and never one whose ACK got a receipt. That doesn't cover
+    an ACK that's ignored, such as one that quotes a rejected message's old `ack` id.
 11. An absent logger never makes a roaster wait, or gets its marker refused.
 12. A subscription that begins with the latest marker gets each later one too, in order, with no gap
     or repeat, even if roasters are sending as it subscribes.
 13. A subscription that doesn't ask for the latest marker never gets one from before it began.
+14. `latest:true` adds nothing when a durable subscription is resumed.
+15. Latest markers may be forgotten when memory is short, and are forgotten before any connection is
+    ended, away subscription dropped or frame refused for room.
+16. An ACK that has reached the broker counts, even if the connection then ends. So a logger that
+    acknowledges as it reads is never reset for not reading, or ended over messages that it has
+    acknowledged. An ACK behind more input than the broker keeps hasn't reached it yet.
 
 ## Other rules
 - If the sender of a SEND or SUBSCRIBE holds the most, it's ended itself, and its frame is refused.
@@ -48,12 +48,14 @@
 - Room is measured in the memory that's really in use. Ending a connection frees no marker that
   another still holds, and the gaps that small markers leave don't fit a large one. So one frame may
   end several connections.
-- Latest markers are forgotten as frames come and go, and not while a write waits. So if they fill
-  half of the memory, the input of clients that stop reading at the same moment shares about a fifth.
 - An `ack` id means something only on the connection that was given it. On any other, even the same
   client's after a reconnection or a restart, quoting it is an error.
 - An ACK or NACK is ignored if its message is already settled, or if its subscription was on this
   connection and has ended. One for any other id that the connection wasn't given is an error.
+- An ACK or NACK may take effect ahead of the connection's earlier frames, but receipts keep their
+  order. It has no effect behind a DISCONNECT or a frame that's badly formed, and nor does a NACK
+  behind its own UNSUBSCRIBE. Behind a frame that's refused for another reason, it may or may not.
+- An ACK with a `receipt` stays in the kept input until the receipts before its own have been given.
 - A redelivery counts as the newest message of its subscription, so acknowledging a message that came
   before it doesn't settle it.
 - Markers that were sent before an UNSUBSCRIBE or a DISCONNECT arrive before its receipt. That

@@ -136,8 +136,11 @@ pub fn Backlog.weight(self) -> Int { @waiting.weight + @pending.weight }
 pub fn Backlog.due_count(self) -> Int {
   claim result > 0 or @has_given_all()
 
-  @waiting.size().checked_add(@last_number - @last_given) else panic("they're all in memory")
+  @waiting.size().checked_add(@rejected_count()) else panic("they're all in memory")
 }
+
+// The number of markers that are yet to be written again after a NACK.
+pub fn Backlog.rejected_count(self) -> Int { @last_number - @last_given }
 
 // Returns false if the marker would pass the limit.
 pub fn Backlog.add(edit self, message: Message) -> Bool {
@@ -193,8 +196,8 @@ pub fn Backlog.give(edit self) -> Given? {
   Given { number: @last_given, kept }
 }
 
-// Acknowledges or rejects the markers that `number` covers. Returns how many are to come again.
-pub fn Backlog.settle(edit self, number: Int, mode: AckMode, answer: Answer) -> Int fails Refusal {
+// Acknowledges or rejects the markers that `number` covers. Returns whether there were any.
+pub fn Backlog.settle(edit self, number: Int, mode: AckMode, answer: Answer) -> Bool fails Refusal {
   claim succeeds == (1 <= number <= old @last_given)
   claim if succeeds {
     @has_settled(old self, number, mode, answer)
@@ -205,7 +208,8 @@ pub fn Backlog.settle(edit self, number: Int, mode: AckMode, answer: Answer) -> 
   claim identical(@waiting, old @waiting) and @last_given == old @last_given
 
   if not 1 <= number <= @last_given { fail Refusal.unknown_ack }
-  newest = @last_number
+  oldest_covered = if mode is :client { @pending.lowest() else number } else { number }
+  has_any = oldest_covered <= number and @pending.has(oldest_covered)
   if mode is :client {
     while @pending.lowest() is some(oldest) and oldest <= number {
       invariant every place: Int {
@@ -223,7 +227,7 @@ pub fn Backlog.settle(edit self, number: Int, mode: AckMode, answer: Answer) -> 
     @settle_one(number, answer)
   }
 
-  @last_number - newest
+  has_any
 }
 
 fn Backlog.settle_one(edit self, number: Int, answer: Answer) {

@@ -18,10 +18,11 @@ test "a rewind brings back what wasn't acknowledged, in the order that it was se
   var backlog = backlog_of(3)
   expect backlog.give_all() == [1, 2, 3]
   expect backlog.add(Message("late", Map(), ""))
-  expect backlog.settle(1, mode, :nack) == 1
+  expect backlog.settle(1, mode, :nack) and backlog.rejected_count() == 1
   expect backlog.settle(4, mode, :ack) fails :unknown_ack
   expect backlog.give_all() == [1, 4]
-  expect backlog.settle(3, mode, :ack) == 0
+  expect backlog.settle(3, mode, :ack) and backlog.rejected_count() == 0
+  expect not backlog.settle(3, mode, :ack)
 
   backlog.rewind()
   expect backlog.settle(1, mode, :ack) fails :unknown_ack
@@ -37,7 +38,7 @@ test "the third rejection drops a marker, however many rewinds came between" {
       expect backlog.give_all() == [1]
     }
 
-    expect backlog.settle(1, :client, :nack) == again
+    expect backlog.settle(1, :client, :nack) and backlog.rejected_count() == again
   }
 
   backlog.rewind()

@@ -194,6 +194,12 @@ pub fn Registry.publish(edit self, destination: Str, take message: Message) -> R
 
 pub fn Registry.due_count(self, name: Str) -> Int { @by_name.get(name)?.backlog.due_count() else 0 }
 
+pub fn Registry.rejected_count(self, name: Str) -> Int {
+  @by_name.get(name)?.backlog.rejected_count() else 0
+}
+
+pub fn Registry.client_of(self, name: Str) -> Int? { (try @by_name.get(name)).holder?.client }
+
 pub fn Registry.give(edit self, name: Str, holder: Subscriber) -> Given? fails Refusal {
   claim if succeeds {
     any Backlog.give(_) returned given { result == given }
@@ -212,9 +218,14 @@ pub fn Registry.give(edit self, name: Str, holder: Subscriber) -> Given? fails R
   @by_name[name].backlog.give()
 }
 
-// Returns how many markers are to come again.
-pub fn Registry.settle(edit self, name: Str, holder: Subscriber, number: Int, answer: Answer) -> Int
-    fails Refusal {
+// Returns whether it settled any marker.
+pub fn Registry.settle(
+  edit self,
+  name: Str,
+  holder: Subscriber,
+  number: Int,
+  answer: Answer,
+) -> Bool fails Refusal {
   // Only the holder can settle a marker, and never another subscription's.
   claim fails or (old self).is_held(name, holder)
   claim every other: Text { other == name or @keeps(old self, other) }

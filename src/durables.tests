@@ -15,7 +15,7 @@ test "a client that has lost a subscription can do nothing more to it" {
   expect registry.settle("log", x, 1, :ack) fails :taken_over
   expect registry.unsubscribe("log", x) fails :taken_over
   registry.send_away(x.client)
-  expect registry.settle("log", y, 1, :nack) == 1
+  expect registry.settle("log", y, 1, :nack) and registry.rejected_count("log") == 1
 }
 
 test "a marker drops just the subscriptions that it would take past 64 MiB" {

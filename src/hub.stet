@@ -26,6 +26,8 @@ shared port Durables = Registry {
   send_away,
   publish,
   due_count,
+  rejected_count,
+  client_of,
   give,
   settle,
   with_held_weights,
@@ -53,8 +55,8 @@ fn TakenWeights.set(edit self, client: Int, weight: Int) {
 fn TakenWeights.all(self) -> Weights { @by_client }
 
 // To oust a client is to end its connection, to make room or because it has lost a durable
-// subscription. It lets go of its messages at once, but may finish the write that it has begun, so
-// that its ERROR can follow.
+// subscription. It hears the ACKs that have arrived and lets go of its messages, but may finish the
+// write that it has begun, so that its ERROR can follow.
 type Standing =
   | staying
   | ousted     // Its task has yet to let go of its messages.
@@ -443,6 +445,15 @@ pub fn Member.unsubscribe(self, key: Int) { unsubscribe(@client, key) }
 
 pub fn Member.would_resume(self, terms: Terms) -> Bool { Durables.would_resume(@client, terms) }
 
+// Ousts any client that has this durable subscription, and waits for it to hear its last ACKs. That
+// waits for its task to run, and never for its socket.
+pub fn Member.end_holder(self, name: Str) {
+  holder = Durables.client_of(name) else return
+  oust_for_loss(holder, :taken_over)
+  _ = room_changed.wait_until(() => not @is_staying() or Durables.client_of(name) != holder)
+  @check_staying()
+}
+
 // Returns whether the subscription was resumed.
 pub fn Member.subscribe_durably(self, key: Int, terms: Terms, wants_latest: Bool = false) -> Bool {
   claim if succeeds { Durables.subscribe returned _ }
@@ -464,13 +475,15 @@ pub fn Member.drop_durable(self, key: Int, name: Str) {
 // The number of a durable subscription's markers that are yet to be written.
 pub fn due_count(name: Str) -> Int { Durables.due_count(name) }
 
+pub fn rejected_count(name: Str) -> Int { Durables.rejected_count(name) }
+
 pub fn Member.take_kept(self, key: Int, name: Str) -> Given? {
   @check_staying()
   Durables.give(name, Subscriber { client: @client, key })
 }
 
-// Returns how many markers are to come again.
-pub fn Member.settle_kept(self, ack: AckId, name: Str, answer: Answer) -> Int {
+// Returns whether it settled any marker.
+pub fn Member.settle_kept(self, ack: AckId, name: Str, answer: Answer) -> Bool {
   Durables.settle(name, Subscriber { client: @client, key: ack.key }, ack.number, answer)
 }
 
@@ -544,8 +557,7 @@ fn oust_heaviest() -> Bool {
     chosen
   })
 
-  Durables.send_away(ousted else return false)
-  true
+  ousted is not none
 }
 
 fn oust_for_loss(client: Int, loss: Refusal) {
@@ -553,8 +565,6 @@ fn oust_for_loss(client: Int, loss: Refusal) {
     state.oust_for_loss(client, loss)
     wake_ousted(edit tx, client)
   })
-
-  Durables.send_away(client)
 }
 
 fn wake_ousted(edit tx: Tx, client: Int) {
@@ -563,21 +573,19 @@ fn wake_ousted(edit tx: Tx, client: Int) {
   tx.wake_all(room_changed)
 }
 
-// Returns false if the wait is canceled.
-pub fn Member.wait_until_ousted(self) -> Bool {
-  standing_changed.derive(@client).wait_until(() => not @is_staying())
-}
+pub fn Member.standing_changed(self) -> tasks.Notify { standing_changed.derive(@client) }
 
-// Records that an ousted client now holds only what it's writing. Returns when it has to give that
-// up too. The timeout is only for one that was ousted to make room.
-pub fn Member.finish_within(self, timeout: Duration, weight: Int) {
+pub fn Member.is_ousted_for_room(self) -> Bool { not @is_staying() and @loss() is none }
+
+pub fn Member.is_cut_off(self) -> Bool { @standing() is :cut_off }
+
+// Records that an ousted client now holds only what it's writing, which counts for `weight`.
+pub fn Member.finish(self, weight: Int) {
+  Durables.send_away(@client)
   @set_taken_weight(weight)
   shared_state.change(Hub, (state, tx) => {
     edit client = state.clients.at_to_edit(@client)
     if client.standing is :ousted { client.standing = :finishing }
     tx.wake_all(room_changed)
   })
-
-  patience = if @loss() is none { timeout } else { forever }
-  _ = standing_changed.derive(@client).wait_until(patience, () => @standing() is :cut_off)
 }

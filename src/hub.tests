@@ -36,7 +36,7 @@ test "the heaviest are ousted first, and nobody who holds less than 64 KiB" with
     expect oust_heaviest()
     expect members.find_where(member => not member.is_staying()) == at
     expect members[at].waiting_count() fails :holds_the_most
-    members[at].finish_within(0s, 0)
+    members[at].finish(0)
   }
 
   expect not members[0].make_room(() => false)
@@ -58,9 +58,10 @@ test "an ousted client's durable subscriptions are then ranked one by one" with 
   display.set_taken_weight(80_000)
   for (staying, kept) in [(true, "abc"), (true, "bc"), (false, "bc"), (false, "c")] {
     expect oust_heaviest() and not logger.is_staying()
+    logger.finish(0)
     expect display.is_staying() == staying
     expect names.filter(name => due_count(name) == 1).join("") == kept
-    if not staying { display.finish_within(0s, 0) }
+    if not staying { display.finish(0) }
   }
 
   expect not oust_heaviest()

@@ -1248,6 +1248,7 @@ type Steps = List<(Client, Action)> where it.size <= 40
 type Trial {
   model: Model = Model {},
   writer: Client = :display,
+  stalls: Bool,  // whether each write's frames arrive while the broker waits to write
   unsent: List<Text> = [],
   resumed: List<Text> = [],  // the `resumed` headers that the unsent frames' receipts should have
   is_taking_over: Bool = false,  // whether they take a durable subscription from the other client
@@ -1256,6 +1257,12 @@ type Trial {
   past_acks: List<Text> = [],  // for connections that have closed
   message_ids: Map<Int, Text> = Map(),  // by marker
 }
+
+// The client sends itself more than its socket holds, which has to be written before its next
+// frame.
+const stall: Text = "SUBSCRIBE\nid:stall\ndestination:/stall\n\n\0"
+  + marker("/stall", ".".repeat(70_000))
+  + "UNSUBSCRIBE\nid:stall\n\n\0"
 
 fn body_of(marker: Int) -> Text { "\0\n\n{marker}\0" }
 
@@ -1348,7 +1355,13 @@ fn Trial.compare(edit self) {
     }
 
     written: List<Text> = if client == @writer { @unsent } else { [] }
-    frames = exchange(client.name, written.join(""))
+    wire = if @stalls and not written.is_empty() {
+      stall + written.join("")
+    } else {
+      written.join("")
+    }
+
+    frames = exchange(client.name, wire).filter(each => each.headers.get("subscription") != "stall")
     receipts = frames.filter_map(each => each.headers.get("receipt-id"))
     expect receipts == List.filled_by(written.size, number => "{number}")
 
@@ -1399,9 +1412,9 @@ fn Trial.compare_headers(edit self, headers: frame.Headers, at: Int) {
   expect @message_ids.all((marker, known) => (known == id) == (marker == given.marker))
 }
 
-fn run_trial(steps: [(Client, Action)]) {
+fn run_trial(steps: [(Client, Action)], stalls: Bool = false) {
   with_broker(() => {
-    var trial = Trial {}
+    var trial = Trial { stalls }
     for client in Client.all { connect(client.name) }
     for (client, action) in steps { trial.step(client, action) }
     trial.compare()
@@ -1454,6 +1467,16 @@ test "a mix whose subscriptions begin with the latest marker agrees too" (steps:
   run_trial(markers + late + steps + restart + late)
 }
 
+test "a mix whose frames are read ahead of their turn agrees too" (steps: Steps) {
+  opening: List<(Client, Action)> = [
+    (:logger, :subscribe_durably(:x, :log, :unstated)),
+    (:logger, :subscribe(:y, :a, :cumulative, :unstated)),
+    (:display, :send(:a)),
+    (:display, :send(:a)),
+  ]
+  run_trial(opening + steps, stalls: true)
+}
+
 // Has a durable logger read `count` markers, and leaves the broker waiting to write it a large one.
 // Returns the logger's socket, and the markers that it read.
 fn fall_behind(count: Int, mode: Str) -> (net.Conn, List<Frame>) {
@@ -1479,6 +1502,34 @@ test "an ACK or a NACK counts as reading for the 60 s, but only if it settles a 
     expect (Net.write(logger, "\n") is :closed) == is_repeated
     wait(12s)
     expect Net.write(logger, "\n") is :closed
+  })
+}
+
+test "a NACK that's behind its UNSUBSCRIBE brings nothing back, and one that's ahead of it does" {
+  with_broker(() => {
+    (logger, read) = fall_behind(2, "client-individual")
+    frames =
+      answer("NACK", read[0]) + "UNSUBSCRIBE\nid:s\nreceipt:r\n\n\0" + answer("NACK", read[1])
+    expect summary(write_then_read(logger, frames))[1..] == ["s=0", "RECEIPT"]
+  })
+}
+
+test "a frame that's begun while a write waits has the usual 60 s for each piece" {
+  with_broker(() => {
+    (logger, _) = fall_behind(0, "client")
+    expect write_then_read(logger, "SEND\n").size == 1
+    wait(55s)
+    if each(true, false) {
+      expect summary(write_then_read(logger, "destination:/a\nreceipt:r\n\n\0")) == ["RECEIPT"]
+      wait(5m)
+      expect summary(write_then_read(logger, "DISCONNECT\nreceipt:r\n\n\0")) == ["RECEIPT"]
+    } else {
+      expect write_then_read(logger, "destination:/a\n").is_empty()
+      wait(55s)
+      expect write_then_read(logger, "").is_empty()
+      last = write_then_read(logger, "") + write_then_read(logger, "")
+      expect last.map(each => each.headers["message"]) == ["timed out waiting for a frame"]
+    }
   })
 }
 
@@ -1523,7 +1574,11 @@ test "what a logger acknowledges while a write waits is gone, however its connec
     })
 
     expect Net.write(logger, wire) is :sent
-    if parting is :closes { Net.close(logger) }
+    if parting is :closes {
+      wait(1ms)  // A simulated reset destroys unread input. test/acks.py has the real kind.
+      Net.close(logger)
+    }
+
     if parting is :freezes { wait(62s) }
 
     connect("next")

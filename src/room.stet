@@ -54,6 +54,11 @@ pub fn make_for_partial_frame(size: Size) {
   if size > frame.max_head_size { keep_half_free(size) }
 }
 
+// Input is read ahead only while that leaves room for a roaster's largest frame.
+pub fn has_room_to_read_ahead() -> Bool {
+  hub.forget_latest_until(() => stays_within(65, frame_room))
+}
+
 // Latest markers give way well before the broker is full. Left to fill it, they'd keep it so for
 // good, and clients need memory that no room is made for, such as for input that's read ahead.
 fn keep_half_free(needed: Int, spared: Text? = none) {
@@ -86,7 +91,7 @@ pub fn check_pending_share(pending_count: Size) {
   }
 }
 
-fn may_leave_pending(pending_count: Size) -> Bool {
+pub fn may_leave_pending(pending_count: Size) -> Bool {
   limit = runtime.read(:memory_limit) else return true
   used = runtime.read(:memory) else return true
   needed = pending_count * pending_entry_size

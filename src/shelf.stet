@@ -29,6 +29,12 @@ pub fn Shelf.size(self) -> Size {
   @items.size
 }
 
+pub fn Shelf.has(self, number: Int) -> Bool {
+  claim result == (@at(number) is not none)
+
+  @items.has(number)
+}
+
 pub fn Shelf.lowest(self) -> Int? {
   claim if result is some(lowest) { @at(lowest) is not none }
   claim every other: Int {

@@ -63,6 +63,14 @@ pub fn Subscriptions.id_of(self, key: Int) -> Str { @by_key[key].id }
 
 pub fn Subscriptions.pending_count(self) -> Size { @pending.size }
 
+pub fn Subscriptions.needs_ack(self, delivery: Delivery) -> Bool {
+  @by_key[delivery.key].mode is not :auto
+}
+
+pub fn Subscriptions.has_room_for(self, delivery: Delivery) -> Bool {
+  delivery.message.weight() <= max_pending_weight - @pending_weight
+}
+
 // Whether the subscription with this key has the id and mode that it had `earlier`, and hasn't gone
 // back in its numbering. It's also true if neither has that key.
 spec fn Subscriptions.keeps(self, earlier: Subscriptions, key: Int) -> Bool {
@@ -153,15 +161,14 @@ pub fn Subscriptions.track(edit self, delivery: Delivery) -> AckId? fails Refusa
       and old @pending_weight + delivery.message.weight() > 64 << 20)
   claim if fails { identical(self, old self) }
 
-  edit subscription = @by_key[delivery.key]
-  if subscription.mode is :auto { return none }
-  weight = delivery.message.weight()
-  if weight > max_pending_weight - @pending_weight { fail Refusal.too_many_unacknowledged }
+  if not @needs_ack(delivery) { return none }
+  if not @has_room_for(delivery) { fail Refusal.too_many_unacknowledged }
 
+  edit subscription = @by_key[delivery.key]
   subscription.last_number += 1
   ack = AckId { key: delivery.key, number: subscription.last_number }
   @pending[ack] = delivery
-  @pending_weight += weight
+  @pending_weight += delivery.message.weight()
   ack
 }
 

@@ -1,13 +1,16 @@
 // Handles one connection: it reads each frame, acts on it, and writes the replies and the messages
 // that are waiting for this client.
+part hearing
+
 import net
 import semaphore { Semaphore }
 import tasks
 import uuid
 import server/listener { Connection, EndReason }
+import ./ahead { ReadAhead, Refused }
 import ./backlog { Answer }
 import ./durables { Terms }
-import ./frame { Frame }
+import ./frame { Decoded, Frame }
 import ./holdings { Holdings }
 import ./hub { Member }
 import ./message { Delivery, Message }
@@ -16,17 +19,16 @@ import ./room
 import ./subscriptions { Subscriptions }
 
 const connect_timeout = 10s
-const write_size = 64 << 10  // Frames are gathered into writes of about this size.
+const partial_frame_timeout = 60s
+const reading_timeout = 60s   // how long a write waits for a sign that the client is reading
+const progress_interval = 1s  // Nothing wakes a write when the client reads only a little.
+const write_size = 64 << 10   // Frames are gathered into writes of about this size.
 
 // A marker's subscribers all copy it at once, with no chance to make room in between.
 const max_copied_size = 16 << 10
 
-// The input that's kept while a write waits. A client may well send more before it reads again, and
-// if the broker didn't read either, each would wait for the other.
-const max_read_ahead = 8 << 20
-
 // Durable subscriptions' markers are written in rounds of about this weight, with the client's
-// frames handled in between. The ACKs for a whole backlog could be more than is read ahead.
+// frames handled in between.
 const round_weight = 1 << 20
 const whole_backlog = Int.max_value()
 
@@ -40,6 +42,7 @@ pub shared port Turns = Semaphore
 const turn_weight = 32 << 10  // A turn ends once its messages count for this much.
 
 pub const options: listener.Options = listener.Options {
+  read_timeout: partial_frame_timeout,
   shutdown_timeout: 4s,
   files_per_connection: 0,
   memory_per_connection: 2 * write_size,  // for a busy client's input and output
@@ -59,6 +62,12 @@ type Session {
   phase: Phase = :awaiting_connect,
   holdings: Holdings,
   durable_names: Map<Int, Text> = Map(),  // by subscription key
+  ahead: ReadAhead = ReadAhead(),
+  leaving: List<Int> = [],  // the keys of subscriptions whose UNSUBSCRIBE has arrived
+  has_frame_in_hand: Bool = false,
+  has_input_ended: Bool = false,
+  input_at: MonotonicTime,    // when input last arrived
+  settled_at: MonotonicTime,  // when an ACK or a NACK last settled a message
   output: List<u8> = [],
   output_weight: WriteWeight = WriteWeight {},
   sent_this_turn: Int = 0,
@@ -69,14 +78,21 @@ spec fn Session.stream(self) -> [u8] { @written + @output }
 
 pub fn handle_connection(edit connection: Connection) {
   // Nothing is written but what `written` records.
-  claim never uses Connection.send_while_reading except [Session.write_piece]
-  claim never uses Connection.send except [Session.write_piece]
+  claim never uses Net.write_some except [Session.write_some]
+  claim never uses Connection.send_while_reading
+  claim before Connection.send(_, bytes) { bytes.size == 0 }
 
   // An ack id has its subscription's key in it. Each connection's keys begin at random, so that an
   // id from another connection, even one from before a restart, names none of this one's messages.
   holdings = Holdings(key_base: Random.below(1 << 56))
-  var session = Session { member: hub.join(), holdings }
-  session.run(edit connection) catch :draining {
+  now = Clock.monotonic()
+  var session = Session { member: hub.join(), holdings, input_at: now, settled_at: now }
+  session.run(edit connection) catch reason {
+    if reason is not :draining {
+      session.hear_last_answers(edit connection)
+      fail reason
+    }
+
     // No marker is taken once a shutdown has begun, so these are the last. Then send_goodbye runs.
     if session.phase is not :closing { session.deliver_or_refuse(edit connection, whole_backlog) }
     session.flush(edit connection)
@@ -88,41 +104,60 @@ pub fn handle_connection(edit connection: Connection) {
 fn Session.run(edit self, edit connection: Connection) {
   connect_deadline = Clock.monotonic() + connect_timeout
   while @phase is not :closing {
-    // A client that has connected may only listen. TCP keepalive drops a dead one.
-    timeout = if @phase is :connected { forever } else { connect_deadline - Clock.monotonic() }
-    if timeout <= 0s { fail EndReason.idle }
-
-    @report_weight()
-    connection.mark_idle()
-    _ = connection.wait_for_more_input_or(
-      @member.inbox_changed(),
-      timeout,
-      () => @member.has_news() or @durable_names.any((_, name) => hub.due_count(name) > 0),
-    )
+    if not @ahead.has_frame() { @wait_for_work(edit connection, connect_deadline) }
     @deliver_or_refuse(edit connection, round_weight)
     @handle_input(edit connection)
     @flush(edit connection)
   }
+
+  @hear_last_answers(edit connection)
 }
 
-// Handles all the whole frames that have arrived, so that ACKs keep up with deliveries. Those that
-// arrive meanwhile stay buffered, so that a busy client still gets its messages.
+fn Session.wait_for_work(edit self, edit connection: Connection, connect_deadline: MonotonicTime) {
+  // The listener times only the part of a frame that it has itself.
+  timeout = if @phase is :awaiting_connect {
+    connect_deadline - Clock.monotonic()
+  } else if not @ahead.unscanned.is_empty() and Net.peek(connection.socket) is :quiet {
+    @input_at + partial_frame_timeout - Clock.monotonic()
+  } else {
+    forever  // A client that has connected may only listen. TCP keepalive drops a dead one.
+  }
+
+  if timeout <= 0s { fail EndReason.idle }
+  @report_weight()
+  connection.mark_idle()
+  outcome = connection.wait_for_more_input_or(
+    @member.inbox_changed(),
+    timeout,
+    () => @holdings.has_due()
+      or @member.has_news()
+      or @durable_names.any((_, name) => hub.due_count(name) > 0),
+  )
+  if outcome is :input { @input_at = Clock.monotonic() }
+}
+
+// Handles all the whole frames that have arrived. Those that arrive meanwhile wait for the next
+// call, so that a busy client still gets its messages.
 fn Session.handle_input(edit self, edit connection: Connection) {
-  var left: Int = connection.buffered_size()
-  while left > 0 and @phase is not :closing {
-    padding = frame.padding_size(connection.buffered())
-    connection.skip(padding)
-    next = frame.decode(connection.buffered()) catch malformed {
-      return @refuse(:malformed(malformed), malformed.receipt)
+  if not @ahead.unscanned.is_empty() { @hear_buffered(edit connection) }
+  var left: Int = @ahead.size() + connection.buffered_size()
+  while (left > 0 or @ahead.refused is not none) and @phase is not :closing {
+    @member.check_staying() catch refusal { return @refuse(edit connection, Refused { refusal }) }
+    next = @next_frame(edit connection) catch refused {
+      return @refuse_frame(edit connection, refused)
     }
 
-    decoded = next else return room.make_for_partial_frame(connection.buffered_size())
-    connection.skip(decoded.size)
-    left -= padding + decoded.size
+    decoded = next
+      else return room.make_for_partial_frame(@ahead.unscanned.size + connection.buffered_size())
+
+    left -= decoded.size
+    @has_frame_in_hand = true
     @handle_frame(edit connection, decoded.frame) catch Refusal(refusal) {
-      @refuse(refusal, decoded.frame.headers.get("receipt"))
+      receipt = decoded.frame.headers.get("receipt")
+      @refuse_frame(edit connection, Refused { refusal, receipt })
     }
 
+    @has_frame_in_hand = false
     if @output.size >= write_size { @flush(edit connection) }
 
     // One read can bring thousands of frames, and other clients mustn't wait for them all.
@@ -131,8 +166,20 @@ fn Session.handle_input(edit self, edit connection: Connection) {
   }
 }
 
+fn Session.next_frame(edit self, edit connection: Connection) -> Decoded? fails Refused {
+  if @ahead.take_frame() is some(decoded) { return decoded }
+  if @ahead.refused is some(refused) { fail refused }
+
+  connection.skip(frame.padding_size(connection.buffered()))
+  decoded = try (frame.decode(connection.buffered()) catch malformed {
+    fail Refused { refusal: :malformed(malformed), receipt: malformed.receipt }
+  })
+
+  connection.skip(decoded.size)
+  decoded
+}
+
 fn Session.handle_frame(edit self, edit connection: Connection, received: Frame) {
-  @member.check_staying()
   request = protocol.parse_request(received)
   if @phase is :awaiting_connect {
     if request is not :connect { fail Refusal.not_connected }
@@ -155,9 +202,14 @@ fn Session.handle_frame(edit self, edit connection: Connection, received: Frame)
       @sent_this_turn += @member.subscribe(key, destination, wants_latest)
     }
     :unsubscribe(id) => @unsubscribe(edit connection, id)
-    :ack(id) => @settle(edit connection, id, :ack)
-    :nack(id) => @settle(edit connection, id, :nack)
+    :ack(id) => @settle(id, :ack)
+    :nack(id) => {
+      @settle(id, :nack)
+      @has_frame_in_hand = received.headers.has("receipt")
+      @redeliver(edit connection, id.key)
+    }
     :disconnect => {
+      @ahead.close()
       @deliver_waiting(edit connection)
       @deliver_backlogs(edit connection, whole_backlog)
       @phase = :closing
@@ -169,7 +221,7 @@ fn Session.handle_frame(edit self, edit connection: Connection, received: Frame)
 
 // Tells the hub what this client holds. That has to be done before any other task may run.
 fn Session.report_weight(self) {
-  // An ousted client's weight is reported as it lets go, in `write_piece`.
+  // An ousted client's weight is reported as it lets go.
   if @member.is_staying() {
     @member.set_taken_weight(@holdings.weight() + @output_weight.auto)
   }
@@ -219,6 +271,8 @@ fn Session.subscribe_durably(
 ) {
   protocol.check_durable(terms.name, terms.mode, received.headers.has("receipt"))
 
+  if @member.would_resume(terms) { @member.end_holder(terms.name) }
+
   // Resuming needs no room, and making some could drop the backlog that the logger has come for.
   if not @member.would_resume(terms) {
     room.make_for_subscription(@member, terms.destination, wants_latest)
@@ -232,6 +286,7 @@ fn Session.subscribe_durably(
 // The order matters: the inbox must have nothing left for a subscription when it's removed.
 fn Session.unsubscribe(edit self, edit connection: Connection, id: Str) {
   key = @holdings.subscriptions.key_of(id) else fail Refusal.unknown_subscription
+  @leaving.push_unique(key)
   if copy @durable_names.get(key) is some(name) {
     @deliver_waiting(edit connection)
     @deliver_kept(edit connection, key, hub.due_count(name), whole_backlog)
@@ -243,24 +298,30 @@ fn Session.unsubscribe(edit self, edit connection: Connection, id: Str) {
   }
 
   @holdings.subscriptions.remove(key)
+  @leaving.retain(each => each != key)
 }
 
-fn Session.settle(edit self, edit connection: Connection, id: AckId, answer: Answer) {
-  if @durable_names.get(id.key) is some(name) {
-    retry_count = @member.settle_kept(id, name, answer)
-    @deliver_kept(edit connection, id.key, retry_count, whole_backlog)
-  } else if answer is :nack {
-    retries = @holdings.subscriptions.settle(id).filter_map(rejected => rejected.retry())
-    @deliver_all(edit connection, retries)
+// The messages that a NACK rejects become due, and nothing is written yet.
+fn Session.settle(edit self, id: AckId, answer: Answer) {
+  has_settled = if @durable_names.get(id.key) is some(name) {
+    @member.settle_kept(id, name, answer)
   } else {
-    _ = @holdings.subscriptions.settle(id)
+    @holdings.settle(id, answer)
   }
+
+  if has_settled { @settled_at = Clock.monotonic() }
+}
+
+fn Session.redeliver(edit self, edit connection: Connection, key: Int) {
+  name = @durable_names.get(key) else return @deliver_all(edit connection, [])
+  @deliver_kept(edit connection, key, hub.rejected_count(name), whole_backlog)
 }
 
 // Delivers the messages that are waiting now, and none that arrive meanwhile, so that a busy
 // destination can't keep the client's own frames from being handled.
 fn Session.deliver_waiting(edit self, edit connection: Connection) {
   var left = @member.waiting_count()
+  if @holdings.has_due() { @deliver_all(edit connection, []) }
   while left > 0 {
     batch = @member.take_waiting(left)
     left -= batch.size
@@ -285,6 +346,7 @@ fn Session.deliver_kept(edit self, edit connection: Connection, key: Int, count:
     given = @member.take_kept(key, @durable_names[key]) else panic("that many are due")
     delivery = Delivery { key, message: given.kept.message, attempt: given.kept.deliveries }
     @put_message(edit connection, delivery, AckId { key, number: given.number })
+    @answer_acks(edit connection)
     left -= delivery.message.weight()
     if left <= 0 { return }
   }
@@ -295,15 +357,33 @@ fn Session.deliver_or_refuse(edit self, edit connection: Connection, backlog_wei
     @deliver_waiting(edit connection)
     @deliver_backlogs(edit connection, backlog_weight)
   } catch Refusal(refusal) {
-    @refuse(refusal)
+    @refuse(edit connection, Refused { refusal })
   }
 }
 
 // It fails if the client is ousted meanwhile, since some of them may then have been dropped.
 fn Session.deliver_all(edit self, edit connection: Connection, take deliveries: List<Delivery>) {
   for delivery in take deliveries { @holdings.add_due(delivery) }
-  while @holdings.take_due() is some(delivery) { @deliver(edit connection, delivery) }
+  while @holdings.take_due() is some(delivery) {
+    @check_limits(edit connection, delivery)
+    @deliver(edit connection, delivery)
+    @answer_acks(edit connection)
+  }
+
   @member.check_staying()
+}
+
+// Before a client is ended for what it hasn't acknowledged, the ACKs that have arrived are heard.
+fn Session.check_limits(edit self, edit connection: Connection, delivery: Delivery) {
+  if not @holdings.subscriptions.needs_ack(delivery) { return }
+  if @holdings.subscriptions.has_room_for(delivery)
+      and room.may_leave_pending(@holdings.subscriptions.pending_count() + 1) {
+    return
+  }
+
+  @listen(edit connection)
+  if not @holdings.subscriptions.has_room_for(delivery) { fail Refusal.too_many_unacknowledged }
+  room.check_pending_share(@holdings.subscriptions.pending_count() + 1)
 }
 
 fn Session.deliver(edit self, edit connection: Connection, delivery: Delivery) {
@@ -321,10 +401,6 @@ fn Session.deliver(edit self, edit connection: Connection, delivery: Delivery) {
   claim succeeds or fails :aborted or @stream() == (old self).stream()
 
   ack = @holdings.subscriptions.track(delivery)
-  if ack is not none {
-    room.check_pending_share(@holdings.subscriptions.pending_count())
-  }
-
   @put_message(edit connection, delivery, ack)
 }
 
@@ -357,8 +433,16 @@ fn Session.put_message(edit self, edit connection: Connection, delivery: Deliver
 
 fn Session.reply(edit self, reply: [u8]) { @output.extend(reply) }
 
-fn Session.refuse(edit self, refusal: Refusal, receipt: Text? = none) {
-  @reply(protocol.error_frame(refusal, receipt))
+// What a client sends after a frame that's its own fault has no effect, unless it has been heard.
+fn Session.refuse_frame(edit self, edit connection: Connection, refused: Refused) {
+  if @member.is_staying() { @ahead.close() }
+  @refuse(edit connection, refused)
+}
+
+fn Session.refuse(edit self, edit connection: Connection, refused: Refused) {
+  @hear_last_answers(edit connection)
+  @answer_acks(edit connection)
+  @reply(protocol.error_frame(refused.refusal, refused.receipt))
   @phase = :closing
 }
 
@@ -380,35 +464,79 @@ fn Session.write(edit self, edit connection: Connection, bytes: [u8]) {
     done = end
   }
 
+  // A quick reader may never make a write wait, and its ACKs count too.
+  needs_acks = @output_weight.all > @output_weight.auto
   @output_weight = WriteWeight {}
+  if needs_acks { @listen(edit connection, min_read_ahead) }
 }
 
-// If the client is ousted, even while the write waits, a second task lets go of its other messages.
-// If that task then ends first, it cancels the write, which resets the connection.
+// The listener's own writes keep the input from us until they end, so this goes to the socket.
 fn Session.write_piece(edit self, edit connection: Connection, piece: [u8]) {
-  // This ties `written` to what the connection is really given.
-  claim before Connection.send_while_reading(_, bytes, _) { bytes == piece }
-  claim Connection.send_while_reading.calls.size <= 1
+  claim if succeeds { @written == old @written + piece } else { fails :aborted }
+  claim @output == old @output
+
+  // This tells the listener that a response has begun, so that a shutdown waits for it.
+  connection.send("") catch _ { fail EndReason.aborted }
+  @report_weight()
+  if not tasks.yield_now() { fail EndReason.aborted }
+  if not @member.is_staying() { @let_go(edit connection) }
+
+  start = Clock.monotonic()
+  var done = @write_some(connection.socket, piece), read_at = start
+  while done < piece.size {
+    @listen(edit connection)
+    if not @member.is_staying() { @let_go(edit connection) }
+    deadline = if @member.is_ousted_for_room() {
+      start + ousted_piece_timeout
+    } else {
+      max(read_at, @settled_at) + reading_timeout
+    }
+
+    unread = Net.unacked_bytes(connection.socket)
+    @wait_for_socket(connection.socket, deadline - Clock.monotonic())
+    has_read = Net.unacked_bytes(connection.socket) < unread
+    sent = @write_some(connection.socket, piece[done..])
+    if has_read or sent > 0 { read_at = Clock.monotonic() }
+    done += sent
+  }
+}
+
+// Returns how many of the bytes the socket had room for.
+fn Session.write_some(edit self, socket: net.ConnId, bytes: [u8]) -> Int {
+  // This ties `written` to what the socket is really given.
+  claim before Net.write_some(_, given) { given == bytes }
+  claim Net.write_some.calls.size == 1
   claim if succeeds {
-    Connection.send_while_reading returned _ and @written == old @written + piece
+    Net.write_some returned :sent(result) and @written == old @written + bytes[..result]
   } else {
     fails :aborted
   }
 
-  @report_weight()
-  deadline = Clock.monotonic() + ousted_piece_timeout
-  tasks.cancel_when_with(
-    edit @holdings,
-    () => connection.send_while_reading(piece, max_read_ahead),
-    holdings => if @member.wait_until_ousted() {
-      holdings = Holdings()
-      @member.finish_within(deadline - Clock.monotonic(), @output_weight.all)
-    },
-  ) catch _ {
-    fail EndReason.aborted
-  }
+  :sent(size) = Net.write_some(socket, bytes) else fail EndReason.aborted
+  @written = proof_only(@written + bytes[..size])
+  size
+}
 
-  @written = proof_only(@written + piece)
+// Waits a while for room to write, for input or to be ousted. A failure resets the connection.
+fn Session.wait_for_socket(self, socket: net.ConnId, time_left: Duration) {
+  if time_left <= 0s or @member.is_cut_off() or tasks.is_canceled() { fail EndReason.aborted }
+  to_read: List<net.ConnId> = if @allowance(max_read_ahead) is none { [] } else { [socket] }
+  _ = tasks.cancel_on_wake(
+    @member.standing_changed(),
+    () => tasks.limit_waits(min(time_left, progress_interval), () => Net.wait_for_any(to_read, [
+      socket,
+    ])),
+  )
+}
+
+// An ousted client lets go of all the messages but those that are being written. It still gets its
+// ACKs' receipts, unless their room is needed.
+fn Session.let_go(edit self, edit connection: Connection) {
+  @hear_last_answers(edit connection)
+  @holdings = Holdings()
+  if @member.is_ousted_for_room() { @ahead = ReadAhead() }
+  @ahead.close()
+  @member.finish(@output_weight.all + @ahead.size())
 }
 
 // The listener calls this whenever a connection ends, unless handle_connection returned normally.

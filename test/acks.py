@@ -1,6 +1,7 @@
 #!/usr/bin/env python3
 """Acknowledges markers while the built broker is still writing others, and sees that it counts."""
 import itertools
+import signal
 import time
 
 from durable import leave_away, logger, send_large
@@ -94,13 +95,17 @@ def prompt_logger_stays_within_its_share():
         each.call("DISCONNECT", {})
 
 
+def new_logger(mode, is_durable):
+    """Its socket holds 64 KiB. A default one can grow to many megabytes, and hide a waiting write."""
+    if is_durable:
+        return logger("log", "/a", "false", mode, receive_buffer=64 << 10)
+    return subscriber("/a", 64 << 10, ack=mode)
+
+
 def only_what_is_unacknowledged_counts(mode, is_durable, first, ahead, count):
     """The logger gets 70 large markers, and acknowledges only `count`, while a write waits.
     `first` is handled before that write, and `ahead` comes just before the ACKs."""
-    if is_durable:
-        client = logger("log", "/a", "false", mode, receive_buffer=64 << 10)
-    else:
-        client = subscriber("/a", 64 << 10, ack=mode)
+    client = new_logger(mode, is_durable)
     client.call("SUBSCRIBE", {"id": "other", "destination": "/other"})
     roaster, ids, waiting = Client(), [], 60 if is_durable else 70
     for number in range(1, 41):
@@ -136,10 +141,20 @@ def burst_of_acks_outlives_its_connection(does_close, is_behind):
     expect(logger("log", "/a", "true", "client-individual"), 2000, 100)
 
 
+def acks_arrive_with_the_reset(process, kept):
+    """The broker doesn't run until the logger has acknowledged, and closed with markers unread."""
+    client = slow_logger("client-individual", kept)
+    ids = [expect(client, number, 100) for number in range(1, 101)]
+    process.send_signal(signal.SIGSTOP)
+    acknowledge(client, *ids)
+    client.close()
+    process.send_signal(signal.SIGCONT)
+    expect(logger("log", "/a", "true", "client-individual"), 101, 100)
+
+
 def receipts_never_crowd_out_acks(is_durable):
     """One NACK rejects them all, and the ACKs that follow are far more input than is kept."""
-    client = logger("log", "/a", "false") if is_durable else subscriber("/a", ack="client")
-    roaster, count = Client(), 20_000
+    client, roaster, count = new_logger("client", is_durable), Client(), 20_000
     send_range(roaster, 1, count, 100)
     last = [expect(client, number, 100) for number in range(1, count + 1)][-1]
 
@@ -179,6 +194,9 @@ if __name__ == "__main__":
     for does_close, is_behind in itertools.product([True, False], repeat=2):
         with broker():
             burst_of_acks_outlives_its_connection(does_close, is_behind)
+    for kept in [200, 20_000]:
+        with broker() as process:
+            acks_arrive_with_the_reset(process, kept)
     for is_durable in [True, False]:
         with broker():
             receipts_never_crowd_out_acks(is_durable)

@@ -65,7 +65,7 @@ def broker(**environment):
     process = subprocess.Popen(command, stdout=subprocess.PIPE, env={**os.environ, **environment})
     try:
         assert process.stdout.readline().startswith(b"listening on")
-        yield
+        yield process
         process.terminate()
         assert process.wait(10) == 0
     finally:

@@ -1,0 +1,63 @@
+// The input that a connection has read ahead of its turn: whole frames, and then part of one.
+import ./frame { Decoded }
+import ./protocol { Refusal }
+
+// Frames are kept in blocks of about this size, so that memory is taken and freed a little at a
+// time.
+const block_size = 16 << 10
+
+// Why a frame is refused, and its receipt header.
+pub data Refused { refusal: Refusal, receipt: Text? = none }
+
+// Once it's closed, no later input has any effect. `refused` is then the frame that closed it, if
+// that has yet to get its ERROR.
+pub type ReadAhead {
+  blocks: Deque<List<u8>> = Deque(),
+  position: Int = 0,  // in the first block
+  pub readonly kept_size: Int = 0,
+  pub unscanned: List<u8> = [],
+  pub readonly is_closed: Bool = false,
+  pub readonly refused: Refused? = none,
+}
+
+pub fn ReadAhead.new() -> ReadAhead { ReadAhead {} }
+
+pub fn ReadAhead.size(self) -> Int { @kept_size + @unscanned.size }
+
+// Whether a frame is waiting for its turn.
+pub fn ReadAhead.has_frame(self) -> Bool { @kept_size > 0 or @refused is not none }
+
+pub fn ReadAhead.has_ack_next(self) -> Bool {
+  @blocks.first() is some(block) and block[@position..].starts_with("ACK")
+}
+
+// Keeps the bytes of one whole frame.
+pub fn ReadAhead.keep(edit self, bytes: [u8]) {
+  @kept_size += bytes.size
+  if edit @blocks.last() is some(block) {
+    if block.size + bytes.size <= block_size { return block.extend(bytes) }
+    block.shrink_to_fit()
+  }
+
+  @blocks.push_back(copy bytes)
+}
+
+pub fn ReadAhead.take_frame(edit self) -> Decoded? {
+  block = try @blocks.first()
+  decoded = (frame.decode(block[@position..]) catch _ { none }) else panic("it was read before")
+  @kept_size -= decoded.size
+  @position += decoded.size
+  if @position == block.size {
+    @blocks.pop_front()
+    @position = 0
+    if @blocks.is_empty() { @blocks = Deque() }
+  }
+
+  decoded
+}
+
+pub fn ReadAhead.close(edit self, take refused: Refused? = none) {
+  @is_closed = true
+  @refused = refused
+  @unscanned = []
+}

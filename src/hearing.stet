@@ -1,0 +1,111 @@
+// Reads ahead of a connection's turn, so that an ACK or a NACK counts as soon as it has arrived,
+// even while a write waits. Other frames, and all receipts, keep their order.
+part of talk
+
+// The input that's kept while a write waits. A client may well send more before it reads again, and
+// if the broker didn't read either, each would wait for the other.
+const max_read_ahead = 8 << 20
+
+// This much may be kept even if memory is short, or no write is waiting. Any ACK's head fits.
+const min_read_ahead = frame.max_head_size + 1
+
+// Hears the input that has arrived, until `limit` bytes of it are kept. It never waits for more.
+fn Session.listen(edit self, edit connection: Connection, limit: Int = max_read_ahead) {
+  @hear_buffered(edit connection)
+
+  // A client that never stops sending mustn't keep this going.
+  var total = 0
+  while total < max_read_ahead and @allowance(limit) is some(wanted) {
+    :ok(size) = Net.read_some(connection.socket, edit @ahead.unscanned, wanted) else {
+      @has_input_ended = true
+      break
+    }
+
+    if size == 0 { break }
+    total += size
+    @input_at = Clock.monotonic()
+    @hear_unscanned()
+
+    // The ACKs for one write belong to its turn, or busy roasters would outpace a prompt logger.
+    @report_weight()
+    if total > write_size and not tasks.yield_now() { break }
+  }
+
+  @ahead.unscanned.shrink_to_fit()
+}
+
+// Returns how much to read next, or none if no more may be kept.
+fn Session.allowance(self, limit: Int) -> Int? {
+  kept = @ahead.size()
+  if @has_input_ended or kept >= limit { return none }
+  if kept < min_read_ahead { return min_read_ahead - kept }
+  if room.has_room_to_read_ahead() { min(limit - kept, write_size) } else { none }
+}
+
+// Takes over the input that the listener has read, which comes after all that's in `ahead`.
+fn Session.hear_buffered(edit self, edit connection: Connection) {
+  if connection.buffered_size() == 0 { return }
+  @ahead.unscanned.extend(connection.buffered())
+  connection.skip(connection.buffered_size())
+  @hear_unscanned()
+}
+
+fn Session.hear_unscanned(edit self) {
+  var input = replace(edit @ahead.unscanned, []), at = 0
+  while not @ahead.is_closed {
+    at += frame.padding_size(input[at..])
+    next = frame.decode(input[at..]) catch malformed {
+      return @ahead.close(Refused { refusal: :malformed(malformed), receipt: malformed.receipt })
+    }
+
+    decoded = next else {
+      input.remove_range(0, at)
+      @ahead.unscanned = input
+      return
+    }
+
+    needs_turn = @hear(decoded.frame) catch Refusal(refusal) {
+      return @ahead.close(Refused { refusal, receipt: decoded.frame.headers.get("receipt") })
+    }
+
+    if needs_turn { @ahead.keep(input[at..at + decoded.size]) }
+    at += decoded.size
+  }
+}
+
+// Returns whether the frame is still to be handled in its turn. Settling twice does no more than
+// settling once, so an ACK or a NACK then only gets its receipt.
+fn Session.hear(edit self, received: Frame) -> Bool {
+  match protocol.parse_request(received) {
+    :ack(id) => @settle(id, :ack) catch :taken_over { return false }
+    :nack(id) if not @leaving.has(id.key) => @settle(id, :nack) catch :taken_over { return false }
+    :unsubscribe(id) => {
+      if @holdings.subscriptions.key_of(id) is some(key) { @leaving.push_unique(key) }
+      return true
+    }
+    :connect | :disconnect => {
+      @ahead.close()
+      return true
+    }
+    :nack(_) | :send(_) | :subscribe(_, _, _, _, _) => return true
+  }
+
+  received.headers.has("receipt")
+}
+
+// Gives the ACKs that are next in line their receipts, so that they don't fill the input that's
+// kept while many messages are written. A receipt mustn't overtake that of the frame in hand.
+fn Session.answer_acks(edit self, edit connection: Connection) {
+  var left = @ahead.kept_size
+  while left > 0 and not @has_frame_in_hand and @ahead.has_ack_next() {
+    decoded = @ahead.take_frame() else panic("an ACK is next")
+    left -= decoded.size
+    @reply(protocol.receipt_frame(decoded.frame.headers["receipt"]))
+    if @output.size >= write_size { @flush(edit connection) }
+  }
+}
+
+// A durable subscription outlasts its connection, and so do the ACKs that reached the broker.
+fn Session.hear_last_answers(edit self, edit connection: Connection) {
+  if not @durable_names.is_empty() and not @ahead.is_closed { @listen(edit connection) }
+}
