@@ -1,5 +1,6 @@
 // The messages that wait to be written to one client, and the limit on how far it may fall behind.
-import shared_state { Queue, Visitor }
+import shared_state { Visitor }
+import ./long_queue { LongQueue }
 import ./message { Delivery }
 import ./protocol { Refusal }
 
@@ -10,7 +11,7 @@ const batch_weight = 64 << 10
 // An inbox is closed when it overflows or its client is ousted. It then stays empty for good, so
 // that its client never gets a later message after one that it missed.
 pub type Inbox {
-  waiting: Queue<Delivery> = Queue(),
+  waiting: LongQueue<Delivery> = LongQueue(),
   pub readonly weight: Int = 0,
   pub readonly is_closed: Bool = false,
 
@@ -22,7 +23,7 @@ pub type Inbox {
   claim @taken.is_prefix_of(@added)
 
   // Unless it's closed, all the rest is waiting.
-  claim holds(@waiting, @backlog())
+  claim @waiting.items() == @backlog()
   claim @weight == weight_of(@backlog()) and 0 <= @weight <= 32 << 20
 
 spec fn Inbox.backlog(self) -> [Delivery] {
@@ -31,17 +32,6 @@ spec fn Inbox.backlog(self) -> [Delivery] {
 
 spec fn weight_of(deliveries: [Delivery]) -> Int {
   deliveries.sum(delivery => delivery.message.weight())
-}
-
-// Whether the queue has just these items. A Queue has no claims of its own, so this also has to say
-// that it has nothing at any other index.
-spec fn holds(queue: Queue<Delivery>, items: [Delivery]) -> Bool {
-  queue.size() == items.size and every at: Int { agrees_at(queue, items, at) }
-}
-
-spec fn agrees_at(queue: Queue<Delivery>, items: [Delivery], at: Int) -> Bool {
-  opaque
-  not Int.min_value() <= at <= Int.max_value() or queue.get(at) == items.get(at)
 }
 
 pub fn Inbox.new() -> Inbox { Inbox {} }
@@ -58,10 +48,7 @@ pub fn Inbox.add(edit self, delivery: Delivery) {
   @added = proof_only(@added + [delivery])
   if @is_closed { return }
   @weight += delivery.message.weight()
-  prove agrees_at(@waiting, before, before.size)
-  @waiting.push_back(delivery)
-  prove every at: Int { agrees_at(@waiting, before + [delivery], at) }
-
+  @waiting.push(delivery)
   prove @added[@taken.size..] == before + [delivery]
   if @weight > max_weight {
     self = Inbox { is_closed: true, added: @added, taken: @taken }
@@ -78,7 +65,7 @@ pub fn Inbox.close(edit self) {
 pub fn Inbox.has_news(self) -> Bool {
   claim result == (@is_closed or @taken != @added)
 
-  @is_closed or not @waiting.is_empty()
+  @is_closed or @waiting.size > 0
 }
 
 pub fn Inbox.count(self) -> Size fails Refusal {
@@ -89,7 +76,7 @@ pub fn Inbox.count(self) -> Size fails Refusal {
   }
 
   if @is_closed { fail Refusal.too_far_behind }
-  @waiting.size()
+  @waiting.size
 }
 
 // Removes the oldest messages, until it has `limit` of them or they fill a batch.
@@ -110,10 +97,10 @@ pub fn Inbox.take_oldest(edit self, limit: Size) -> List<Delivery> fails Refusal
   var oldest = List<Delivery>(), weight = 0
   while oldest.size < count and weight < batch_weight {
     invariant oldest.size <= count and oldest == before[..oldest.size]
-    invariant holds(@waiting, before[oldest.size..]) and weight == weight_of(oldest)
+    invariant @waiting.items() == before[oldest.size..] and weight == weight_of(oldest)
     invariant oldest.size == 0 or weight_of(oldest[..oldest.size - 1]) < batch_weight
 
-    delivery = pop(edit @waiting, proof_only(before[oldest.size..]))
+    delivery = @waiting.pop()
     weight += delivery.message.weight()
     oldest.push(delivery)
   }
@@ -122,19 +109,4 @@ pub fn Inbox.take_oldest(edit self, limit: Size) -> List<Delivery> fails Refusal
   @taken = proof_only(@taken + oldest)
   prove @backlog() == before[oldest.size..]
   oldest
-}
-
-fn pop(edit queue: Queue<Delivery>, items: ProofOnly<List<Delivery>>) -> Delivery {
-  proved require holds(queue, items), items.size > 0
-  claim result == items[0] and holds(queue, items[1..])
-
-  // Each item moves down one place. Places wrap around, so the highest gets what the lowest had.
-  prove agrees_at(queue, items, Int.min_value())
-  first = queue.pop_front() else panic("that many are waiting")
-  prove queue.get(Int.max_value()) is none  // The lowest place had nothing.
-  prove every at: Int { agrees_at(queue, items[1..], at) } by {
-    prove agrees_at(old queue, items, at + 1)
-  }
-
-  first
 }

@@ -16,7 +16,7 @@ test "an inbox holds 32 MiB, and once it overflows it gives out nothing more" {
 
   for key in 34..36 {
     inbox.add(Delivery { key, message: Message("n", Map(), "") })
-    expect inbox.has_news() and inbox.waiting.is_empty()
+    expect inbox.has_news() and inbox.waiting.size == 0
     expect inbox.take_oldest(1) fails :too_far_behind
   }
 }
