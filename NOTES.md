@@ -15,7 +15,8 @@ There are none.
    and can't make the broker keep an unlimited amount for it.
 6. A receipt means that the frame took effect. A frame that's refused has no effect, though
    connections may have been ended, and latest markers forgotten, in trying to make room for it.
-7. Displays that stop reading or acknowledging never get a roaster's marker refused.
+7. Displays that stop reading or acknowledging, however many are connected, never get a roaster
+   reset or its marker refused, and never stop the broker.
 8. No connection is ended and no away subscription is dropped to make room while another of either
    holds more, or while there's room. A connection under 64 KiB doesn't count, as it's never ended.
 9. An ERROR never lands inside a MESSAGE.
@@ -36,6 +37,8 @@ There are none.
 ## Other rules
 - If the sender of a SEND or SUBSCRIBE holds the most, it's ended itself, and its frame is refused.
 - If a connection and an away subscription tie for holding the most, the subscription goes first.
+- Room is also made for a large frame while it's arriving, but only while some connection holds
+  64 KiB or more.
 - A SUBSCRIBE that resumes makes no room, and is never refused for room.
 - When a SEND would otherwise be refused, away subscriptions under 64 KiB are dropped, heaviest
   first, until it fits or they hold under 64 KiB between them. A SUBSCRIBE never drops one.

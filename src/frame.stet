@@ -84,7 +84,7 @@ pub fn decode(input: [u8]) -> Decoded? fails Malformed {
 }
 
 // Finds the first receipt header among the whole lines of a head, whatever is wrong with the rest.
-fn receipt_in(input: [u8]) -> Text? {
+pub fn receipt_in(input: [u8]) -> Text? {
   (head, _) = input.first_items(max_head_size).cut(0)
   (first_line, some(headers)) = head.cut('\n') else return none
   var rest = headers

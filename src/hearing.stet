@@ -39,7 +39,7 @@ fn Session.allowance(self, limit: Int) -> Int? {
   kept = @ahead.size()
   if @has_input_ended or kept >= limit { return none }
   if kept < min_read_ahead { return min_read_ahead - kept }
-  if room.has_room_to_read_ahead() { min(limit - kept, write_size) } else { none }
+  if room.make_for_read_ahead() { min(limit - kept, write_size) } else { none }
 }
 
 // Takes over the input that the listener has read, which comes after all that's in `ahead`.
@@ -97,11 +97,11 @@ fn Session.hear(edit self, received: Frame) -> Bool {
 // kept while many messages are written. A receipt mustn't overtake that of the frame in hand.
 fn Session.answer_acks(edit self, edit connection: Connection) {
   var left = @ahead.kept_size
-  while left > 0 and not @has_frame_in_hand and @ahead.has_ack_next() {
+  while left > 0 and @size_in_hand == 0 and @ahead.has_ack_next() {
     decoded = @ahead.take_frame() else panic("an ACK is next")
     left -= decoded.size
     @reply(protocol.receipt_frame(decoded.frame.headers["receipt"]))
-    if @output.size >= write_size { @flush(edit connection) }
+    if @output.size >= @output_limit { @flush(edit connection) }
   }
 }
 

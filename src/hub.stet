@@ -347,6 +347,11 @@ pub fn oustable_weight() -> Int {
   (weights + Durables.away_weights()).filter(weight => weight >= min_weight_to_oust).sum()
 }
 
+pub fn has_client_to_oust() -> Bool {
+  taken = taken_weights()
+  shared_state.read(Hub, state => state.heaviest(taken) is not none)
+}
+
 // Drops the heaviest away subscription, if those that are away hold enough between them to be
 // ousted.
 pub fn drop_one_of_the_away() -> Bool {

@@ -37,10 +37,9 @@ pub fn LongQueue.push(edit self, take item: T) {
   @newest.push(item)
   if @newest.queue.size() < block_size { return }
 
-  var block = List<T>()
-  block.reserve_exact(block_size)
-  while not @newest.queue.is_empty() { block.push(@newest.pop()) }
-  @blocks.push(Frozen.of(block))
+  // Popping them would add an edit for each to the change.
+  @blocks.push(Frozen.of(@newest.list()))
+  @newest = Run {}
 }
 
 pub fn LongQueue.pop(edit self) -> T {
@@ -72,6 +71,21 @@ spec fn holds<T: Copy + Owned + Equal>(queue: Queue<T>, items: [T]) -> Bool {
 spec fn agrees_at<T: Copy + Owned + Equal>(queue: Queue<T>, items: [T], at: Int) -> Bool {
   opaque
   not Int.min_value() <= at <= Int.max_value() or queue.get(at) == items.get(at)
+}
+
+fn Run.list(self) -> List<T> {
+  claim result == @items
+
+  var items = List<T>()
+  items.reserve_exact(@queue.size())
+  for at in 0..@queue.size() {
+    invariant items == @items[..at]
+
+    prove agrees_at(@queue, @items, at)
+    items.push(@queue.get(at) else panic("it has that many"))
+  }
+
+  items
 }
 
 fn Run.push(edit self, take item: T) {

@@ -1533,6 +1533,19 @@ test "a frame that's begun while a write waits has the usual 60 s for each piece
   })
 }
 
+test "a frame that's begun before a write waits, and finished during it, starts no clock" {
+  with_broker(() => {
+    (logger, _) = fall_behind(0, "client")
+    expect write_then_read(logger, "").size == 1
+    expect write_then_read(logger, "SEND\n").is_empty()
+    roast([".".repeat(150_000)])
+    replies = write_then_read(logger, "destination:/a\nreceipt:r\n\n\0")
+    expect replies.map(each => each.command) == ["MESSAGE", "RECEIPT"]
+    wait(5m)
+    expect summary(write_then_read(logger, "DISCONNECT\nreceipt:r\n\n\0")) == ["RECEIPT"]
+  })
+}
+
 type Deed = ack(u8) | nack(u8) | send(u16) | subscribe
 type Deeds = List<(Deed, Bool)> where it.size <= 8  // each with whether it asks for a receipt
 type Parting = closes | is_taken_over | freezes | stops_mid_frame | is_refused | disconnects

@@ -9,8 +9,12 @@ import ./protocol { Refusal }
 
 const frame_room = 3 * frame.max_body_size  // to keep one marker and read the next
 
-// Up to this many copies of a marker fit in the 64 KB that a task may use when memory is short.
+const max_small_size = 64 << 10  // what a task may use when memory is short
+
+// Up to this many copies of a marker fit in that.
 const max_ordinary_copies = 256
+
+const inbox_growth_size = 2 << 10  // for an inbox's row, and a new block
 
 // The memory that a connection's record may need for each unacknowledged message, as it grows.
 const pending_entry_size = 128
@@ -18,11 +22,16 @@ const pending_entry_size = 128
 // Making room mustn't forget the very marker that the subscription has come for.
 pub fn make_for_subscription(member: Member, destination: Str, wants_latest: Bool) {
   spared: Text? = if wants_latest { destination } else { none }
-  if not make(member, 0, () => bookkeeping_size, spared) { fail Refusal.broker_full }
+  if not make(member, 0, () => 0, () => bookkeeping_size, spared) { fail Refusal.broker_full }
 }
 
 pub fn make_for_marker(member: Member, destination: Str, body_size: Size) {
-  while not make(member, body_size, () => marker_bookkeeping(destination)) {
+  while not make(
+    member,
+    body_size,
+    () => change_size(destination),
+    () => marker_bookkeeping(destination),
+  ) {
     // Absent loggers mustn't get a marker refused, even if each holds too little to be ranked.
     if not hub.drop_one_of_the_away() { fail Refusal.broker_full }
   }
@@ -35,32 +44,47 @@ fn marker_bookkeeping(destination: Str) -> Int {
   if copies > max_ordinary_copies { copies * bookkeeping_size } else { 0 }
 }
 
-// `bookkeeping` gives the bytes that the frame needs, which may fall as subscribers are ousted.
-// Returns whether it now fits.
-fn make(member: Member, body_size: Size, bookkeeping: fn() -> Int, spared: Text? = none) -> Bool {
+// The most that the change which passes a marker on may need. It's built, and then copied.
+fn change_size(destination: Str) -> Int {
+  copies = hub.subscriber_count(destination)
+  2 * (copies * bookkeeping_size + min(copies, hub.client_count()) * inbox_growth_size)
+}
+
+// `change` gives the bytes that the frame needs for a moment, and `bookkeeping` those that it needs
+// for good. Both may fall as subscribers are ousted. Returns whether it now fits.
+fn make(
+  member: Member,
+  body_size: Size,
+  change: fn() -> Int,
+  bookkeeping: fn() -> Int,
+  spared: Text? = none,
+) -> Bool {
   keep_half_free(2 * body_size, spared)
-  has_room = member.make_room(spared: spared, () => {
-    // Stuck clients' buffers add up too, and past 75% the runtime stops a large marker's sender.
-    // A body is copied twice on its way to being shared.
-    needed = bookkeeping()
-    fits(needed) and stays_within(75, frame_room + 2 * body_size + needed)
-  })
+
+  // A body is copied twice on its way to being shared.
+  has_room = member.make_room(
+    spared: spared,
+    () => fits(bookkeeping()) and spares_sender(2 * body_size + change()),
+  )
 
   has_room or fits(bookkeeping())
 }
 
-// Nobody is ousted for a frame until it has arrived, but latest markers mustn't crowd it out.
-pub fn make_for_partial_frame(size: Size) {
-  if size > frame.max_head_size { keep_half_free(size) }
+// A large frame's sender mustn't be crowded out before it has arrived. But it may never arrive, so
+// unless some connection holds much, no absent logger gives way for it yet.
+pub fn make_for_partial_frame(member: Member, size: Size) {
+  if size <= frame.max_head_size { return }
+  keep_half_free(size)
+  _ = member.make_room(() => spares_sender(size) or not hub.has_client_to_oust())
 }
 
-// Input is read ahead only while that leaves room for a roaster's largest frame.
-pub fn has_room_to_read_ahead() -> Bool {
-  hub.forget_latest_until(() => stays_within(65, frame_room))
-}
+// Whether a connection may enlarge its buffers. No room is made for that, so it stops well short.
+pub fn has_room_for_buffers() -> Bool { stays_within(65, frame_room + unreported()) }
+
+pub fn make_for_read_ahead() -> Bool { hub.forget_latest_until(has_room_for_buffers) }
 
 // Latest markers give way well before the broker is full. Left to fill it, they'd keep it so for
-// good, and clients need memory that no room is made for, such as for input that's read ahead.
+// good, and clients need memory that no room is made for, such as for their output.
 fn keep_half_free(needed: Int, spared: Text? = none) {
   _ = hub.forget_latest_until(() => stays_within(50, needed), spared)
 }
@@ -75,6 +99,18 @@ fn stays_within(percent: Int, needed: Int) -> Bool {
   limit = runtime.read(:memory_limit) else return true
   used = runtime.read(:memory) else return true
   used + needed <= limit / 100 * percent
+}
+
+// Stuck clients' buffers add up too, and past 75% the runtime stops a sender that needs much.
+fn spares_sender(needed: Int) -> Bool {
+  stays_within(75, frame_room + needed + if needed > max_small_size { unreported() } else { 0 })
+}
+
+// As measured, the runtime then counts connections' own memory as a sixth more than it reports.
+fn unreported() -> Int {
+  used = runtime.read(:memory) else return 0
+  shared = runtime.read(:memory_long_lived) else return 0
+  max(used - shared, 0) / 6
 }
 
 // The 70% keeps room for roasters, who don't need that while ousting would give them as much. And

@@ -24,8 +24,9 @@ const reading_timeout = 60s   // how long a write waits for a sign that the clie
 const progress_interval = 1s  // Nothing wakes a write when the client reads only a little.
 const write_size = 64 << 10   // Frames are gathered into writes of about this size.
 
-// A marker's subscribers all copy it at once, with no chance to make room in between.
-const max_copied_size = 16 << 10
+// A marker's subscribers all fill their output at once, with no chance to make room in between. So
+// writes are smaller while memory is short, and a marker that's over a quarter of one isn't copied.
+const small_write_size = 4 << 10
 
 // Durable subscriptions' markers are written in rounds of about this weight, with the client's
 // frames handled in between.
@@ -64,12 +65,14 @@ type Session {
   durable_names: Map<Int, Text> = Map(),  // by subscription key
   ahead: ReadAhead = ReadAhead(),
   leaving: List<Int> = [],  // the keys of subscriptions whose UNSUBSCRIBE has arrived
-  has_frame_in_hand: Bool = false,
+  size_in_hand: Int = 0,    // of the frame that's being handled, or 0 if later receipts may go
   has_input_ended: Bool = false,
   input_at: MonotonicTime,    // when input last arrived
   settled_at: MonotonicTime,  // when an ACK or a NACK last settled a message
   output: List<u8> = [],
+  output_limit: Int = write_size,
   output_weight: WriteWeight = WriteWeight {},
+  waiting_write_size: Int = 0,
   sent_this_turn: Int = 0,
   written: ProofOnly<List<u8>> = proof_only([]),  // all that the connection has been given
 }
@@ -147,18 +150,10 @@ fn Session.handle_input(edit self, edit connection: Connection) {
       return @refuse_frame(edit connection, refused)
     }
 
-    decoded = next
-      else return room.make_for_partial_frame(@ahead.unscanned.size + connection.buffered_size())
-
+    decoded = next else return @make_room_for_the_rest(edit connection)
     left -= decoded.size
-    @has_frame_in_hand = true
-    @handle_frame(edit connection, decoded.frame) catch Refusal(refusal) {
-      receipt = decoded.frame.headers.get("receipt")
-      @refuse_frame(edit connection, Refused { refusal, receipt })
-    }
-
-    @has_frame_in_hand = false
-    if @output.size >= write_size { @flush(edit connection) }
+    @take_turn(edit connection, decoded)
+    if @output.size >= @output_limit { @flush(edit connection) }
 
     // One read can bring thousands of frames, and other clients mustn't wait for them all.
     @report_weight()
@@ -177,6 +172,24 @@ fn Session.next_frame(edit self, edit connection: Connection) -> Decoded? fails 
 
   connection.skip(decoded.size)
   decoded
+}
+
+fn Session.make_room_for_the_rest(edit self, edit connection: Connection) {
+  if @phase is not :connected { return }
+  part = if @ahead.unscanned.is_empty() { connection.buffered() } else { @ahead.unscanned[..] }
+  room.make_for_partial_frame(@member, part.size) catch refusal {
+    @refuse(edit connection, Refused { refusal, receipt: frame.receipt_in(part) })
+  }
+}
+
+fn Session.take_turn(edit self, edit connection: Connection, take decoded: Decoded) {
+  @size_in_hand = decoded.size
+  @handle_frame(edit connection, decoded.frame) catch Refusal(refusal) {
+    receipt = decoded.frame.headers.get("receipt")
+    @refuse_frame(edit connection, Refused { refusal, receipt })
+  }
+
+  @size_in_hand = 0
 }
 
 fn Session.handle_frame(edit self, edit connection: Connection, received: Frame) {
@@ -205,7 +218,7 @@ fn Session.handle_frame(edit self, edit connection: Connection, received: Frame)
     :ack(id) => @settle(id, :ack)
     :nack(id) => {
       @settle(id, :nack)
-      @has_frame_in_hand = received.headers.has("receipt")
+      if not received.headers.has("receipt") { @size_in_hand = 0 }
       @redeliver(edit connection, id.key)
     }
     :disconnect => {
@@ -223,8 +236,14 @@ fn Session.handle_frame(edit self, edit connection: Connection, received: Frame)
 fn Session.report_weight(self) {
   // An ousted client's weight is reported as it lets go.
   if @member.is_staying() {
-    @member.set_taken_weight(@holdings.weight() + @output_weight.auto)
+    @member.set_taken_weight(@holdings.weight() + @output_weight.auto + @stalled_size())
   }
+}
+
+// What a client holds besides messages, because a write is waiting for it: input and replies.
+fn Session.stalled_size(self) -> Int {
+  if @waiting_write_size == 0 { return 0 }
+  @ahead.size() + @size_in_hand + max(@waiting_write_size - @output_weight.all, 0)
 }
 
 // The permit is held only while the other tasks run once, so no client's socket can hold it up.
@@ -419,10 +438,11 @@ fn Session.put_message(edit self, edit connection: Connection, delivery: Deliver
   @output_weight.all += all
   @output_weight.auto += auto
 
+  @choose_output_limit()
   delivery.put_frame_start(edit @output, @holdings.subscriptions.id_of(delivery.key), ack)
-  if delivery.message.frame_end.value.size < max_copied_size {
+  if delivery.message.frame_end.value.size < @output_limit / 4 {
     @output.extend(delivery.message.frame_end.value)
-    if @output.size >= write_size { @flush(edit connection) }
+    if @output.size >= @output_limit { @flush(edit connection) }
   } else {
     // There may be no room for each subscriber to have a copy, so it's written from the shared one.
     @flush(edit connection)
@@ -431,7 +451,16 @@ fn Session.put_message(edit self, edit connection: Connection, delivery: Deliver
   }
 }
 
-fn Session.reply(edit self, reply: [u8]) { @output.extend(reply) }
+fn Session.reply(edit self, reply: [u8]) {
+  @choose_output_limit()
+  @output.extend(reply)
+}
+
+fn Session.choose_output_limit(edit self) {
+  if @output.is_empty() {
+    @output_limit = if room.has_room_for_buffers() { write_size } else { small_write_size }
+  }
+}
 
 // What a client sends after a frame that's its own fault has no effect, unless it has been heard.
 fn Session.refuse_frame(edit self, edit connection: Connection, refused: Refused) {
@@ -449,6 +478,7 @@ fn Session.refuse(edit self, edit connection: Connection, refused: Refused) {
 fn Session.flush(edit self, edit connection: Connection) {
   claim if succeeds { @written == (old self).stream() and @output == [] } else { fails :aborted }
 
+  @output.shrink_to_fit()  // If the write waits, only its size counts toward what the client holds.
   @write(edit connection, replace(edit @output, []))
 }
 
@@ -484,7 +514,9 @@ fn Session.write_piece(edit self, edit connection: Connection, piece: [u8]) {
   start = Clock.monotonic()
   var done = @write_some(connection.socket, piece), read_at = start
   while done < piece.size {
+    @waiting_write_size = piece.size
     @listen(edit connection)
+    @report_weight()
     if not @member.is_staying() { @let_go(edit connection) }
     deadline = if @member.is_ousted_for_room() {
       start + ousted_piece_timeout
@@ -499,6 +531,8 @@ fn Session.write_piece(edit self, edit connection: Connection, piece: [u8]) {
     if has_read or sent > 0 { read_at = Clock.monotonic() }
     done += sent
   }
+
+  @waiting_write_size = 0
 }
 
 // Returns how many of the bytes the socket had room for.
@@ -536,7 +570,7 @@ fn Session.let_go(edit self, edit connection: Connection) {
   @holdings = Holdings()
   if @member.is_ousted_for_room() { @ahead = ReadAhead() }
   @ahead.close()
-  @member.finish(@output_weight.all + @ahead.size())
+  @member.finish(@output_weight.all + @stalled_size())
 }
 
 // The listener calls this whenever a connection ends, unless handle_connection returned normally.
