@@ -33,6 +33,8 @@ There are none.
 16. An ACK that has reached the broker counts, even if the connection then ends. So a logger that
     acknowledges as it reads is never reset for not reading, or ended over messages that it has
     acknowledged. An ACK behind more input than the broker keeps hasn't reached it yet.
+17. What a client has settled or unsubscribed from costs nobody room. So an absent logger never loses
+    its markers to make room for clients that hold nothing.
 
 ## Other rules
 - If the sender of a SEND or SUBSCRIBE holds the most, it's ended itself, and its frame is refused.
@@ -50,7 +52,8 @@ There are none.
   once.
 - Room is measured in the memory that's really in use. Ending a connection frees no marker that
   another still holds, and the gaps that small markers leave don't fit a large one. So one frame may
-  end several connections.
+  end several connections. Memory that was freed in the last few seconds may still count, up to
+  about a tenth of the limit.
 - An `ack` id means something only on the connection that was given it. On any other, even the same
   client's after a reconnection or a restart, quoting it is an error.
 - An ACK or NACK is ignored if its message is already settled, or if its subscription was on this

@@ -9,6 +9,8 @@ import ./protocol { AckId, AckMode, Refusal }
 const max_subscriptions = 1000
 const max_pending_weight = 64 << 20
 
+const min_size_to_shrink = 32
+
 // Messages that need an acknowledgment are numbered from 1. None of those up to `settled_through`
 // is pending, so a cumulative acknowledgment needn't look at them.
 type Subscription { id: Text, mode: AckMode, last_number: Int = 0, settled_through: Int = 0 }
@@ -19,6 +21,8 @@ pub type Subscriptions {
   last_key: Int,
   pending: Map<AckId, Delivery> = Map(),
   pub readonly pending_weight: Int = 0,
+  most_keys: Size = 0,  // the most entries that each map has had since it last shrank
+  most_pending: Size = 0,
 }
   claim 0 <= @key_base <= @last_key
   claim every method { @key_base == old @key_base }
@@ -44,6 +48,16 @@ pub type Subscriptions {
 
 pub fn Subscriptions.new(key_base: Size) -> Subscriptions {
   Subscriptions { key_base, last_key: key_base }
+}
+
+// A Map keeps the memory of the most entries that it has had, and nobody is charged for that.
+fn shrink_if_sparse<K: Key, V>(edit entries: Map<K, V>, edit most: Size) {
+  claim identical(entries, old entries)
+
+  if most > min_size_to_shrink and entries.size < most / 2 {
+    entries.shrink_to_fit()
+    most = entries.size
+  }
 }
 
 pub fn Subscriptions.key_of(self, id: Str) -> Int? {
@@ -95,6 +109,7 @@ pub fn Subscriptions.add(edit self, id: Str, mode: AckMode) -> Int fails Refusal
   if @by_key.size >= max_subscriptions { fail Refusal.too_many_subscriptions }
   @last_key += 1
   @by_key[@last_key] = Subscription { id, mode }
+  @most_keys = max(@most_keys, @by_key.size)
   @last_key
 }
 
@@ -108,6 +123,7 @@ pub fn Subscriptions.remove(edit self, key: Int) {
   claim every other: Int { other == key or @keeps(old self, other) }
 
   ended = @by_key.swap_remove(key) else return
+  shrink_if_sparse(edit @by_key, edit @most_keys)
 
   // It goes through the numbers that this subscription gave, or all that's pending if that's less.
   // So a new subscription is quick to end beside a large backlog, and so is one that ran for
@@ -115,7 +131,7 @@ pub fn Subscriptions.remove(edit self, key: Int) {
   if ended.last_number - ended.settled_through > @pending.size {
     @pending.retain((ack, _) => ack.key != key)
     @pending_weight = @pending.values().sum(delivery => delivery.message.weight())
-    return
+    return shrink_if_sparse(edit @pending, edit @most_pending)
   }
 
   for number in ended.settled_through + 1..ended.last_number + 1 {
@@ -130,6 +146,8 @@ pub fn Subscriptions.remove(edit self, key: Int) {
     delivery = @pending.swap_remove(AckId { key, number }) else continue
     @pending_weight -= delivery.message.weight()
   }
+
+  shrink_if_sparse(edit @pending, edit @most_pending)
 }
 
 // Records that a message is being written. Returns the id that acknowledges it, if it needs one.
@@ -168,6 +186,7 @@ pub fn Subscriptions.track(edit self, delivery: Delivery) -> AckId? fails Refusa
   subscription.last_number += 1
   ack = AckId { key: delivery.key, number: subscription.last_number }
   @pending[ack] = delivery
+  @most_pending = max(@most_pending, @pending.size)
   @pending_weight += delivery.message.weight()
   ack
 }
@@ -245,5 +264,6 @@ pub fn Subscriptions.settle(edit self, ack: AckId) -> List<Delivery> fails Refus
     settled.push(delivery)
   }
 
+  shrink_if_sparse(edit @pending, edit @most_pending)
   settled
 }

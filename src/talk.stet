@@ -311,13 +311,14 @@ fn Session.unsubscribe(edit self, edit connection: Connection, id: Str) {
     @deliver_kept(edit connection, key, hub.due_count(name), whole_backlog)
     @member.drop_durable(key, name)
     @durable_names.swap_remove(key)
+    @durable_names.shrink_to_fit()
   } else {
     @member.unsubscribe(key)
     @deliver_waiting(edit connection)
   }
 
   @holdings.subscriptions.remove(key)
-  @leaving.retain(each => each != key)
+  @leaving = @leaving.filter(each => each != key)
 }
 
 // The messages that a NACK rejects become due, and nothing is written yet.

@@ -101,6 +101,7 @@ def past_costs_nobody(past, count):
     few that their connections, and the allocator's gaps, come to."""
     roaster = Client()
     clients = [past(f"/{number}", roaster) for number in range(count)]
+    time.sleep(3)  # The runtime counts some freed memory as used for about 2 s.
     absent_logger_keeps(36)
     for client in clients:
         client.call("DISCONNECT", {})
