@@ -205,6 +205,10 @@ pub fn Backlog.settle(edit self, number: Int, mode: AckMode, answer: Answer) -> 
     identical(self, old self)
   }
 
+  claim if succeeds {
+    result == any place: Int { (old self).covers(number, mode, place) }
+  }
+
   claim identical(@waiting, old @waiting) and @last_given == old @last_given
 
   if not 1 <= number <= @last_given { fail Refusal.unknown_ack }

@@ -13,6 +13,7 @@ pub type LongQueue<T: Copy + Owned + Equal> {
   pub readonly size: Int = 0,
 }
   claim @size == @items().size
+  claim every block in @blocks.items { block.value.size > 0 }
 
 pub spec fn LongQueue.items(self) -> [T] {
   @oldest.items + @blocks.items.flat_map(block => block.value) + @newest.items
@@ -47,13 +48,13 @@ pub fn LongQueue.pop(edit self) -> T {
   claim [result] + @items() == (old self).items()
 
   @size -= 1
-  while @oldest.queue.is_empty() and not @blocks.queue.is_empty() {
-    block = @blocks.pop()
-    for item in block.value { @oldest.push(item) }
-    if @blocks.queue.is_empty() { @blocks = Run {} }
-  }
+  if not @oldest.queue.is_empty() { return @oldest.pop() }
+  if @blocks.queue.is_empty() { return @newest.pop() }
 
-  if @oldest.queue.is_empty() { @newest.pop() } else { @oldest.pop() }
+  block = @blocks.pop()
+  if @blocks.queue.is_empty() { @blocks = Run {} }
+  @oldest = Run.of(block.value)
+  @oldest.pop()
 }
 
 // A Queue has no claims of its own, so this keeps its items for proofs.
@@ -71,6 +72,19 @@ spec fn holds<T: Copy + Owned + Equal>(queue: Queue<T>, items: [T]) -> Bool {
 spec fn agrees_at<T: Copy + Owned + Equal>(queue: Queue<T>, items: [T], at: Int) -> Bool {
   opaque
   not Int.min_value() <= at <= Int.max_value() or queue.get(at) == items.get(at)
+}
+
+fn Run.of<T: Copy + Owned + Equal>(items: [T]) -> Run<T> {
+  claim result.items == items
+
+  var run = Run<T> {}
+  for at, item in items {
+    invariant run.items == items[..at]
+
+    run.push(item)
+  }
+
+  run
 }
 
 fn Run.list(self) -> List<T> {

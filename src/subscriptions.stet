@@ -51,8 +51,8 @@ pub fn Subscriptions.new(key_base: Size) -> Subscriptions {
 }
 
 // A Map keeps the memory of the most entries that it has had, and nobody is charged for that.
-fn shrink_if_sparse<K: Key, V>(edit entries: Map<K, V>, edit most: Size) {
-  claim identical(entries, old entries)
+fn shrink_if_sparse<K: Key + Copy, V: Copy>(edit entries: Map<K, V>, edit most: Size) {
+  claim identical(entries.entry_list(), (old entries).entry_list())
 
   if most > min_size_to_shrink and entries.size < most / 2 {
     entries.shrink_to_fit()
