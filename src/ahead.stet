@@ -1,4 +1,5 @@
-// The input that a connection has read ahead of its turn: whole frames, and then part of one.
+// The input that a connection has read ahead of its turn: whole frames, and then part of one. An
+// ACK has had its effect already, so its RECEIPT is kept in its place.
 import ./frame { Decoded }
 import ./protocol { Refusal }
 
@@ -27,10 +28,6 @@ pub fn ReadAhead.size(self) -> Int { @kept_size + @unscanned.size }
 // Whether a frame is waiting for its turn.
 pub fn ReadAhead.has_frame(self) -> Bool { @kept_size > 0 or @refused is not none }
 
-pub fn ReadAhead.has_ack_next(self) -> Bool {
-  @blocks.first() is some(block) and block[@position..].starts_with("ACK")
-}
-
 // Keeps the bytes of one whole frame.
 pub fn ReadAhead.keep(edit self, bytes: [u8]) {
   @kept_size += bytes.size
@@ -42,18 +39,30 @@ pub fn ReadAhead.keep(edit self, bytes: [u8]) {
   @blocks.push_back(copy bytes)
 }
 
+// Takes the next frame if it's a RECEIPT.
+pub fn ReadAhead.take_receipt(edit self) -> List<u8>? {
+  rest = (try @blocks.first())[@position..]
+  if not rest.starts_with("RECEIPT") { return none }
+  receipt = copy rest[..rest.find_or_end(0) + 1]
+  @skip(receipt.size)
+  receipt
+}
+
 pub fn ReadAhead.take_frame(edit self) -> Decoded? {
-  block = try @blocks.first()
-  decoded = (frame.decode(block[@position..]) catch _ { none }) else panic("it was read before")
-  @kept_size -= decoded.size
-  @position += decoded.size
-  if @position == block.size {
+  rest = (try @blocks.first())[@position..]
+  decoded = (frame.decode(rest) catch _ { none }) else panic("it was read before")
+  @skip(decoded.size)
+  decoded
+}
+
+fn ReadAhead.skip(edit self, size: Int) {
+  @kept_size -= size
+  @position += size
+  if @position == @blocks[0].size {
     @blocks.pop_front()
     @position = 0
     if @blocks.is_empty() { @blocks = Deque() }
   }
-
-  decoded
 }
 
 pub fn ReadAhead.close(edit self, take refused: Refused? = none) {

@@ -64,43 +64,48 @@ fn Session.hear_unscanned(edit self) {
       return
     }
 
-    needs_turn = @hear(decoded.frame) catch Refusal(refusal) {
+    @hear(decoded.frame, input[at..at + decoded.size]) catch Refusal(refusal) {
       return @ahead.close(Refused { refusal, receipt: decoded.frame.headers.get("receipt") })
     }
 
-    if needs_turn { @ahead.keep(input[at..at + decoded.size]) }
     at += decoded.size
   }
 }
 
-// Returns whether the frame is still to be handled in its turn. Settling twice does no more than
-// settling once, so an ACK or a NACK then only gets its receipt.
-fn Session.hear(edit self, received: Frame) -> Bool {
+// Settles an ACK or a NACK now, and keeps whatever has to wait for its turn. One for a durable
+// subscription that has just been lost does nothing, and the connection is about to be told so.
+fn Session.hear(edit self, received: Frame, bytes: [u8]) {
+  receipt = received.headers.get("receipt")
   match protocol.parse_request(received) {
-    :ack(id) => @settle(id, :ack) catch :taken_over { return false }
-    :nack(id) if not @leaving.has(id.key) => @settle(id, :nack) catch :taken_over { return false }
-    :unsubscribe(id) => {
-      if @holdings.subscriptions.key_of(id) is some(key) { @leaving.push_unique(key) }
-      return true
+    :ack(id) => {
+      @settle(id, :ack) catch :taken_over { return }
+      return @ahead.keep(protocol.receipt_frame(receipt else return))
     }
-    :connect | :disconnect => {
-      @ahead.close()
-      return true
+    :nack(id) => {
+      // In its turn it settles nothing more, and its receipt follows the redeliveries.
+      if not @leaving.has(id.key) {
+        @settle(id, :nack) catch :taken_over { return }
+      }
+
+      if receipt is none { return }
     }
-    :nack(_) | :send(_) | :subscribe(_, _, _, _, _) => return true
+    :unsubscribe(id) => if @holdings.subscriptions.key_of(id) is some(key) {
+      @leaving.push_unique(key)
+    }
+    :connect | :disconnect => @ahead.close()
+    :send(_) | :subscribe(_, _, _, _, _) => {}
   }
 
-  received.headers.has("receipt")
+  @ahead.keep(bytes)
 }
 
 // Gives the ACKs that are next in line their receipts, so that they don't fill the input that's
 // kept while many messages are written. A receipt mustn't overtake that of the frame in hand.
 fn Session.answer_acks(edit self, edit connection: Connection) {
   var left = @ahead.kept_size
-  while left > 0 and @size_in_hand == 0 and @ahead.has_ack_next() {
-    decoded = @ahead.take_frame() else panic("an ACK is next")
-    left -= decoded.size
-    @reply(protocol.receipt_frame(decoded.frame.headers["receipt"]))
+  while left > 0 and @size_in_hand == 0 and @ahead.take_receipt() is some(receipt) {
+    left -= receipt.size
+    @reply(receipt)
     if @output.size >= @output_limit { @flush(edit connection) }
   }
 }

@@ -1546,6 +1546,23 @@ test "a frame that's begun before a write waits, and finished during it, starts 
   })
 }
 
+test "a frame that has stalled for 60 s by the end of a long write gets its ERROR" {
+  with_broker(() => {
+    (logger, _) = fall_behind(0, "client")
+    wait(30s)
+    expect Net.write(logger, "SEND\n") is :sent
+    var wire = List<u8>()
+    for _ in 0..3 {
+      _ = Net.read(logger, edit wire, 20_000)
+      wait(25s)
+    }
+
+    while Net.read(logger, edit wire, 64 << 10) is :ok(_) {}
+    expect frames_in(wire).map(each => each.headers.get("message") else each.command)
+      == ["MESSAGE", "timed out waiting for a frame"]
+  })
+}
+
 type Deed = ack(u8) | nack(u8) | send(u16) | subscribe
 type Deeds = List<(Deed, Bool)> where it.size <= 8  // each with whether it asks for a receipt
 type Parting = closes | is_taken_over | freezes | stops_mid_frame | is_refused | disconnects

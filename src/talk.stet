@@ -126,9 +126,9 @@ fn Session.wait_for_work(edit self, edit connection: Connection, connect_deadlin
     forever  // A client that has connected may only listen. TCP keepalive drops a dead one.
   }
 
-  if timeout <= 0s { fail EndReason.idle }
   @report_weight()
   connection.mark_idle()
+  if timeout <= 0s { fail EndReason.idle }
   outcome = connection.wait_for_more_input_or(
     @member.inbox_changed(),
     timeout,
@@ -146,13 +146,19 @@ fn Session.handle_input(edit self, edit connection: Connection) {
   var left: Int = @ahead.size() + connection.buffered_size()
   while (left > 0 or @ahead.refused is not none) and @phase is not :closing {
     @member.check_staying() catch refusal { return @refuse(edit connection, Refused { refusal }) }
-    next = @next_frame(edit connection) catch refused {
-      return @refuse_frame(edit connection, refused)
+    if @ahead.take_receipt() is some(receipt) {
+      left -= receipt.size
+      @reply(receipt)
+    } else {
+      next = @next_frame(edit connection) catch refused {
+        return @refuse_frame(edit connection, refused)
+      }
+
+      decoded = next else return @make_room_for_the_rest(edit connection)
+      left -= decoded.size
+      @take_turn(edit connection, decoded)
     }
 
-    decoded = next else return @make_room_for_the_rest(edit connection)
-    left -= decoded.size
-    @take_turn(edit connection, decoded)
     if @output.size >= @output_limit { @flush(edit connection) }
 
     // One read can bring thousands of frames, and other clients mustn't wait for them all.
@@ -515,6 +521,7 @@ fn Session.write_piece(edit self, edit connection: Connection, piece: [u8]) {
   start = Clock.monotonic()
   var done = @write_some(connection.socket, piece), read_at = start
   while done < piece.size {
+    unread = Net.unacked_bytes(connection.socket)
     @waiting_write_size = piece.size
     @listen(edit connection)
     @report_weight()
@@ -525,7 +532,6 @@ fn Session.write_piece(edit self, edit connection: Connection, piece: [u8]) {
       max(read_at, @settled_at) + reading_timeout
     }
 
-    unread = Net.unacked_bytes(connection.socket)
     @wait_for_socket(connection.socket, deadline - Clock.monotonic())
     has_read = Net.unacked_bytes(connection.socket) < unread
     sent = @write_some(connection.socket, piece[done..])
@@ -554,14 +560,16 @@ fn Session.write_some(edit self, socket: net.ConnId, bytes: [u8]) -> Int {
 
 // Waits a while for room to write, for input or to be ousted. A failure resets the connection.
 fn Session.wait_for_socket(self, socket: net.ConnId, time_left: Duration) {
+  if time_left <= 0s and @member.is_staying() {
+    Log.line("a client was reset, because it read nothing for {reading_timeout}")
+  }
+
   if time_left <= 0s or @member.is_cut_off() or tasks.is_canceled() { fail EndReason.aborted }
   to_read: List<net.ConnId> = if @allowance(max_read_ahead) is none { [] } else { [socket] }
-  _ = tasks.cancel_on_wake(
-    @member.standing_changed(),
-    () => tasks.limit_waits(min(time_left, progress_interval), () => Net.wait_for_any(to_read, [
-      socket,
-    ])),
-  )
+  timeout = min(time_left, progress_interval)
+  _ = tasks.cancel_on_wake(@member.standing_changed(), () => {
+    tasks.limit_waits(timeout, () => Net.wait_for_any(to_read, [socket]))
+  })
 }
 
 // An ousted client lets go of all the messages but those that are being written. It still gets its
