@@ -1,7 +1,10 @@
 # Notes
 
 ## Open questions
-There are none.
+- **Does a client with subscriptions but no messages "hold nothing", for rule 17?** For now the
+  rule covers only what's settled or unsubscribed from. Connections and live subscriptions take
+  memory that nobody is ranked by, so enough of them can still cost an absent logger its markers.
+  Preventing that needs a new limit on them, which no ticket gives.
 
 ## Rules that must always hold
 1. A marker's body arrives exactly as it was sent, NULs and all, however the network splits it.
@@ -33,8 +36,8 @@ There are none.
 16. An ACK that has reached the broker counts, even if the connection then ends. So a logger that
     acknowledges as it reads is never reset for not reading, or ended over messages that it has
     acknowledged. An ACK behind more input than the broker keeps hasn't reached it yet.
-17. What a client has settled or unsubscribed from costs nobody room. So an absent logger never loses
-    its markers to make room for clients that hold nothing.
+17. What a client has settled or unsubscribed from costs nobody room. So an absent logger never
+    loses its markers to make room for clients that hold nothing.
 
 ## Other rules
 - If the sender of a SEND or SUBSCRIBE holds the most, it's ended itself, and its frame is refused.

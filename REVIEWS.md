@@ -1,4 +1,5 @@
 # Reviews
+Bugs 1 to 5 below have since been fixed, and their inputs are in the scripts in test/ and slow/.
 
 ## 2027-01-07, of d865ed5
 I ran the built broker with a Python client of my own, and found three bugs.

@@ -96,7 +96,7 @@ def prompt_logger_stays_within_its_share():
 
 
 def new_logger(mode, is_durable):
-    """Its socket holds 64 KiB. A default one can grow to many megabytes, and hide a waiting write."""
+    """Its socket holds 64 KiB. A default one can grow so large that no write waits."""
     if is_durable:
         return logger("log", "/a", "false", mode, receive_buffer=64 << 10)
     return subscriber("/a", 64 << 10, ack=mode)
@@ -163,8 +163,8 @@ def receipts_never_crowd_out_acks(is_durable):
     while len(receipts) < count:
         command, headers, _ = client.read()
         if command == "MESSAGE":
-            number = headers["ack"].split("-")[1]
-            client.socket.sendall(encode("ACK", {"id": headers["ack"], "receipt": f"{number:2000}"}))
+            receipt = headers["ack"].split("-")[1].ljust(2000)
+            client.socket.sendall(encode("ACK", {"id": headers["ack"], "receipt": receipt}))
         else:
             receipts.append(int(headers["receipt-id"]))
     assert receipts == sorted(set(receipts))

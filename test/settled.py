@@ -1,5 +1,5 @@
 #!/usr/bin/env python3
-"""Sees that what clients have settled or unsubscribed from takes none of the built broker's room."""
+"""Sees that what clients have settled or unsubscribed from takes none of the broker's room."""
 import time
 
 from durable import expect_large, leave_away, logger, send_large
