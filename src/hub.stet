@@ -261,6 +261,7 @@ fn State.heaviest(self, taken: Weights) -> Int? {
   prove every client: Int { @clients.get(client) is none or clients.has(client) }
   var heaviest: Int? = none, most = min_weight_to_oust - 1
   for at, client in clients {
+    // Nobody so far holds more than `most`.
     invariant every earlier in clients[..at] { @held_by(earlier, taken) <= most }
     invariant if heaviest is some(chosen) {
       @held_by(chosen, taken) == most and most >= min_weight_to_oust

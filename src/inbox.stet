@@ -44,12 +44,10 @@ pub fn Inbox.add(edit self, delivery: Delivery) {
   // It overflows just when its client would be more than 32 MiB behind.
   claim @is_closed == (old @is_closed or weight_of(@added[@taken.size..]) > 32 << 20)
 
-  spec before = @backlog()
   @added = proof_only(@added + [delivery])
   if @is_closed { return }
   @weight += delivery.message.weight()
   @waiting.push(delivery)
-  prove @added[@taken.size..] == before + [delivery]
   if @weight > max_weight {
     self = Inbox { is_closed: true, added: @added, taken: @taken }
   }

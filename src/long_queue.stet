@@ -78,11 +78,7 @@ fn Run.of<T: Copy + Owned + Equal>(items: [T]) -> Run<T> {
   claim result.items == items
 
   var run = Run<T> {}
-  for at, item in items {
-    invariant run.items == items[..at]
-
-    run.push(item)
-  }
+  for item in items { run.push(item) }
 
   run
 }
@@ -95,7 +91,6 @@ fn Run.list(self) -> List<T> {
   for at in 0..@queue.size() {
     invariant items == @items[..at]
 
-    prove agrees_at(@queue, @items, at)
     items.push(@queue.get(at) else panic("it has that many"))
   }
 
@@ -108,7 +103,6 @@ fn Run.push(edit self, take item: T) {
   prove agrees_at(@queue, @items, @items.size)
   @items = proof_only(@items + [item])
   @queue.push_back(item)
-  prove every at: Int { agrees_at(@queue, @items, at) }
 }
 
 fn Run.pop(edit self) -> T {
