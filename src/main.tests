@@ -1605,7 +1605,7 @@ test "what a logger acknowledges while a write waits is gone, however its connec
 
     expect Net.write(logger, wire) is :sent
     if parting is :closes {
-      wait(1ms)  // A simulated reset destroys unread input. test/acks.py has the real kind.
+      wait(1s)  // A simulated reset destroys unread input. test/acks.py has the real kind.
       Net.close(logger)
     }
 

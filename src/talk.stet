@@ -477,6 +477,9 @@ fn Session.refuse_frame(edit self, edit connection: Connection, refused: Refused
 
 fn Session.refuse(edit self, edit connection: Connection, refused: Refused) {
   @hear_last_answers(edit connection)
+
+  // An ousted client is about to let go. An ACK that came after this could get no receipt.
+  if not @member.is_staying() { @ahead.close() }
   @answer_acks(edit connection)
   @reply(protocol.error_frame(refused.refusal, refused.receipt))
   @phase = :closing
