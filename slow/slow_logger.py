@@ -9,7 +9,7 @@ import sys
 import time
 
 sys.path.insert(0, str(pathlib.Path(__file__).parent.parent / "test"))
-from acks import slow_logger, take_five_a_second
+from roastery import slow_logger, take_five_a_second
 from stomp import broker
 
 

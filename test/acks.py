@@ -4,42 +4,13 @@ import itertools
 import signal
 import time
 
-from durable import leave_away, logger, send_large
-from giving_way import MIB, numbered, send
+from roastery import (
+    MIB, acknowledge, expect_numbered, leave_away, logger, numbered, send_numbered, slow_logger,
+    take_five_a_second,
+)
 from stomp import Client, broker, encode, marker, subscriber
 
 MODES = ["client", "client-individual"]
-
-
-def expect(client, number, size):
-    """Reads this marker, and returns its ack id."""
-    _, headers, body = client.read()
-    assert body == numbered(number, size), (number, headers, body[:10])
-    return headers["ack"]
-
-
-def acknowledge(client, *ids):
-    client.socket.sendall(b"".join(encode("ACK", {"id": id}) for id in ids))
-
-
-def send_range(roaster, first, last, size):
-    count = max(1, 100_000 // size)
-    for start in range(first, last + 1, count):
-        numbers = range(start, min(start + count, last + 1))
-        send(roaster, "/a", *(numbered(number, size) for number in numbers))
-
-
-def slow_logger(mode, kept):
-    """Returns a logger that has resumed with this many markers, and reads 1 KiB at a time."""
-    leave_away("log", "/a", mode)
-    send_range(Client(), 1, kept, 100)
-    return logger("log", "/a", "true", mode, piece_size=1024)
-
-
-def take_five_a_second(client, count):
-    for number in range(1, count + 1):
-        acknowledge(client, expect(client, number, 100))
-        time.sleep(0.2)
 
 
 def slow_logger_resumes_where_it_left_off(mode):
@@ -47,49 +18,49 @@ def slow_logger_resumes_where_it_left_off(mode):
     take_five_a_second(client, 20)
     time.sleep(1)
     client.close()
-    expect(logger("log", "/a", "true", mode), 21, 100)
+    expect_numbered(logger("log", "/a", "true", mode), 21, 100)
 
 
 def redeliveries_are_acknowledged_as_they_come(is_durable):
     client = logger("log", "/a", "false") if is_durable else subscriber("/a", ack="client")
     roaster = Client()
     for number in range(1, 51):
-        send_range(roaster, number, number, MIB)
-        last = expect(client, number, MIB)
+        send_numbered(roaster, "/a", [number])
+        last = expect_numbered(client, number)
 
     client.socket.sendall(encode("NACK", {"id": last}))
     for number in range(1, 71):
-        acknowledge(client, expect(client, number, MIB))
+        acknowledge(client, expect_numbered(client, number))
         time.sleep(0.01)
         if number == 30:
             time.sleep(1)
-            send_range(roaster, 51, 70, MIB)
+            send_numbered(roaster, "/a", range(51, 71))
     client.call("DISCONNECT", {})
 
 
 def logger_acknowledges_partway_through_catching_up(mode):
     client, roaster, ids = subscriber("/a", 64 << 10, ack=mode), Client(), []
     for number in range(1, 41):
-        send_range(roaster, number, number, MIB)
-        ids.append(expect(client, number, MIB))
-    send_range(roaster, 41, 70, MIB)
-    ids += [expect(client, number, MIB) for number in range(41, 51)]
+        send_numbered(roaster, "/a", [number])
+        ids.append(expect_numbered(client, number))
+    send_numbered(roaster, "/a", range(41, 71))
+    ids += [expect_numbered(client, number) for number in range(41, 51)]
 
     acknowledge(client, *ids)
     time.sleep(1)
     for number in range(51, 71):
-        acknowledge(client, expect(client, number, MIB))
+        acknowledge(client, expect_numbered(client, number))
     client.call("DISCONNECT", {})
 
 
 def prompt_logger_stays_within_its_share():
     roaster = Client()
     leave_away("absent", "/b")
-    send_large(roaster, "/b", 50)
+    send_numbered(roaster, "/b", range(50))
     idle, client = [Client() for _ in range(200)], subscriber("/a", 64 << 10, ack="client")
-    send_range(roaster, 1, 1000, 20_000)
+    send_numbered(roaster, "/a", range(1, 1001), 20_000)
     for number in range(1, 1001):
-        acknowledge(client, expect(client, number, 20_000))
+        acknowledge(client, expect_numbered(client, number, 20_000))
         time.sleep(0.001)
     for each in [client, *idle]:
         each.call("DISCONNECT", {})
@@ -109,17 +80,17 @@ def only_what_is_unacknowledged_counts(mode, is_durable, first, ahead, count):
     client.call("SUBSCRIBE", {"id": "other", "destination": "/other"})
     roaster, ids, waiting = Client(), [], 60 if is_durable else 70
     for number in range(1, 41):
-        send_range(roaster, number, number, MIB)
-        ids.append(expect(client, number, MIB))
-    send_range(roaster, 41, waiting, MIB)
+        send_numbered(roaster, "/a", [number])
+        ids.append(expect_numbered(client, number))
+    send_numbered(roaster, "/a", range(41, waiting + 1))
     client.socket.sendall(first)
     for number in range(41, 46):
-        expect(client, number, MIB)
+        expect_numbered(client, number)
 
     client.socket.sendall(ahead)
     acknowledge(client, *ids[:count])
     time.sleep(0.5)
-    send_range(roaster, waiting + 1, 70, MIB)
+    send_numbered(roaster, "/a", range(waiting + 1, 71))
     number = 46
     while number <= 70 and (frame := client.read())[0] == "MESSAGE":
         assert frame[2] == numbered(number, MIB)
@@ -134,29 +105,29 @@ def only_what_is_unacknowledged_counts(mode, is_durable, first, ahead, count):
 def burst_of_acks_outlives_its_connection(does_close, is_behind):
     """The logger is back before the broker could have worked through its last ACKs."""
     client = slow_logger("client-individual", 20_000 if is_behind else 2000)
-    ids = [expect(client, number, 100) for number in range(1, 2001)]
+    ids = [expect_numbered(client, number, 100) for number in range(1, 2001)]
     acknowledge(client, *ids[:-1])
     if does_close:
         client.close()
-    expect(logger("log", "/a", "true", "client-individual"), 2000, 100)
+    expect_numbered(logger("log", "/a", "true", "client-individual"), 2000, 100)
 
 
 def acks_arrive_with_the_reset(process, kept):
     """The broker doesn't run until the logger has acknowledged, and closed with markers unread."""
     client = slow_logger("client-individual", kept)
-    ids = [expect(client, number, 100) for number in range(1, 101)]
+    ids = [expect_numbered(client, number, 100) for number in range(1, 101)]
     process.send_signal(signal.SIGSTOP)
     acknowledge(client, *ids)
     client.close()
     process.send_signal(signal.SIGCONT)
-    expect(logger("log", "/a", "true", "client-individual"), 101, 100)
+    expect_numbered(logger("log", "/a", "true", "client-individual"), 101, 100)
 
 
 def receipts_never_crowd_out_acks(is_durable):
     """One NACK rejects them all, and the ACKs that follow are far more input than is kept."""
     client, roaster, count = new_logger("client", is_durable), Client(), 20_000
-    send_range(roaster, 1, count, 100)
-    last = [expect(client, number, 100) for number in range(1, count + 1)][-1]
+    send_numbered(roaster, "/a", range(1, count + 1), 100)
+    last = [expect_numbered(client, number, 100) for number in range(1, count + 1)][-1]
 
     client.socket.sendall(encode("NACK", {"id": last}))
     receipts = []

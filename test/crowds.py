@@ -3,10 +3,8 @@
 import random
 from concurrent.futures import ThreadPoolExecutor
 
-from durable import leave_away, logger
-from frozen import push
-from giving_way import MIB, send
-from latest import large_frames_arrive_at_once
+from checks import large_frames_arrive_at_once
+from roastery import MIB, leave_away, logger, push, send
 from stomp import Client, broker, encode, marker, subscriber
 
 CHATTER = {

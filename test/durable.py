@@ -3,46 +3,19 @@
 import time
 from concurrent.futures import ThreadPoolExecutor
 
-from giving_way import MIB, OUSTED, Display, numbered, send
-from run import prompt_logger_outlasts_a_flood
+from checks import prompt_logger_outlasts_a_flood
+from roastery import (
+    MIB, OUSTED, Display, durable_frame, expect_only, leave_away, logger, numbered, send,
+    send_numbered,
+)
 from stomp import Client, broker, encode
-
-
-def request(name, destination, mode="client"):
-    headers = {"id": name, "destination": destination, "ack": mode, "durable": name}
-    return encode("SUBSCRIBE", {**headers, "receipt": name})
-
-
-def logger(name, destination, resumed, mode="client", **socket_options):
-    client = Client(**socket_options)
-    client.socket.sendall(request(name, destination, mode))
-    reply = client.read()
-    assert reply == ("RECEIPT", {"receipt-id": name, "resumed": resumed}, b""), reply
-    return client
-
-
-def leave_away(name, destination, mode="client"):
-    client = logger(name, destination, "false", mode)
-    client.call("DISCONNECT", {})
-    client.close()
-
-
-def send_large(roaster, destination, count):
-    for number in range(count):
-        send(roaster, destination, numbered(number, MIB))
-
-
-def expect_large(client, count):
-    for number in range(count):
-        assert (frame := client.read())[2] == numbered(number, MIB), frame[:2]
-    client.call("DISCONNECT", {})
 
 
 def takeover_from_a_stuck_logger():
     stuck = logger("big", "/big", "false")
-    send_large(Client(), "/big", 20)
+    send_numbered(Client(), "/big", range(20))
     start = time.monotonic()
-    expect_large(logger("big", "/big", "true"), 20)
+    expect_only(logger("big", "/big", "true"), range(20))
     assert time.monotonic() - start < 10
     stuck.close()
 
@@ -51,9 +24,9 @@ def four_backlogs_on_one_connection():
     counts, roaster, client = {"a": 63, "b": 63, "c": 63, "d": 64}, Client(), Client()
     for name, count in counts.items():
         leave_away(name, f"/{name}")
-        send_large(roaster, f"/{name}", count)
+        send_numbered(roaster, f"/{name}", range(count))
 
-    client.socket.sendall(b"".join(request(name, f"/{name}") for name in counts))
+    client.socket.sendall(b"".join(durable_frame(name, f"/{name}") for name in counts))
     resumed, read = {}, {}
     for _ in range(4 + 3 * 63):
         command, headers, body = client.read()
@@ -69,7 +42,7 @@ def four_backlogs_on_one_connection():
 
 def overflow_ends_the_connection(is_reading):
     careless, roaster = logger("log", "/log", "false"), Client()
-    careless.socket.sendall(request("spare", "/spare"))
+    careless.socket.sendall(durable_frame("spare", "/spare"))
     assert careless.read()[0] == "RECEIPT"
     for number in range(64):
         send(roaster, "/log", numbered(number, MIB))
@@ -79,9 +52,9 @@ def overflow_ends_the_connection(is_reading):
     while (frame := careless.read())[0] == "MESSAGE":
         assert not is_reading
     assert frame[1] == {"message": "too many messages are unacknowledged"}
-    send_large(roaster, "/spare", 1)
-    expect_large(logger("log", "/log", "false"), 0)
-    expect_large(logger("spare", "/spare", "true"), 1)
+    send_numbered(roaster, "/spare", range(1))
+    expect_only(logger("log", "/log", "false"), [])
+    expect_only(logger("spare", "/spare", "true"), range(1))
 
 
 def only_the_heaviest_is_dropped(is_a_connected):
@@ -89,7 +62,7 @@ def only_the_heaviest_is_dropped(is_a_connected):
     if not is_a_connected:
         a.call("DISCONNECT", {})
     leave_away("b", "/b")
-    send_large(roaster, "/b", 5)
+    send_numbered(roaster, "/b", range(5))
     for number in range(50):
         send(roaster, "/a", numbered(number, MIB))
         assert not is_a_connected or a.read()[2] == numbered(number, MIB)
@@ -98,10 +71,10 @@ def only_the_heaviest_is_dropped(is_a_connected):
         display.expect(numbered(number, MIB))
 
     assert not is_a_connected or a.read() == OUSTED
-    expect_large(logger("b", "/b", "true"), 5)
-    expect_large(logger("a", "/a", "false"), 0)
+    expect_only(logger("b", "/b", "true"), range(5))
+    expect_only(logger("a", "/a", "false"), [])
     display.client.socket.sendall(encode("NACK", {"id": display.last_ack}))
-    expect_large(display.client, 40)
+    expect_only(display.client, range(40))
 
 
 def logger_restarts_while_the_roaster_sends():
@@ -180,15 +153,15 @@ def large_connection_needs_no_more_room():
     for number in range(999):
         client.call("SUBSCRIBE", {"id": f"{number:16000}", "destination": "/wide"})
     leave_away("a", "/a")
-    send_large(Client(), "/a", 22)
+    send_numbered(Client(), "/a", range(22))
 
     send(client, "/log", b"crack")
     client.socket.sendall(encode("NACK", {"id": client.read()[1]["ack"]}))
     client.call("ACK", {"id": client.read()[1]["ack"]})
     client.call("UNSUBSCRIBE", {"id": "log"})
-    client.socket.sendall(request("a", "/a"))
+    client.socket.sendall(durable_frame("a", "/a"))
     assert client.read()[1]["resumed"] == "true"
-    expect_large(client, 22)
+    expect_only(client, range(22))
 
 
 if __name__ == "__main__":

@@ -1,26 +1,9 @@
 #!/usr/bin/env python3
 """Crowds the built broker with displays that never read, and sees that roasters carry on."""
-import contextlib
 import time
 
-from durable import leave_away, logger
-from giving_way import MIB, send
+from roastery import MIB, leave_away, logger, push, send
 from stomp import Client, broker, marker, subscriber
-
-
-def push(displays, wire, seconds):
-    """Each display sends as much of `wire` as the broker takes in that time."""
-    deadline, left = time.monotonic() + seconds, {each: memoryview(wire) for each in displays}
-    while left and time.monotonic() < deadline:
-        for display, rest in list(left.items()):
-            display.socket.setblocking(False)
-            try:
-                with contextlib.suppress(BlockingIOError):
-                    left[display] = rest[display.socket.send(rest) :]
-            except ConnectionError:
-                left[display] = b""
-        left = {display: rest for display, rest in left.items() if rest}
-        time.sleep(0.001)
 
 
 def crowd_never_stops_the_broker(process, count, receive_buffer, markers, size):

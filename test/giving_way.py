@@ -4,46 +4,10 @@ import random
 import time
 from concurrent.futures import ThreadPoolExecutor
 
+from roastery import MIB, OUSTED, Display, holder, is_connected, numbered, send
 from stomp import Client, broker, encode, subscriber
 
-MIB = 1 << 20
-OUSTED = ("ERROR", {"message": "the broker is full, and this connection holds the most"}, b"")
 WAYS_TO_HOLD = ["unread", "half read", "unacknowledged", "rejected"]
-
-
-def numbered(number, size):
-    return (b"%d\0" % number).ljust(size, b"x")
-
-
-def send(roaster, destination, *bodies):
-    """Each marker gets its receipt, and long before a display's 60 s would have run out."""
-    start = time.monotonic()
-    for body in bodies:
-        headers = {"destination": destination, "content-length": len(body), "receipt": "r"}
-        roaster.socket.sendall(encode("SEND", headers, body))
-    for _ in bodies:
-        assert (reply := roaster.read())[0] == "RECEIPT", reply
-    assert time.monotonic() - start < 10
-
-
-class Display:
-    """A subscriber that reads when it's told to, and never acknowledges."""
-
-    def __init__(self, destination, mode):
-        self.destination, self.client = destination, subscriber(destination, ack=mode)
-        self.error = self.last_ack = None
-
-    def expect(self, body):
-        """Reads this marker, or else an ERROR and the end of the connection."""
-        if self.error:
-            return
-        frame = self.client.read()
-        if frame[0] == "ERROR":
-            self.error = frame
-            assert self.client.input.read() == b""
-        else:
-            assert frame[2] == body, frame[:2]
-            self.last_ack = frame[1].get("ack")
 
 
 def displays_that_never_acknowledge(count, mode):
@@ -106,32 +70,6 @@ def subscriptions_end_nobody():
     assert reply[1] == {"message": "the broker is full", "receipt-id": "r"}, reply
     for client in clients[:-1]:
         client.call("DISCONNECT", {})
-
-
-def holder(destination, count, way, roaster):
-    """Returns a client that holds `count` markers of 1 MiB, or has held them, in the given way."""
-    display = Display(destination, "auto" if way in ["unread", "read"] else "client")
-    for number in range(count):
-        send(roaster, destination, numbered(number, MIB))
-        if way != "unread" and (way != "half read" or number < count // 2):
-            display.expect(numbered(number, MIB))
-    if way == "rejected":
-        display.client.socket.sendall(encode("NACK", {"id": display.last_ack}))
-    elif way == "partway through a frame":
-        display.client.socket.sendall(encode("SEND", {"destination": "/no"}, b"x" * MIB)[:-1])
-    elif way == "acknowledged":
-        display.client.call("ACK", {"id": display.last_ack})
-    elif way == "unsubscribed":
-        display.client.call("UNSUBSCRIBE", {"id": "s"})
-    return display.client
-
-
-def is_connected(client):
-    try:
-        client.socket.sendall(encode("DISCONNECT", {"receipt": "r"}))
-        return client.input.read().endswith(encode("RECEIPT", {"receipt-id": "r"}))
-    except ConnectionError:
-        return False
 
 
 def markers_count_however_they_are_held(heaviest_way):

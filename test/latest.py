@@ -3,8 +3,10 @@
 import time
 from concurrent.futures import ThreadPoolExecutor
 
-from durable import expect_large, leave_away, logger, send_large
-from giving_way import MIB, holder, is_connected, numbered, send
+from checks import large_frames_arrive_at_once
+from roastery import (
+    MIB, expect_only, holder, is_connected, leave_away, logger, numbered, send, send_numbered,
+)
 from stomp import Client, broker, encode, marker, subscriber
 
 
@@ -72,22 +74,9 @@ def new_markers_are_still_kept():
 def nobody_is_ended_or_dropped():
     roaster = Client()
     leave_away("log", "/log")
-    send_large(roaster, "/log", 15)
+    send_numbered(roaster, "/log", range(15))
     assert is_connected(holder("/display", 15, "unacknowledged", roaster))
-    expect_large(logger("log", "/log", "true"), 15)
-
-
-def large_frames_arrive_at_once():
-    """README.md allows 3 MiB for each."""
-    roasters = [Client() for _ in range(20)]
-    wire = encode("SEND", {"destination": "/large", "receipt": "r"}, b"x" * MIB)
-    with ThreadPoolExecutor(len(roasters)) as pool:
-        list(pool.map(lambda roaster: roaster.socket.sendall(wire[:-1]), roasters))
-    time.sleep(0.2)
-    for roaster in roasters:
-        roaster.socket.sendall(wire[-1:])
-    for roaster in roasters:
-        assert (reply := roaster.read())[0] == "RECEIPT", reply
+    expect_only(logger("log", "/log", "true"), range(15))
 
 
 def display_passes_its_equal_share():
@@ -109,11 +98,12 @@ def many_displays_connect():
 
 
 def writers_read_late():
-    """Each sends 7 MB to itself before it reads, and that needs memory to spare."""
+    """Each sends 7 MB to itself before it reads. README.md says that the broker keeps less than
+    8 MiB of input if memory is short, so they take turns, to keep it from being short."""
     clients, body = [subscriber(f"/echo/{number}") for number in range(3)], bytes(10_000)
     for number, client in enumerate(clients):
         client.socket.sendall(marker(f"/echo/{number}", body) * 700)
-        time.sleep(0.5)  # Writers that overlap have to share that memory, as NOTES.md says.
+        time.sleep(0.5)
     for client in clients:
         assert all(client.read()[2] == body for _ in range(700))
 

@@ -6,7 +6,7 @@ import socket
 import time
 from concurrent.futures import ThreadPoolExecutor
 
-from run import largest_body_in_pieces
+from checks import largest_body_in_pieces
 from stomp import PORT, Client, broker, encode, marker, subscriber
 
 

@@ -1,12 +1,10 @@
 #!/usr/bin/env python3
 """Runs the built broker, for what a simulation can't show: real sockets, sizes and loads."""
-import io
-import queue
 import random
-import re
 import threading
 import time
 
+from checks import largest_body_in_pieces, prompt_logger_outlasts_a_flood
 from stomp import Client, broker, encode, marker, subscriber
 
 
@@ -16,17 +14,6 @@ def many_clients():
     for client in clients:
         assert client.read()[2] == b"first\0crack"
         client.call("DISCONNECT", {})
-
-
-def largest_body_in_pieces():
-    logger, roaster, chance = subscriber("/large"), Client(), random.Random(1)
-    body = chance.randbytes(1 << 20)
-    wire = io.BytesIO(marker("/large", body) * 3)
-    while piece := wire.read(chance.choice([1, 7, 1500, 70_000])):
-        roaster.socket.sendall(piece)
-        time.sleep(0.001)
-    for _ in range(3):
-        assert logger.read()[2] == body
 
 
 def bodies_of_each_size_for_two_subscriptions():
@@ -96,38 +83,6 @@ def many_roasters_at_once():
         expected[name] += 1
         logger.socket.sendall(encode("ACK", {"id": headers["ack"]}))
     logger.call("DISCONNECT", {})
-
-
-def prompt_logger_outlasts_a_flood(mode, wants_receipts, subscribe=subscriber):
-    """A logger that reads and acknowledges at once gets far more markers than its limits hold."""
-    destination = f"/flood/{mode}/{wants_receipts}"
-    logger, roasters = subscribe(destination, ack=mode), [Client() for _ in range(16)]
-    count, answers = 25_000, queue.SimpleQueue()
-    wire = marker(destination, b"x") * count
-    ending = b"\nreceipt:r\n\n\0" if wants_receipts else b"\n\n\0"
-
-    def send_answers():
-        while answer := answers.get():
-            logger.socket.sendall(answer)
-
-    answerer = threading.Thread(target=send_answers, daemon=True)
-    answerer.start()
-    for roaster in roasters:
-        threading.Thread(target=roaster.socket.sendall, args=(wire,), daemon=True).start()
-
-    # Client.read is slower than the broker, so this takes many frames at a time.
-    left, rest = count * len(roasters), b""
-    while left > 0:
-        piece = logger.socket.recv(1 << 20)
-        assert piece, "the broker closed the connection"
-        frames, _, rest = (rest + piece).rpartition(b"\0")
-        assert b"ERROR" not in frames, (left, frames[-60:])
-        left -= frames.count(b"MESSAGE\n")
-        if acks := re.findall(rb"\nack:(.*)", frames):
-            answers.put(b"ACK\nid:" + (ending + b"ACK\nid:").join(acks) + ending)
-    answers.put(None)
-    answerer.join()
-    assert left == 0
 
 
 def lagging_logger_is_heard():

@@ -2,8 +2,7 @@
 """Sees that what clients have settled or unsubscribed from takes none of the broker's room."""
 import time
 
-from durable import expect_large, leave_away, logger, send_large
-from giving_way import send
+from roastery import expect_only, leave_away, logger, send, send_numbered
 from stomp import Client, broker, encode, marker, subscriber
 
 
@@ -18,8 +17,8 @@ def read_run(client, roaster, destination, count):
 
 def absent_logger_keeps(count):
     leave_away("log", "/a")
-    send_large(Client(), "/a", count)
-    expect_large(logger("log", "/a", "true"), count)
+    send_numbered(Client(), "/a", range(count))
+    expect_only(logger("log", "/a", "true"), range(count))
 
 
 def loggers_that_hold_nothing_cost_nobody():
@@ -34,8 +33,8 @@ def loggers_that_hold_nothing_cost_nobody():
         client.call("DISCONNECT", {})
 
 
-def request(client, command, headers):
-    """Sends a frame, and returns the messages that come before its receipt."""
+def messages_before_receipt(client, command, headers):
+    """Sends a frame with a receipt header."""
     client.socket.sendall(encode(command, {**headers, "receipt": "end"}))
     return list(iter(client.read, ("RECEIPT", {"receipt-id": "end"}, b"")))
 
@@ -61,22 +60,22 @@ def long_run(ending, mode="client", is_durable=False, is_read_late=False):
 
 
 def acknowledge_last(client, _, ids):
-    request(client, "ACK", {"id": ids[-1]})
+    messages_before_receipt(client, "ACK", {"id": ids[-1]})
 
 
 def acknowledge_all_but_one(client, _, ids):
     client.socket.sendall(b"".join(encode("ACK", {"id": id}) for id in ids[2:]))
-    request(client, "ACK", {"id": ids[1]})
+    messages_before_receipt(client, "ACK", {"id": ids[1]})
 
 
 def reject_three_times(client, _, ids):
     last = ids[-1]
-    while again := request(client, "NACK", {"id": last}):
+    while again := messages_before_receipt(client, "NACK", {"id": last}):
         last = again[-1][1]["ack"]
 
 
 def unsubscribe(client, name, _):
-    request(client, "UNSUBSCRIBE", {"id": name})
+    messages_before_receipt(client, "UNSUBSCRIBE", {"id": name})
 
 
 def many_subscriptions(name, _):
@@ -84,7 +83,7 @@ def many_subscriptions(name, _):
     for command in ["SUBSCRIBE", "UNSUBSCRIBE"]:
         frames = [encode(command, {"id": id, "destination": name}) for id in range(1000)]
         client.socket.sendall(b"".join(frames))
-    request(client, "SEND", {"destination": "/nowhere"})
+    messages_before_receipt(client, "SEND", {"destination": "/nowhere"})
     return client
 
 
