@@ -125,6 +125,9 @@ pub fn Subscriptions.remove(edit self, key: Int) {
   ended = @by_key.swap_remove(key) else return
   shrink_if_sparse(edit @by_key, edit @most_keys)
 
+  // Even a small map can keep the allocator from giving back the memory around it.
+  if @by_key.is_empty() { @by_key.shrink_to_fit() }
+
   // It goes through the numbers that this subscription gave, or all that's pending if that's less.
   // So a new subscription is quick to end beside a large backlog, and so is one that ran for
   // months.

@@ -33,6 +33,21 @@ def loggers_that_hold_nothing_cost_nobody():
         client.call("DISCONNECT", {})
 
 
+def ended_subscriptions_cost_nobody():
+    """A 64 MB broker with 100 idle clients keeps 38 markers of 1 MiB. They all connect first, or
+    each connection's own memory would lie amid what the last one freed, and leave gaps."""
+    clients = [Client() for _ in range(100)]
+    for number, client in enumerate(clients):
+        for command in ["SUBSCRIBE", "UNSUBSCRIBE"]:
+            headers = [{"id": id, "destination": f"/{number}"} for id in range(1000)]
+            client.socket.sendall(b"".join(encode(command, each) for each in headers))
+        client.call("SEND", {"destination": "/nowhere"})
+    time.sleep(3)  # The runtime counts some freed memory as used for about 2 s.
+    absent_logger_keeps(36)
+    for client in clients:
+        client.call("DISCONNECT", {})
+
+
 def messages_before_receipt(client, command, headers):
     """Sends a frame with a receipt header."""
     client.socket.sendall(encode(command, {**headers, "receipt": "end"}))
@@ -78,15 +93,6 @@ def unsubscribe(client, name, _):
     messages_before_receipt(client, "UNSUBSCRIBE", {"id": name})
 
 
-def many_subscriptions(name, _):
-    client = Client()
-    for command in ["SUBSCRIBE", "UNSUBSCRIBE"]:
-        frames = [encode(command, {"id": id, "destination": name}) for id in range(1000)]
-        client.socket.sendall(b"".join(frames))
-    messages_before_receipt(client, "SEND", {"destination": "/nowhere"})
-    return client
-
-
 def input_read_ahead(name, _):
     client = subscriber(name, 64 << 10)
     client.socket.sendall(marker(name, bytes(10_000)) * 400)
@@ -95,11 +101,11 @@ def input_read_ahead(name, _):
     return client
 
 
-def past_costs_nobody(past, count):
+def past_costs_nobody(past):
     """A fresh 64 MB broker keeps 39 markers of 1 MiB. Clients with this past may cost it only the
     few that their connections, and the allocator's gaps, come to."""
     roaster = Client()
-    clients = [past(f"/{number}", roaster) for number in range(count)]
+    clients = [past(f"/{number}", roaster) for number in range(5)]
     time.sleep(3)  # The runtime counts some freed memory as used for about 2 s.
     absent_logger_keeps(36)
     for client in clients:
@@ -109,16 +115,17 @@ def past_costs_nobody(past, count):
 if __name__ == "__main__":
     with broker(STET_MEMORY="128M"):
         loggers_that_hold_nothing_cost_nobody()
-    for past, count in [
-        (long_run(acknowledge_last), 5),
-        (long_run(acknowledge_last, is_durable=True), 5),
-        (long_run(acknowledge_all_but_one, "client-individual"), 5),
-        (long_run(acknowledge_all_but_one, "client-individual", is_durable=True), 5),
-        (long_run(reject_three_times), 5),
-        (long_run(unsubscribe), 5),
-        (long_run(lambda *_: None, "auto", is_read_late=True), 5),
-        (many_subscriptions, 100),
-        (input_read_ahead, 5),
+    with broker(STET_MEMORY="64M"):
+        ended_subscriptions_cost_nobody()
+    for past in [
+        long_run(acknowledge_last),
+        long_run(acknowledge_last, is_durable=True),
+        long_run(acknowledge_all_but_one, "client-individual"),
+        long_run(acknowledge_all_but_one, "client-individual", is_durable=True),
+        long_run(reject_three_times),
+        long_run(unsubscribe),
+        long_run(lambda *_: None, "auto", is_read_late=True),
+        input_read_ahead,
     ]:
         with broker(STET_MEMORY="64M"):
-            past_costs_nobody(past, count)
+            past_costs_nobody(past)
