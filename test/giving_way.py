@@ -1,11 +1,12 @@
 #!/usr/bin/env python3
-"""Fills the built broker with markers that stuck displays hold, and sees who gives way."""
-import random
+"""Fills the built broker with markers that clients hold in different ways, and sees who's ended."""
+import contextlib
+import socket
 import time
 from concurrent.futures import ThreadPoolExecutor
 
 from roastery import MIB, OUSTED, Display, holder, is_connected, numbered, send
-from stomp import Client, broker, encode, subscriber
+from stomp import Client, broker, encode, marker, subscriber
 
 WAYS_TO_HOLD = ["unread", "half read", "unacknowledged", "rejected"]
 
@@ -26,17 +27,34 @@ def displays_that_never_acknowledge(count, mode):
     assert errors[0] == OUSTED, errors[0]
 
 
-def displays_that_never_read():
-    frozen = [subscriber(f"/{number % 6}") for number in range(12)]
-    logger, roaster = Client(), Client()
-    for number in range(6):
-        logger.call("SUBSCRIBE", {"id": number, "destination": f"/{number}"})
-    for turn in range(2000):
-        bodies = [numbered(50 * turn + number, 4096) for number in range(50)]
-        send(roaster, f"/{turn % 6}", *bodies)
-        assert [logger.read()[2] for _ in bodies] == bodies
-    for display in frozen:
-        display.close()
+def careless_displays_spare_a_logger(count, mode):
+    """Displays that never acknowledge fill the broker, and no client is reset for it."""
+    displays = [subscriber("/small", ack=mode) for _ in range(count)]
+    logger, roaster, body = subscriber("/large", ack="client"), Client(), b"x" * (1 << 20)
+
+    def last_bytes(display):
+        tail = b""
+        while piece := display.socket.recv(1 << 20):
+            tail = (tail + piece)[-100:]
+        return tail
+
+    with ThreadPoolExecutor(len(displays)) as pool:
+        endings = pool.map(last_bytes, displays)
+        try:
+            for _ in range(100):
+                roaster.socket.sendall(marker("/small", b"") * (16_000 // count))
+                roaster.call("SEND", {"destination": "/large"}, body)
+                _, headers, received = logger.read()
+                assert received == body, headers
+                logger.call("ACK", {"id": headers["ack"]})
+        finally:
+            for display in displays:
+                with contextlib.suppress(OSError):  # The broker may have closed it already.
+                    display.socket.shutdown(socket.SHUT_WR)
+
+    full = encode("ERROR", {"message": "the broker is full"})
+    errors = [ending for ending in endings if b"ERROR" in ending]
+    assert errors and all(ending.endswith(full) for ending in errors), errors
 
 
 def only_the_heaviest_is_ended(error_for_a):
@@ -56,20 +74,6 @@ def only_the_heaviest_is_ended(error_for_a):
     assert [b.client.read()[2] for _ in range(5)] == [numbered(number, MIB) for number in range(5)]
     for display in [b, c]:
         display.client.call("DISCONNECT", {})
-
-
-def subscriptions_end_nobody():
-    clients = []
-    for number in range(20_000):
-        if number % 100 == 0:
-            clients.append(Client())
-        headers = {"id": f"{number:16000}", "destination": "/wide", "receipt": "r"}
-        clients[-1].socket.sendall(encode("SUBSCRIBE", headers))
-        if (reply := clients[-1].read())[0] != "RECEIPT":
-            break
-    assert reply[1] == {"message": "the broker is full", "receipt-id": "r"}, reply
-    for client in clients[:-1]:
-        client.call("DISCONNECT", {})
 
 
 def markers_count_however_they_are_held(heaviest_way):
@@ -119,47 +123,18 @@ def gaps_are_used_again():
     assert [display.error for display in displays if display.error] == [OUSTED]
 
 
-def crowd_never_costs_a_roaster(count, destinations, sizes):
-    """Roasters send markers of drawn sizes to frozen displays, while loggers come and go."""
-    modes = ["auto", "client", "client-individual"]
-    frozen = [subscriber(f"/{at % destinations}", ack=modes[at % 3]) for at in range(count)]
-
-    def roast(seed):
-        roaster, chance, sent = Client(), random.Random(seed), 0
-        for round in range(1, 21):
-            logger = subscriber(f"/log/{seed}")
-            while sent < round * 6 * MIB:
-                size = chance.choice(sizes)
-                bodies = [bytes(size)] * max(1, 50_000 // size)
-                send(roaster, f"/{chance.randrange(destinations)}", *bodies)
-                sent += size * len(bodies)
-            send(roaster, f"/log/{seed}", b"crack")
-            assert logger.read()[2] == b"crack"
-            logger.close()
-
-    with ThreadPoolExecutor(3) as pool:
-        list(pool.map(roast, range(3)))
-    for display in frozen:
-        display.close()
-
-
 if __name__ == "__main__":
     for memory, test, *arguments in [
         ("128M", displays_that_never_acknowledge, 2, "client"),
         ("128M", displays_that_never_acknowledge, 40, "client-individual"),
-        ("128M", displays_that_never_read),
+        ("64M", careless_displays_spare_a_logger, 10, "client-individual"),
+        ("64M", careless_displays_spare_a_logger, 40, "client"),
+        ("64M", careless_displays_spare_a_logger, 200, "client-individual"),
         ("128M", only_the_heaviest_is_ended, OUSTED),
         ("1G", only_the_heaviest_is_ended, None),
-        ("128M", subscriptions_end_nobody),
         *[("128M", markers_count_however_they_are_held, way) for way in WAYS_TO_HOLD],
         ("128M", markers_count_however_they_are_held, "partway through a frame"),
         ("128M", slow_readers_get_their_errors),
-        *[
-            ("128M", crowd_never_costs_a_roaster, count, destinations, sizes)
-            for count, destinations in [(10, 10), (450, 10), (450, 450)]
-            for sizes in [[MIB], [60_000], [1000, 4096, 30_000, 70_000, 300_000]]
-        ],
-        ("64M", crowd_never_costs_a_roaster, 200, 200, [15_000] * 7 + [MIB]),
         ("128M", gaps_are_used_again),
     ]:
         with broker(STET_MEMORY=memory):

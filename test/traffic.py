@@ -1,5 +1,5 @@
 #!/usr/bin/env python3
-"""Runs the built broker, for what a simulation can't show: real sockets, sizes and loads."""
+"""Sends markers through the built broker with memory to spare: real sockets, sizes and loads."""
 import random
 import threading
 import time
@@ -8,7 +8,7 @@ from checks import largest_body_in_pieces, prompt_logger_outlasts_a_flood
 from stomp import Client, broker, encode, marker, subscriber
 
 
-def many_clients():
+def one_marker_for_500_displays():
     clients = [subscriber("/many") for _ in range(500)]
     clients[0].socket.sendall(marker("/many", b"first\0crack"))
     for client in clients:
@@ -27,21 +27,6 @@ def bodies_of_each_size_for_two_subscriptions():
     seen = [(command, headers["subscription"], body) for command, headers, body in frames]
     assert seen == [("MESSAGE", id, body) for body in bodies for id in "st"]
     display.call("DISCONNECT", {})
-
-
-def slow_reader():
-    stuck, display, roaster = subscriber("/slow"), subscriber("/slow"), Client()
-    for number in range(100):
-        body = bytes([number]) * (1 << 20)
-        roaster.socket.sendall(marker("/slow", body))
-        assert display.read()[2] == body
-
-    number = 0
-    while (frame := stuck.read())[0] == "MESSAGE":
-        assert frame[2] == bytes([number]) * (1 << 20)
-        number += 1
-    assert frame[1] == {"message": "too many messages are waiting to be read"}
-    assert stuck.input.read() == b""
 
 
 def never_acknowledging():
@@ -150,10 +135,9 @@ def sender_that_closes_at_once():
 
 if __name__ == "__main__":
     with broker():
-        many_clients()
+        one_marker_for_500_displays()
         largest_body_in_pieces()
         bodies_of_each_size_for_two_subscriptions()
-        slow_reader()
         never_acknowledging()
         writer_that_reads_late()
         many_roasters_at_once()

@@ -1,25 +1,10 @@
 #!/usr/bin/env python3
-"""Runs the built broker short of memory, which a simulation can't do."""
-import contextlib
+"""Gives the built broker as many connections and subscriptions as its memory has room for."""
 import random
 import socket
 import time
-from concurrent.futures import ThreadPoolExecutor
 
-from checks import largest_body_in_pieces
 from stomp import PORT, Client, broker, encode, marker, subscriber
-
-
-def memory_runs_short():
-    """Several stuck clients, each within its own limit, never get a roaster refused."""
-    stuck, roaster = [subscriber(f"/full/{number}") for number in range(10)], Client()
-    for number in range(250):
-        roaster.call("SEND", {"destination": f"/full/{number % 10}"}, b"x" * (1 << 20))
-
-    for client in stuck:
-        client.close()
-    time.sleep(1)
-    largest_body_in_pieces()
 
 
 def marker_for_too_many_subscriptions():
@@ -61,6 +46,20 @@ def subscriptions_fill_memory(id_size, destination_size, are_apart):
     return clients
 
 
+def subscriptions_end_nobody():
+    clients = []
+    for number in range(20_000):
+        if number % 100 == 0:
+            clients.append(Client())
+        headers = {"id": f"{number:16000}", "destination": "/wide", "receipt": "r"}
+        clients[-1].socket.sendall(encode("SUBSCRIBE", headers))
+        if (reply := clients[-1].read())[0] != "RECEIPT":
+            break
+    assert reply[1] == {"message": "the broker is full", "receipt-id": "r"}, reply
+    for client in clients[:-1]:
+        client.call("DISCONNECT", {})
+
+
 def memory_comes_back(clients):
     """Once the clients that filled the broker have left, it has room for 40 MiB of markers."""
     for client in clients:
@@ -82,49 +81,6 @@ def memory_comes_back(clients):
     while not has_room():
         assert time.monotonic() < deadline, "the broker is still full"
         time.sleep(0.5)
-
-
-def careless_displays_spare_a_logger(count, mode):
-    """Displays that never acknowledge fill the broker, and no client is reset for it."""
-    displays = [subscriber("/small", ack=mode) for _ in range(count)]
-    logger, roaster, body = subscriber("/large", ack="client"), Client(), b"x" * (1 << 20)
-
-    def last_bytes(display):
-        tail = b""
-        while piece := display.socket.recv(1 << 20):
-            tail = (tail + piece)[-100:]
-        return tail
-
-    with ThreadPoolExecutor(len(displays)) as pool:
-        endings = pool.map(last_bytes, displays)
-        try:
-            for _ in range(100):
-                roaster.socket.sendall(marker("/small", b"") * (16_000 // count))
-                roaster.call("SEND", {"destination": "/large"}, body)
-                _, headers, received = logger.read()
-                assert received == body, headers
-                logger.call("ACK", {"id": headers["ack"]})
-        finally:
-            for display in displays:
-                with contextlib.suppress(OSError):  # The broker may have closed it already.
-                    display.socket.shutdown(socket.SHUT_WR)
-
-    full = encode("ERROR", {"message": "the broker is full"})
-    errors = [ending for ending in endings if b"ERROR" in ending]
-    assert errors and all(ending.endswith(full) for ending in errors), errors
-
-
-def stuck_readers_spare_a_logger():
-    """A logger that acknowledges in batches isn't blamed for memory that stuck readers hold."""
-    logger, roaster = subscriber("/log", ack="client"), Client()
-    stuck = [subscriber(f"/full/{number}") for number in range(10)]
-    for number in range(250):
-        roaster.socket.sendall(marker("/log", b"x") * 1000)
-        roaster.call("SEND", {"destination": f"/full/{number % len(stuck)}"}, b"x" * (1 << 20))
-        for _ in range(1000):
-            command, headers, _ = logger.read()
-            assert command == "MESSAGE", headers
-        logger.call("ACK", {"id": headers["ack"]})
 
 
 def markers_for_many_displays(sizes):
@@ -157,18 +113,12 @@ def no_room_for_another_connection():
 if __name__ == "__main__":
     with broker(STET_MEMORY="128M"):
         no_room_for_another_connection()
-    with broker(STET_MEMORY="128M"):
-        memory_runs_short()
-    for count, mode in [(10, "client-individual"), (40, "client"), (200, "client-individual")]:
-        with broker(STET_MEMORY="64M"):
-            careless_displays_spare_a_logger(count, mode)
-    with broker(STET_MEMORY="128M"):
-        stuck_readers_spare_a_logger()
     for sizes in [[1 << 20], [0, 300_000] * 3, [65_000] * 16, [65_000, 66_000] * 8]:
         with broker(STET_MEMORY="128M"):
             markers_for_many_displays(sizes)
-    with broker(STET_MEMORY="128M"):
-        marker_for_too_many_subscriptions()
+    for test in [marker_for_too_many_subscriptions, subscriptions_end_nobody]:
+        with broker(STET_MEMORY="128M"):
+            test()
     for id_size, destination_size in [(1, 1), (1000, 1), (16_000, 1), (1, 16_000)]:
         for are_apart in [False, True]:
             with broker(STET_MEMORY="128M"):

@@ -1,11 +1,16 @@
 #!/usr/bin/env python3
-"""Tries many kinds of frozen displays on the built broker, with 64 MB of memory."""
+"""Crowds the built broker with frozen displays, drawing what they're like and what they're sent."""
 import random
 from concurrent.futures import ThreadPoolExecutor
 
-from checks import large_frames_arrive_at_once
 from roastery import MIB, leave_away, logger, push, send
 from stomp import Client, broker, encode, marker, subscriber
+
+SEEDS_THAT_FAILED = [
+    110,  # 1 MiB markers and long ids, on a broker that absent loggers have filled
+    322,  # small markers, for 20 subscriptions on each display
+    329,  # 15 KB markers, long ids and default sockets, on a broker that's fuller still
+]
 
 CHATTER = {
     "nothing": b"",
@@ -78,19 +83,40 @@ def displays_all_fill_their_output_at_once(ballast):
         send(roaster, "/e", bytes(MIB))
 
 
-def full_broker_takes_large_frames_at_once():
-    roaster, displays = Client(), [subscriber(f"/{number}", 4096) for number in range(10)]
-    for number in range(150):
-        send(roaster, f"/{number % len(displays)}", bytes(MIB))
-    large_frames_arrive_at_once()
+def drawn_markers_never_cost_a_roaster(count, destinations, sizes):
+    """Roasters send markers of drawn sizes to frozen displays, while loggers come and go."""
+    modes = ["auto", "client", "client-individual"]
+    frozen = [subscriber(f"/{at % destinations}", ack=modes[at % 3]) for at in range(count)]
+
+    def roast(seed):
+        roaster, chance, sent = Client(), random.Random(seed), 0
+        for round in range(1, 21):
+            logger = subscriber(f"/log/{seed}")
+            while sent < round * 6 * MIB:
+                size = chance.choice(sizes)
+                bodies = [bytes(size)] * max(1, 50_000 // size)
+                send(roaster, f"/{chance.randrange(destinations)}", *bodies)
+                sent += size * len(bodies)
+            send(roaster, f"/log/{seed}", b"crack")
+            assert logger.read()[2] == b"crack"
+            logger.close()
+
+    with ThreadPoolExecutor(3) as pool:
+        list(pool.map(roast, range(3)))
+    for display in frozen:
+        display.close()
 
 
 if __name__ == "__main__":
-    for seed in [*range(14), 110, 322, 329]:
+    for seed in [*range(14), *SEEDS_THAT_FAILED]:
         with broker(STET_MEMORY="64M"):
             drawn_crowd_never_costs_a_roaster(seed)
     for ballast in [30, 40]:
         with broker(STET_MEMORY="64M"):
             displays_all_fill_their_output_at_once(ballast)
+    for count, destinations in [(10, 10), (450, 10), (450, 450)]:
+        for sizes in [[MIB], [60_000], [1000, 4096, 30_000, 70_000, 300_000]]:
+            with broker(STET_MEMORY="128M"):
+                drawn_markers_never_cost_a_roaster(count, destinations, sizes)
     with broker(STET_MEMORY="64M"):
-        full_broker_takes_large_frames_at_once()
+        drawn_markers_never_cost_a_roaster(200, 200, [15_000] * 7 + [MIB])

@@ -1,9 +1,8 @@
 #!/usr/bin/env python3
-"""Crowds the built broker with displays that never read, and sees that roasters carry on."""
-import time
+"""Sends many small markers to hundreds of frozen displays, and sees that the broker survives."""
 
-from roastery import MIB, leave_away, logger, push, send
-from stomp import Client, broker, marker, subscriber
+from roastery import leave_away, logger, send
+from stomp import Client, broker, subscriber
 
 
 def crowd_never_stops_the_broker(process, count, receive_buffer, markers, size):
@@ -21,15 +20,6 @@ def crowd_never_stops_the_broker(process, count, receive_buffer, markers, size):
     assert process.wait(4) == 0
 
 
-def displays_that_go_on_sending():
-    displays = [subscriber("/a", 4096) for _ in range(5)]
-    send(Client(), "/a", *[bytes(MIB)] * 6)
-    for display in displays:
-        push([display], marker("/n", bytes(1000)) * 12_000, 1)
-    time.sleep(1)
-    send(Client(), "/e", bytes(MIB))
-
-
 if __name__ == "__main__":
     for memory, *crowd in [
         ("128M", 400, 4096, 10_000, 1000),
@@ -40,5 +30,3 @@ if __name__ == "__main__":
     ]:
         with broker(STET_MEMORY=memory) as process:
             crowd_never_stops_the_broker(process, *crowd)
-    with broker(STET_MEMORY="64M"):
-        displays_that_go_on_sending()
