@@ -20,6 +20,30 @@ def takeover_from_a_stuck_logger():
     stuck.close()
 
 
+def takeovers_at_once_end_only_the_holders():
+    """Four clients race to resume one name, and the logger with the other name is left alone."""
+    x, y = (logger(name, "/a", "false", receive_buffer=4096) for name in "xy")
+    send_numbered(Client(), "/a", range(1, 7))
+    rivals = [Client(4096) for _ in range(4)]
+    for rival in rivals:
+        rival.socket.sendall(durable_frame("x", "/a"))
+    time.sleep(1)
+    expect_only(logger("x", "/a", "true"), range(1, 7))
+    expect_only(y, range(1, 7))
+    for client in [x, *rivals]:
+        client.close()
+
+
+def gap_is_told_only_once():
+    leave_away("log", "/a")
+    send_numbered(Client(), "/a", range(1, 66))
+    hasty = Client()
+    hasty.socket.sendall(durable_frame("log", "/a"))
+    time.sleep(1)
+    hasty.close()
+    expect_only(logger("log", "/a", "true"), [])
+
+
 def four_backlogs_on_one_connection():
     counts, roaster, client = {"a": 63, "b": 63, "c": 63, "d": 64}, Client(), Client()
     for name, count in counts.items():
@@ -165,6 +189,9 @@ def large_connection_needs_no_more_room():
 
 
 if __name__ == "__main__":
+    for test in [takeovers_at_once_end_only_the_holders, gap_is_told_only_once]:
+        with broker():
+            test()
     for memory, test, *arguments in [
         ("1G", takeover_from_a_stuck_logger),
         ("1G", four_backlogs_on_one_connection),

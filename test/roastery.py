@@ -46,7 +46,7 @@ def expect_numbered(client, number, size=MIB):
 def expect_only(client, numbers):
     """Reads these markers of 1 MiB, and disconnects to see that no more are waiting."""
     for number in numbers:
-        expect_numbered(client, number)
+        assert (frame := client.read())[2] == numbered(number, MIB), frame[:2]
     client.call("DISCONNECT", {})
 
 

@@ -33,6 +33,13 @@ class Client:
         assert self.input.read(1) == b"\0"
         return command, headers, body
 
+    def read_to_end(self):
+        """Returns all the frames that come before the broker closes the connection."""
+        frames = []
+        while self.input.peek(1):
+            frames.append(self.read())
+        return frames
+
     def call(self, command, headers, body=b""):
         """Sends a frame, and waits for its receipt."""
         self.socket.sendall(encode(command, {**headers, "receipt": "r"}, body))

@@ -5,6 +5,7 @@ import threading
 import time
 
 from checks import largest_body_in_pieces, prompt_logger_outlasts_a_flood
+from roastery import expect_only, send_numbered
 from stomp import Client, broker, encode, marker, subscriber
 
 
@@ -27,6 +28,19 @@ def bodies_of_each_size_for_two_subscriptions():
     seen = [(command, headers["subscription"], body) for command, headers, body in frames]
     assert seen == [("MESSAGE", id, body) for body in bodies for id in "st"]
     display.call("DISCONNECT", {})
+
+
+def each_copy_of_a_marker_counts(count):
+    """A client has this many subscriptions to one destination, and 32 copies pass its 32 MiB."""
+    client = Client()
+    for id in range(count):
+        client.call("SUBSCRIBE", {"id": id, "destination": "/a"})
+    send_numbered(Client(), "/a", [1])
+    if count < 32:
+        expect_only(client, [1] * count)
+    else:
+        error = ("ERROR", {"message": "too many messages are waiting to be read"}, b"")
+        assert client.read_to_end() == [error]
 
 
 def never_acknowledging():
@@ -134,6 +148,9 @@ def sender_that_closes_at_once():
 
 
 if __name__ == "__main__":
+    for count in [31, 32]:
+        with broker():
+            each_copy_of_a_marker_counts(count)
     with broker():
         one_marker_for_500_displays()
         largest_body_in_pieces()
