@@ -1,7 +1,7 @@
 // The markers that one durable subscription keeps, whichever connection has it.
 must only panic explicitly
 
-import ./message { Message, max_attempts }
+import ./message { Message, max_rejections }
 import ./protocol { AckMode, Refusal }
 import ./shelf { Kept, Shelf }
 
@@ -248,7 +248,7 @@ fn Backlog.settle_one(edit self, number: Int, answer: Answer) {
 
   kept = @pending.remove(number) else return
   @numbers = proof_only(@numbers.without(kept.place))
-  if answer is :nack and kept.rejections < max_attempts - 1 {
+  if answer is :nack and kept.rejections < max_rejections - 1 {
     @last_number += 1
     @numbers = proof_only(@numbers.with_entry(kept.place, @last_number))
     @pending.put(@last_number, Kept { ..kept, rejections: kept.rejections + 1 })

@@ -11,14 +11,17 @@ const reserved_headers = [
 ]
 
 // so that a message which a client always rejects doesn't circle forever
-pub const max_attempts = 3
+pub const max_rejections = 3
 pub const bookkeeping_size = 256  // roughly the memory that a message needs besides its bytes
 
 // `frame_end` is the part of a MESSAGE frame that's the same for all subscribers, who share it.
 pub type Message { pub readonly frame_end: Frozen<List<u8>> }
 
-// A message for the subscription that has this key on its connection.
-pub data Delivery { key: Int, message: Message, attempt: Int = 1 }
+// A message for the ordinary subscription that has this key on its connection.
+pub data Delivery { key: Int, message: Message, rejections: Int = 0 }
+
+// What differs each time that a message is written, for either kind of subscription.
+pub data Envelope { key: Int, ack: AckId?, is_redelivery: Bool }
 
 // The sender's headers that its subscribers get, in the words of NOTES.md.
 spec fn passed_on(entries: [MapEntry<Text, Text>]) -> [Header] {
@@ -65,31 +68,31 @@ pub fn Message.weight(self) -> Int {
 
 // Returns the delivery that follows a NACK of this one, or none if the message is to be dropped.
 pub fn Delivery.retry(self) -> Delivery? {
-  claim (result is none) == (@attempt >= 3)
+  claim (result is none) == (@rejections >= 2)
   claim if result is some(again) {
-    again.key == @key and again.message == @message and again.attempt == @attempt + 1
+    again.key == @key and again.message == @message and again.rejections == @rejections + 1
   }
 
-  if @attempt < max_attempts { Delivery { ..self, attempt: @attempt + 1 } } else { none }
+  if @rejections >= max_rejections - 1 { return none }
+  Delivery { ..self, rejections: @rejections + 1 }
 }
 
-// The headers that differ from one delivery of a message to another.
-spec fn Delivery.own_headers(self, subscription: Str, ack: AckId?) -> [Header] {
+spec fn Envelope.own_headers(self, subscription: Str) -> [Header] {
   [Header { name: "subscription", value: subscription }]
-    + (if ack is some(id) { [Header { name: "ack", value: id.header() }] } else { [] })
-    + (if @attempt > 1 { [Header { name: "redelivered", value: "true" }] } else { [] })
+    + (if @ack is some(id) { [Header { name: "ack", value: id.header() }] } else { [] })
+    + (if @is_redelivery { [Header { name: "redelivered", value: "true" }] } else { [] })
 }
 
-pub spec fn Delivery.frame_start(self, subscription: Str, ack: AckId?) -> [u8] {
-  "MESSAGE\n".bytes + lines_of(@own_headers(subscription, ack))
+pub spec fn Envelope.frame_start(self, subscription: Str) -> [u8] {
+  "MESSAGE\n".bytes + lines_of(@own_headers(subscription))
 }
 
 // Adds the start of a MESSAGE frame to `out`. The message's `frame_end` has to be written next.
-pub fn Delivery.put_frame_start(self, edit out: List<u8>, subscription: Str, ack: AckId?) {
-  claim out == old out + @frame_start(subscription, ack)
+pub fn Envelope.put_frame_start(self, edit out: List<u8>, subscription: Str) {
+  claim out == old out + @frame_start(subscription)
 
   out.extend("MESSAGE\n")
   frame.put_header(edit out, "subscription", subscription)
-  if ack is some(id) { frame.put_header(edit out, "ack", id.header()) }
-  if @attempt > 1 { frame.put_header(edit out, "redelivered", "true") }
+  if @ack is some(id) { frame.put_header(edit out, "ack", id.header()) }
+  if @is_redelivery { frame.put_header(edit out, "redelivered", "true") }
 }

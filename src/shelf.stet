@@ -4,7 +4,8 @@ must only panic explicitly
 import sorted { SortedMap }
 import ./message { Message }
 
-// A subscription's markers have places from 1, in the order that they were sent.
+// A subscription's markers have places from 1, in the order that they were sent. `deliveries`
+// counts the times that the broker has begun to write one, after a NACK or to a new connection.
 pub data Kept { place: Int, message: Message, deliveries: Int = 0, rejections: Int = 0 }
 
 // A SortedMap grows and shrinks a block at a time. A Map would double, and the subscriptions to one

@@ -13,7 +13,7 @@ import ./durables { Terms }
 import ./frame { Decoded, Frame }
 import ./holdings { Holdings }
 import ./hub { Member }
-import ./message { Delivery, Message }
+import ./message { Delivery, Envelope, Message }
 import ./protocol { AckId, Refusal }
 import ./room
 import ./subscriptions { Subscriptions }
@@ -370,10 +370,11 @@ fn Session.deliver_kept(edit self, edit connection: Connection, key: Int, count:
   var left = weight
   for _ in 0..count {
     given = @member.take_kept(key, @durable_names[key]) else panic("that many are due")
-    delivery = Delivery { key, message: given.kept.message, attempt: given.kept.deliveries }
-    @put_message(edit connection, delivery, AckId { key, number: given.number })
+    ack = AckId { key, number: given.number }
+    envelope = Envelope { key, ack, is_redelivery: given.kept.deliveries > 1 }
+    @put_message(edit connection, envelope, given.kept.message)
     @answer_acks(edit connection)
-    left -= delivery.message.weight()
+    left -= given.kept.message.weight()
     if left <= 0 { return }
   }
 }
@@ -416,9 +417,10 @@ fn Session.deliver(edit self, edit connection: Connection, delivery: Delivery) {
   // One whole MESSAGE, head and then body, follows all that came before it.
   claim if succeeds {
     any Subscriptions.track(_, _) returned ack {
+      envelope = Envelope { key: delivery.key, ack, is_redelivery: delivery.rejections > 0 }
       @stream()
         == (old self).stream()
-          + delivery.frame_start((old @holdings).subscriptions.id_of(delivery.key), ack)
+          + envelope.frame_start((old @holdings).subscriptions.id_of(delivery.key))
           + delivery.message.frame_end.value
     }
   }
@@ -427,34 +429,40 @@ fn Session.deliver(edit self, edit connection: Connection, delivery: Delivery) {
   claim succeeds or fails :aborted or @stream() == (old self).stream()
 
   ack = @holdings.subscriptions.track(delivery)
-  @put_message(edit connection, delivery, ack)
+  envelope = Envelope { key: delivery.key, ack, is_redelivery: delivery.rejections > 0 }
+  @put_message(edit connection, envelope, delivery.message)
 }
 
-fn Session.put_message(edit self, edit connection: Connection, delivery: Delivery, ack: AckId?) {
+fn Session.put_message(
+  edit self,
+  edit connection: Connection,
+  envelope: Envelope,
+  message: Message,
+) {
   claim if succeeds {
     @stream()
       == (old self).stream()
-        + delivery.frame_start((old @holdings).subscriptions.id_of(delivery.key), ack)
-        + delivery.message.frame_end.value
+        + envelope.frame_start((old @holdings).subscriptions.id_of(envelope.key))
+        + message.frame_end.value
   } else {
     fails :aborted
   }
 
-  all = delivery.message.weight()
-  auto = if ack is none { all } else { 0 }
+  all = message.weight()
+  auto = if envelope.ack is none { all } else { 0 }
   @output_weight.all += all
   @output_weight.auto += auto
 
   @choose_output_limit()
-  delivery.put_frame_start(edit @output, @holdings.subscriptions.id_of(delivery.key), ack)
-  if delivery.message.frame_end.value.size < @output_limit / 4 {
-    @output.extend(delivery.message.frame_end.value)
+  envelope.put_frame_start(edit @output, @holdings.subscriptions.id_of(envelope.key))
+  if message.frame_end.value.size < @output_limit / 4 {
+    @output.extend(message.frame_end.value)
     if @output.size >= @output_limit { @flush(edit connection) }
   } else {
     // There may be no room for each subscriber to have a copy, so it's written from the shared one.
     @flush(edit connection)
     @output_weight = WriteWeight { all, auto }
-    @write(edit connection, delivery.message.frame_end.value)
+    @write(edit connection, message.frame_end.value)
   }
 }
 

@@ -4,22 +4,22 @@ part of message
 // A MESSAGE that's written for a marker is read back whole, whatever follows it, with the same body
 // and with just the headers that it should have. Its head has to be within the decoder's limits.
 pub proof fn messages_read_back(
-  delivery: Delivery,
+  envelope: Envelope,
   subscription: Text,
-  ack: AckId?,
+  message: Message,
   id: Text,
   headers: Headers,
   body: List<u8>,
   wire: List<u8>,
   input: [u8],
 ) {
-  require delivery.message == Message(id, headers, body)
-  require wire == delivery.written(subscription, ack)
+  require message == Message(id, headers, body)
+  require wire == envelope.written(subscription, message)
   require input.starts_with(wire)
   require not id.has(0), not subscription.has(0)
   require frame.are_writable(headers)
   require body.size <= 1 << 20, wire.size - body.size - 1 <= 16 << 10
-  require delivery.all_headers(subscription, ack, id, headers, body).size <= 128
+  require envelope.all_headers(subscription, id, headers, body).size <= 128
 
   claim frame.decode(input) is some(decoded)
     and decoded.size == wire.size
@@ -27,10 +27,10 @@ pub proof fn messages_read_back(
     and decoded.frame.body == body
     and every name: Text {
       decoded.frame.headers.get(name)
-        == grammar.first_named(delivery.all_headers(subscription, ack, id, headers, body), name)
+        == grammar.first_named(envelope.all_headers(subscription, id, headers, body), name)
     }
 
-  spec own = delivery.own_headers(subscription, ack)
+  spec own = envelope.own_headers(subscription)
   spec shared = [Header { name: "message-id", value: id }] + passed_on(headers.entry_list())
   spec length = Header { name: "content-length", value: signed_decimal(body.size) }
   spec all = own + shared + [length]
@@ -50,23 +50,22 @@ pub proof fn messages_read_back(
   frame.valid_frames_are_read(input, head, body)
 }
 
-spec fn Delivery.all_headers(
+spec fn Envelope.all_headers(
   self,
   subscription: Str,
-  ack: AckId?,
   id: Str,
   headers: Headers,
   body: [u8],
 ) -> [Header] {
-  @own_headers(subscription, ack)
+  @own_headers(subscription)
     + ([Header { name: "message-id", value: id }] + passed_on(headers.entry_list()))
     + [Header { name: "content-length", value: signed_decimal(body.size) }]
 }
 
 // A claim can't call put_frame_start itself, since that edits its argument.
-fn Delivery.written(self, subscription: Str, ack: AckId?) -> List<u8> {
+fn Envelope.written(self, subscription: Str, message: Message) -> List<u8> {
   var out = List<u8>()
-  @put_frame_start(edit out, subscription, ack)
-  out.extend(@message.frame_end.value)
+  @put_frame_start(edit out, subscription)
+  out.extend(message.frame_end.value)
   out
 }
