@@ -1,9 +1,9 @@
 // The input that a connection has read ahead of its turn: whole frames, and then part of one. An
-// ACK has had its effect already, so its RECEIPT is kept in its place.
+// ACK has had its effect already, so its RECEIPT is queued in its place.
 import ./frame { Decoded }
 import ./protocol { Refusal }
 
-// Frames are kept in blocks of about this size, so that memory is taken and freed a little at a
+// Frames are stored in blocks of about this size, so that memory is taken and freed a little at a
 // time.
 const block_size = 16 << 10
 
@@ -15,7 +15,7 @@ pub data Refused { refusal: Refusal, receipt: Text? = none }
 pub type ReadAhead {
   blocks: Deque<List<u8>> = Deque(),
   position: Int = 0,  // in the first block
-  pub readonly kept_size: Int = 0,
+  pub readonly queued_size: Int = 0,
   pub unscanned: List<u8> = [],
   pub readonly is_closed: Bool = false,
   pub readonly refused: Refused? = none,
@@ -23,14 +23,14 @@ pub type ReadAhead {
 
 pub fn ReadAhead.new() -> ReadAhead { ReadAhead {} }
 
-pub fn ReadAhead.size(self) -> Int { @kept_size + @unscanned.size }
+pub fn ReadAhead.size(self) -> Int { @queued_size + @unscanned.size }
 
 // Whether a frame is waiting for its turn.
-pub fn ReadAhead.has_frame(self) -> Bool { @kept_size > 0 or @refused is not none }
+pub fn ReadAhead.has_frame(self) -> Bool { @queued_size > 0 or @refused is not none }
 
-// Keeps the bytes of one whole frame.
-pub fn ReadAhead.keep(edit self, bytes: [u8]) {
-  @kept_size += bytes.size
+// Queues the bytes of one whole frame.
+pub fn ReadAhead.queue(edit self, bytes: [u8]) {
+  @queued_size += bytes.size
   if edit @blocks.last() is some(block) {
     if block.size + bytes.size <= block_size { return block.extend(bytes) }
     block.shrink_to_fit()
@@ -56,7 +56,7 @@ pub fn ReadAhead.take_frame(edit self) -> Decoded? {
 }
 
 fn ReadAhead.skip(edit self, size: Int) {
-  @kept_size -= size
+  @queued_size -= size
   @position += size
   if @position == @blocks[0].size {
     @blocks.pop_front()

@@ -1,14 +1,16 @@
 // The markers that one durable subscription keeps, whichever connection has it.
+//
+// subscriptions.stet has the same modes of acknowledgment for ordinary subscriptions. The two are
+// apart because a marker here outlasts its connection. So it has to stay here even while it's due
+// again, with its place and its rejections, and each new connection numbers the markers afresh.
 must only panic explicitly
 
 import ./message { Message, max_rejections }
-import ./protocol { AckMode, Refusal }
+import ./protocol { AckMode, Answer, Refusal }
 import ./shelf { Kept, Shelf }
 
 // The claims spell this limit out as README.md gives it, so that a slip here can't pass.
 const max_weight = 64 << 20
-
-pub type Answer = ack | nack
 
 // A marker that's to be written, and the number that acknowledges it.
 pub data Given { number: Int, kept: Kept }

@@ -8,9 +8,9 @@
 // for room to copy all of the caller's memory, and ends the connection if there's none.
 must only panic explicitly
 
-import ./backlog { Answer, Backlog, Given }
+import ./backlog { Backlog, Given }
 import ./message { Message }
-import ./protocol { AckMode, Refusal }
+import ./protocol { AckMode, Answer, Refusal }
 import ./route { Subscriber }
 
 const max_durables = 256
@@ -45,8 +45,8 @@ spec fn Registry.is_held(self, name: Str, holder: Subscriber) -> Bool {
 // `taken_from` is the client that had the subscription, unless it was away.
 pub type Start = fresh | resumed(taken_from: Int?)
 
-// The clients whose subscriptions kept a marker, and those whose subscriptions it overflowed.
-pub data Reach { kept: List<Int> = [], overflowed: List<Int> = [] }
+// The clients whose subscriptions a marker was added to, and those whose it overflowed.
+pub data Reach { receivers: List<Int> = [], overflowed: List<Int> = [] }
 
 pub fn Registry.new() -> Registry { Registry {} }
 
@@ -176,7 +176,11 @@ pub fn Registry.publish(edit self, destination: Str, take message: Message) -> R
     is_kept = durable.backlog.add(message)
     if not is_kept { dropped.push(name) }
     if durable.holder is some(holder) {
-      if is_kept { reach.kept.push(holder.client) } else { reach.overflowed.push(holder.client) }
+      if is_kept {
+        reach.receivers.push(holder.client)
+      } else {
+        reach.overflowed.push(holder.client)
+      }
     }
   }
 

@@ -6,7 +6,7 @@ fn terms_for(name: Str) -> Terms { Terms { name, destination: "/a", mode: :clien
 test "a client that has lost a subscription can do nothing more to it" {
   var registry = Registry()
   expect registry.subscribe(x, terms_for("log")) == :fresh
-  expect registry.publish("/a", Message("m", Map(), "")) == Reach { kept: [x.client] }
+  expect registry.publish("/a", Message("m", Map(), "")) == Reach { receivers: [x.client] }
   expect registry.give("log", x)?.number == 1
 
   expect registry.subscribe(y, terms_for("log")) == :resumed(x.client)
@@ -27,7 +27,7 @@ test "a marker drops just the subscriptions that it would take past 64 MiB" {
   _ = registry.subscribe(x, terms_for("later"))
   registry.send_away(x.client)
   for _ in 0..63 {
-    expect registry.publish("/a", message) == Reach { kept: [y.client] }
+    expect registry.publish("/a", message) == Reach { receivers: [y.client] }
   }
 
   expect registry.publish("/b", message) == Reach {}

@@ -2,14 +2,15 @@
 // even while a write waits. Other frames, and all receipts, keep their order.
 part of talk
 
-// The input that's kept while a write waits. A client may well send more before it reads again, and
-// if the broker didn't read either, each would wait for the other.
+// The input that's buffered while a write waits. A client may well send more before it reads again,
+// and if the broker didn't read either, each would wait for the other.
 const max_read_ahead = 8 << 20
 
-// This much may be kept even if memory is short, or no write is waiting. Any ACK's head fits.
+// This much may be buffered even if memory is short, or no write is waiting. Any ACK's head fits.
 const min_read_ahead = frame.max_head_size + 1
 
-// Hears the input that has arrived, until `limit` bytes of it are kept. It never waits for more.
+// Hears the input that has arrived, until `limit` bytes of it are buffered. It never waits for
+// more.
 fn Session.listen(edit self, edit connection: Connection, limit: Int = max_read_ahead) {
   @hear_buffered(edit connection)
 
@@ -34,12 +35,12 @@ fn Session.listen(edit self, edit connection: Connection, limit: Int = max_read_
   @ahead.unscanned.shrink_to_fit()
 }
 
-// Returns how much to read next, or none if no more may be kept.
+// Returns how much to read next, or none if no more may be buffered.
 fn Session.allowance(self, limit: Int) -> Int? {
-  kept = @ahead.size()
-  if @has_input_ended or kept >= limit { return none }
-  if kept < min_read_ahead { return min_read_ahead - kept }
-  if room.make_for_read_ahead() { min(limit - kept, write_size) } else { none }
+  buffered = @ahead.size()
+  if @has_input_ended or buffered >= limit { return none }
+  if buffered < min_read_ahead { return min_read_ahead - buffered }
+  if room.make_for_read_ahead() { min(limit - buffered, write_size) } else { none }
 }
 
 // Takes over the input that the listener has read, which comes after all that's in `ahead`.
@@ -72,14 +73,14 @@ fn Session.hear_unscanned(edit self) {
   }
 }
 
-// Settles an ACK or a NACK now, and keeps whatever has to wait for its turn. One for a durable
+// Settles an ACK or a NACK now, and queues whatever has to wait for its turn. One for a durable
 // subscription that has just been lost does nothing, and the connection is about to be told so.
 fn Session.hear(edit self, received: Frame, bytes: [u8]) {
   receipt = received.headers.get("receipt")
   match protocol.parse_request(received) {
     :ack(id) => {
       @settle(id, :ack) catch :taken_over { return }
-      return @ahead.keep(protocol.receipt_frame(receipt else return))
+      return @ahead.queue(protocol.receipt_frame(receipt else return))
     }
     :nack(id) => {
       // In its turn it settles nothing more, and its receipt follows the redeliveries.
@@ -96,13 +97,13 @@ fn Session.hear(edit self, received: Frame, bytes: [u8]) {
     :send(_) | :subscribe(_, _, _, _, _) => {}
   }
 
-  @ahead.keep(bytes)
+  @ahead.queue(bytes)
 }
 
 // Gives the ACKs that are next in line their receipts, so that they don't fill the input that's
-// kept while many messages are written. A receipt mustn't overtake that of the frame in hand.
+// buffered while many messages are written. A receipt mustn't overtake that of the frame in hand.
 fn Session.answer_acks(edit self, edit connection: Connection) {
-  var left = @ahead.kept_size
+  var left = @ahead.queued_size
   while left > 0 and @size_in_hand == 0 and @ahead.take_receipt() is some(receipt) {
     left -= receipt.size
     @reply(receipt)

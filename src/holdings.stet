@@ -1,8 +1,7 @@
 // The messages that a connection has taken from its inbox, apart from the one that it's writing.
 // They're kept together so that they can all be let go while a write waits.
-import ./backlog { Answer }
 import ./message { Delivery }
-import ./protocol { AckId }
+import ./protocol { AckId, Answer }
 import ./subscriptions { Subscriptions }
 
 // `due` has the messages that are to be written next, oldest first.

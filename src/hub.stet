@@ -3,12 +3,12 @@
 // own task writes to it.
 import shared_state { SharedState, Table, Tx, Visitor }
 import tasks
-import ./backlog { Answer, Given }
+import ./backlog { Given }
 import ./durables { Registry, Terms }
 import ./inbox { Inbox }
 import ./latest { LatestMarkers }
 import ./message { Delivery, Message }
-import ./protocol { AckId, Refusal }
+import ./protocol { AckId, Answer, Refusal }
 import ./route { Route, Subscriber }
 
 const min_weight_to_oust = 64 << 10
@@ -331,9 +331,9 @@ pub fn publish(destination: Str, message: Message) -> ignorable Int {
   shared_state.change(Hub, (state, tx) => state.publish(edit tx, destination, message))
   Latest.put(destination, message)
   reach = Durables.publish(destination, message)
-  for client in reach.kept { inbox_changed.derive(client).wake_all() }
+  for client in reach.receivers { inbox_changed.derive(client).wake_all() }
   for client in reach.overflowed { oust_for_loss(client, :too_many_unacknowledged) }
-  subscriber_count(destination) + reach.kept.size
+  subscriber_count(destination) + reach.receivers.size
 }
 
 pub fn client_count() -> Size { shared_state.read(Hub, state => state.clients.size()) }

@@ -6,6 +6,9 @@ const max_durable_name_size = 255
 
 pub type AckMode = auto | client | client_individual
 
+// What a client says of a message that it was given.
+pub type Answer = ack | nack
+
 // Names one delivery on a connection: its subscription's key, and its number on that subscription.
 pub data AckId { key: Int, number: Int }
 

@@ -1,4 +1,8 @@
-// One connection's subscriptions, and the messages that it has yet to acknowledge.
+// One connection's subscriptions, and the ordinary ones' messages that it has yet to acknowledge.
+//
+// backlog.stet has the same modes of acknowledgment for durable subscriptions. The two are apart
+// because a message here lasts only as long as its connection. So it needs no place in the order of
+// sending, and a rejected one is simply handed back to be written again.
 //
 // A client names a subscription by an id, which it may use again after UNSUBSCRIBE. The broker goes
 // by a key, which is never used again on that connection. Keys count up from just above `key_base`.

@@ -8,13 +8,12 @@ import tasks
 import uuid
 import server/listener { Connection, EndReason }
 import ./ahead { ReadAhead, Refused }
-import ./backlog { Answer }
 import ./durables { Terms }
 import ./frame { Decoded, Frame }
 import ./holdings { Holdings }
 import ./hub { Member }
 import ./message { Delivery, Envelope, Message }
-import ./protocol { AckId, Refusal }
+import ./protocol { AckId, Answer, Refusal }
 import ./room
 import ./subscriptions { Subscriptions }
 
