@@ -1,14 +1,16 @@
 // The input that a connection has read ahead of its turn: whole frames, and then part of one. An
 // ACK has had its effect already, so its RECEIPT is queued in its place.
+//
+// Requests and RECEIPTs share one queue of plain bytes, so that they keep their order and take no
+// more memory than they count for. Their first word tells them apart. A client can't forge a
+// RECEIPT, since a frame is queued only after protocol.parse_request has accepted it, and that's
+// proved to accept no command that begins that way.
 import ./frame { Decoded }
-import ./protocol { Refusal }
+import ./protocol { Refused }
 
 // Frames are stored in blocks of about this size, so that memory is taken and freed a little at a
 // time.
 const block_size = 16 << 10
-
-// Why a frame is refused, and its receipt header.
-pub data Refused { refusal: Refusal, receipt: Text? = none }
 
 // Once it's closed, no later input has any effect. `refused` is then the frame that closed it, if
 // that has yet to get its ERROR.
@@ -28,8 +30,18 @@ pub fn ReadAhead.size(self) -> Int { @queued_size + @unscanned.size }
 // Whether a frame is waiting for its turn.
 pub fn ReadAhead.has_frame(self) -> Bool { @queued_size > 0 or @refused is not none }
 
-// Queues the bytes of one whole frame.
-pub fn ReadAhead.queue(edit self, bytes: [u8]) {
+fn is_receipt(bytes: [u8]) -> Bool { bytes.starts_with("RECEIPT") }
+
+// Queues the bytes of one whole frame that protocol.parse_request has accepted.
+pub fn ReadAhead.queue_request(edit self, bytes: [u8]) {
+  require not is_receipt(bytes)
+
+  @queue(bytes)
+}
+
+pub fn ReadAhead.queue_receipt(edit self, receipt: Str) { @queue(protocol.receipt_frame(receipt)) }
+
+fn ReadAhead.queue(edit self, bytes: [u8]) {
   @queued_size += bytes.size
   if edit @blocks.last() is some(block) {
     if block.size + bytes.size <= block_size { return block.extend(bytes) }
@@ -42,7 +54,7 @@ pub fn ReadAhead.queue(edit self, bytes: [u8]) {
 // Takes the next frame if it's a RECEIPT.
 pub fn ReadAhead.take_receipt(edit self) -> List<u8>? {
   rest = (try @blocks.first())[@position..]
-  if not rest.starts_with("RECEIPT") { return none }
+  if not is_receipt(rest) { return none }
   receipt = copy rest[..rest.find_or_end(0) + 1]
   @skip(receipt.size)
   receipt

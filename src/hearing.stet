@@ -55,10 +55,7 @@ fn Session.hear_unscanned(edit self) {
   var input = replace(edit @ahead.unscanned, []), at = 0
   while not @ahead.is_closed {
     at += frame.padding_size(input[at..])
-    next = frame.decode(input[at..]) catch malformed {
-      return @ahead.close(Refused { refusal: :malformed(malformed), receipt: malformed.receipt })
-    }
-
+    next = protocol.read_frame(input[at..]) catch refused { return @ahead.close(refused) }
     decoded = next else {
       input.remove_range(0, at)
       @ahead.unscanned = input
@@ -66,7 +63,7 @@ fn Session.hear_unscanned(edit self) {
     }
 
     @hear(decoded.frame, input[at..at + decoded.size]) catch Refusal(refusal) {
-      return @ahead.close(Refused { refusal, receipt: decoded.frame.headers.get("receipt") })
+      return @ahead.close(protocol.refused_frame(decoded.frame, refusal))
     }
 
     at += decoded.size
@@ -80,7 +77,7 @@ fn Session.hear(edit self, received: Frame, bytes: [u8]) {
   match protocol.parse_request(received) {
     :ack(id) => {
       @settle(id, :ack) catch :taken_over { return }
-      return @ahead.queue(protocol.receipt_frame(receipt else return))
+      return @ahead.queue_receipt(receipt else return)
     }
     :nack(id) => {
       // In its turn it settles nothing more, and its receipt follows the redeliveries.
@@ -97,7 +94,7 @@ fn Session.hear(edit self, received: Frame, bytes: [u8]) {
     :send(_) | :subscribe(_, _, _, _, _) => {}
   }
 
-  @ahead.queue(bytes)
+  @ahead.queue_request(bytes)
 }
 
 // Gives the ACKs that are next in line their receipts, so that they don't fill the input that's

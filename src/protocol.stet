@@ -1,5 +1,5 @@
 // What a client's frames ask for, and the frames that answer them.
-import ./frame { Frame, Malformed }
+import ./frame { Decoded, Frame, Problem }
 
 const version = "1.2"
 const max_durable_name_size = 255
@@ -25,7 +25,7 @@ pub type Request =
 
 // The reasons for an ERROR frame. Each one ends the connection.
 pub type Refusal =
-  | malformed(Malformed)
+  | malformed(Problem)
   | unknown_command
   | unsupported_version
   | no_transactions
@@ -55,7 +55,7 @@ pub type Refusal =
 
 fn Refusal.message(self) -> Text {
   match self {
-    :malformed(malformed) => malformed.problem.message
+    :malformed(problem) => problem.message
     :unknown_command => "unknown command"
     :unsupported_version => "only STOMP {version} is supported"
     :no_transactions => "transactions aren't supported"
@@ -82,6 +82,20 @@ fn Refusal.message(self) -> Text {
     :broker_full => "the broker is full"
     :holds_the_most => "the broker is full, and this connection holds the most"
     :shutting_down => "the broker is shutting down"
+  }
+}
+
+// A refusal, with the receipt header of the frame that it's for.
+pub data Refused { refusal: Refusal, receipt: Text? = none }
+
+pub fn refused_frame(received: Frame, refusal: Refusal) -> Refused {
+  Refused { refusal, receipt: received.headers.get("receipt") }
+}
+
+// Reads the frame that `input` begins with, or returns none if only part of it has arrived.
+pub fn read_frame(input: [u8]) -> Decoded? fails Refused {
+  frame.decode(input) catch malformed {
+    fail Refused { refusal: :malformed(malformed.problem), receipt: malformed.receipt }
   }
 }
 
@@ -115,6 +129,9 @@ pub fn parse_request(received: Frame) -> Request fails Refusal {
   // No other frame is taken for one, so no other frame acknowledges or rejects a message.
   claim if succeeds and result is :ack(_) { received.command == "ACK" }
   claim if succeeds and result is :nack(_) { received.command == "NACK" }
+
+  // ahead.stet relies on this to tell a request from a RECEIPT.
+  claim if succeeds { not received.command.starts_with("RECEIPT") }
 
   claim if succeeds and received.command == "UNSUBSCRIBE" {
     result is :unsubscribe(id) and received.headers.get("id") == id
@@ -210,11 +227,10 @@ pub fn durable_receipt_frame(receipt: Str, is_resumed: Bool) -> List<u8> {
   frame.encode("RECEIPT", [("receipt-id", receipt), ("resumed", "{is_resumed}")])
 }
 
-// `receipt` is the receipt header of the frame that's refused.
-pub fn error_frame(refusal: Refusal, receipt: Text? = none) -> List<u8> {
-  message = refusal.message()
+pub fn error_frame(refused: Refused) -> List<u8> {
+  message = refused.refusal.message()
   var headers: List<(Str, Str)> = [("message", message)]
-  if refusal is :unsupported_version { headers.push(("version", version)) }
-  if receipt is some(id) { headers.push(("receipt-id", id)) }
+  if refused.refusal is :unsupported_version { headers.push(("version", version)) }
+  if refused.receipt is some(id) { headers.push(("receipt-id", id)) }
   frame.encode("ERROR", headers)
 }

@@ -7,13 +7,13 @@ import semaphore { Semaphore }
 import tasks
 import uuid
 import server/listener { Connection, EndReason }
-import ./ahead { ReadAhead, Refused }
+import ./ahead { ReadAhead }
 import ./durables { Terms }
 import ./frame { Decoded, Frame }
 import ./holdings { Holdings }
 import ./hub { Member }
 import ./message { Delivery, Envelope, Message }
-import ./protocol { AckId, Answer, Refusal }
+import ./protocol { AckId, Answer, Refusal, Refused }
 import ./room
 import ./subscriptions { Subscriptions }
 
@@ -171,10 +171,7 @@ fn Session.next_frame(edit self, edit connection: Connection) -> Decoded? fails 
   if @ahead.refused is some(refused) { fail refused }
 
   connection.skip(frame.padding_size(connection.buffered()))
-  decoded = try (frame.decode(connection.buffered()) catch malformed {
-    fail Refused { refusal: :malformed(malformed), receipt: malformed.receipt }
-  })
-
+  decoded = try protocol.read_frame(connection.buffered())
   connection.skip(decoded.size)
   decoded
 }
@@ -190,8 +187,7 @@ fn Session.make_room_for_the_rest(edit self, edit connection: Connection) {
 fn Session.take_turn(edit self, edit connection: Connection, take decoded: Decoded) {
   @size_in_hand = decoded.size
   @handle_frame(edit connection, decoded.frame) catch Refusal(refusal) {
-    receipt = decoded.frame.headers.get("receipt")
-    @refuse_frame(edit connection, Refused { refusal, receipt })
+    @refuse_frame(edit connection, protocol.refused_frame(decoded.frame, refusal))
   }
 
   @size_in_hand = 0
@@ -488,7 +484,7 @@ fn Session.refuse(edit self, edit connection: Connection, refused: Refused) {
   // An ousted client is about to let go. An ACK that came after this could get no receipt.
   if not @member.is_staying() { @ahead.close() }
   @answer_acks(edit connection)
-  @reply(protocol.error_frame(refused.refusal, refused.receipt))
+  @reply(protocol.error_frame(refused))
   @phase = :closing
 }
 
@@ -601,5 +597,5 @@ pub fn send_goodbye(socket: net.Conn, reason: EndReason) {
     :too_long | :stopped(_) | :closed | :aborted => return
   }
 
-  _ = Net.write(socket, protocol.error_frame(refusal))
+  _ = Net.write(socket, protocol.error_frame(Refused { refusal }))
 }
