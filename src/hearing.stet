@@ -76,19 +76,19 @@ fn Session.hear(edit self, received: Frame, bytes: [u8]) {
   receipt = received.headers.get("receipt")
   match protocol.parse_request(received) {
     :ack(id) => {
-      @settle(id, :ack) catch :taken_over { return }
+      @holdings.settle(@member, id, :ack) catch :taken_over { return }
       return @ahead.queue_receipt(receipt else return)
     }
     :nack(id) => {
       // In its turn it settles nothing more, and its receipt follows the redeliveries.
-      if not @leaving.has(id.key) {
-        @settle(id, :nack) catch :taken_over { return }
+      if not @holdings.is_leaving(id.key) {
+        @holdings.settle(@member, id, :nack) catch :taken_over { return }
       }
 
       if receipt is none { return }
     }
     :unsubscribe(id) => if @holdings.subscriptions.key_of(id) is some(key) {
-      @leaving.push_unique(key)
+      @holdings.begin_leaving(key)
     }
     :connect | :disconnect => @ahead.close()
     :send(_) | :subscribe(_, _, _, _, _) => {}
@@ -110,5 +110,5 @@ fn Session.answer_acks(edit self, edit connection: Connection) {
 
 // A durable subscription outlasts its connection, and so do the ACKs that reached the broker.
 fn Session.hear_last_answers(edit self, edit connection: Connection) {
-  if not @durable_names.is_empty() and not @ahead.is_closed { @listen(edit connection) }
+  if not @holdings.durable_names.is_empty() and not @ahead.is_closed { @listen(edit connection) }
 }

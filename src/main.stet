@@ -9,7 +9,8 @@ import semaphore { Semaphore }
 import tasks
 import server/listener
 import ./hub { Hub }
-import ./talk { Turns }
+import ./talk
+import ./turns { Turns }
 
 data Options is cli.Cli {
   listen: net.Address,  // where clients connect

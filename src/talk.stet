@@ -3,7 +3,6 @@
 part hearing
 
 import net
-import semaphore { Semaphore }
 import tasks
 import uuid
 import server/listener { Connection, EndReason }
@@ -13,9 +12,10 @@ import ./frame { Decoded, Frame }
 import ./holdings { Holdings }
 import ./hub { Member }
 import ./message { Delivery, Envelope, Message }
-import ./protocol { AckId, Answer, Refusal, Refused }
+import ./protocol { AckId, Refusal, Refused }
 import ./room
 import ./subscriptions { Subscriptions }
+import ./turns { Turn }
 
 const connect_timeout = 10s
 const partial_frame_timeout = 60s
@@ -35,11 +35,6 @@ const whole_backlog = Int.max_value()
 // An ousted client counts as reading for as long as it takes each piece of a write in time.
 const piece_size = 128 << 10
 const ousted_piece_timeout = 2s
-
-// Busy roasters take turns with each other, so that together they get no more of the broker's time
-// than one subscriber does. Otherwise it would take markers faster than it could pass them on.
-pub shared port Turns = Semaphore
-const turn_weight = 32 << 10  // A turn ends once its messages count for this much.
 
 pub const options: listener.Options = listener.Options {
   read_timeout: partial_frame_timeout,
@@ -61,18 +56,15 @@ type Session {
   member: Member,
   phase: Phase = :awaiting_connect,
   holdings: Holdings,
-  durable_names: Map<Int, Text> = Map(),  // by subscription key
+  turn: Turn = Turn(),
   ahead: ReadAhead = ReadAhead(),
-  leaving: List<Int> = [],  // the keys of subscriptions whose UNSUBSCRIBE has arrived
-  size_in_hand: Int = 0,    // of the frame that's being handled, or 0 if later receipts may go
+  size_in_hand: Int = 0,  // of the frame that's being handled, or 0 if later receipts may go
   has_input_ended: Bool = false,
-  input_at: MonotonicTime,    // when input last arrived
-  settled_at: MonotonicTime,  // when an ACK or a NACK last settled a message
+  input_at: MonotonicTime,  // when input last arrived
   output: List<u8> = [],
   output_limit: Int = write_size,
   output_weight: WriteWeight = WriteWeight {},
   waiting_write_size: Int = 0,
-  sent_this_turn: Int = 0,
   written: ProofOnly<List<u8>> = proof_only([]),  // all that the connection has been given
 }
 
@@ -84,11 +76,7 @@ pub fn handle_connection(edit connection: Connection) {
   claim never uses Connection.send_while_reading
   claim before Connection.send(_, bytes) { bytes.size == 0 }
 
-  // An ack id has its subscription's key in it. Each connection's keys begin at random, so that an
-  // id from another connection, even one from before a restart, names none of this one's messages.
-  holdings = Holdings(key_base: Random.below(1 << 56))
-  now = Clock.monotonic()
-  var session = Session { member: hub.join(), holdings, input_at: now, settled_at: now }
+  var session = Session { member: hub.join(), holdings: Holdings(), input_at: Clock.monotonic() }
   session.run(edit connection) catch reason {
     if reason is not :draining {
       session.hear_last_answers(edit connection)
@@ -131,9 +119,7 @@ fn Session.wait_for_work(edit self, edit connection: Connection, connect_deadlin
   outcome = connection.wait_for_more_input_or(
     @member.inbox_changed(),
     timeout,
-    () => @holdings.has_due()
-      or @member.has_news()
-      or @durable_names.any((_, name) => hub.due_count(name) > 0),
+    () => @holdings.has_due() or @member.has_news() or @holdings.has_kept_due(),
   )
   if outcome is :input { @input_at = Clock.monotonic() }
 }
@@ -213,12 +199,12 @@ fn Session.handle_frame(edit self, edit connection: Connection, received: Frame)
       }
 
       room.make_for_subscription(@member, destination, wants_latest)
-      @sent_this_turn += @member.subscribe(key, destination, wants_latest)
+      @turn.spend(@member.subscribe(key, destination, wants_latest))
     }
     :unsubscribe(id) => @unsubscribe(edit connection, id)
-    :ack(id) => @settle(id, :ack)
+    :ack(id) => @holdings.settle(@member, id, :ack)
     :nack(id) => {
-      @settle(id, :nack)
+      @holdings.settle(@member, id, :nack)
       if not received.headers.has("receipt") { @size_in_hand = 0 }
       @redeliver(edit connection, id.key)
     }
@@ -247,22 +233,14 @@ fn Session.stalled_size(self) -> Int {
   @ahead.size() + @size_in_hand + max(@waiting_write_size - @output_weight.all, 0)
 }
 
-// The permit is held only while the other tasks run once, so no client's socket can hold it up.
-fn wait_for_turn() {
-  _ = semaphore.with_permit(Turns, forever, () => tasks.sleep(0s)) catch _ {
-    fail EndReason.draining
-  }
-}
-
 fn Session.end_turn_if_spent(edit self, edit connection: Connection) {
-  if @sent_this_turn >= turn_weight {
+  if @turn.is_spent() {
     // A client may be sending to itself or asking for many latest markers, and they mustn't pile up
     // until its input is done.
     @deliver_all(edit connection, @member.take_waiting(@member.waiting_count()))
     @report_weight()
-    wait_for_turn()
+    @turn.wait_for_next()
     @member.check_staying()
-    @sent_this_turn = 0
   }
 }
 
@@ -279,7 +257,7 @@ fn Session.publish(edit self, edit connection: Connection, destination: Str, rec
   id = uuid.v4(Random.bytes(16))
   message = Message("{id}", received.headers, received.body)
   copies = hub.publish(destination, message)
-  @sent_this_turn += message.weight() * copies
+  @turn.spend(message.weight() * copies)
 }
 
 fn Session.subscribe_durably(
@@ -299,42 +277,28 @@ fn Session.subscribe_durably(
   }
 
   is_resumed = @member.subscribe_durably(key, terms, wants_latest)
-  @durable_names[key] = terms.name
+  @holdings.name_durable(key, terms.name)
   @reply(protocol.durable_receipt_frame(received.headers["receipt"], is_resumed))
 }
 
 // The order matters: the inbox must have nothing left for a subscription when it's removed.
 fn Session.unsubscribe(edit self, edit connection: Connection, id: Str) {
   key = @holdings.subscriptions.key_of(id) else fail Refusal.unknown_subscription
-  @leaving.push_unique(key)
-  if copy @durable_names.get(key) is some(name) {
+  @holdings.begin_leaving(key)
+  if copy @holdings.durable_names.get(key) is some(name) {
     @deliver_waiting(edit connection)
     @deliver_kept(edit connection, key, hub.due_count(name), whole_backlog)
     @member.drop_durable(key, name)
-    @durable_names.swap_remove(key)
-    @durable_names.shrink_to_fit()
   } else {
     @member.unsubscribe(key)
     @deliver_waiting(edit connection)
   }
 
-  @holdings.subscriptions.remove(key)
-  @leaving = @leaving.filter(each => each != key)
-}
-
-// The messages that a NACK rejects become due, and nothing is written yet.
-fn Session.settle(edit self, id: AckId, answer: Answer) {
-  has_settled = if @durable_names.get(id.key) is some(name) {
-    @member.settle_kept(id, name, answer)
-  } else {
-    @holdings.settle(id, answer)
-  }
-
-  if has_settled { @settled_at = Clock.monotonic() }
+  @holdings.remove(key)
 }
 
 fn Session.redeliver(edit self, edit connection: Connection, key: Int) {
-  name = @durable_names.get(key) else return @deliver_all(edit connection, [])
+  name = @holdings.durable_names.get(key) else return @deliver_all(edit connection, [])
   @deliver_kept(edit connection, key, hub.rejected_count(name), whole_backlog)
 }
 
@@ -352,7 +316,7 @@ fn Session.deliver_waiting(edit self, edit connection: Connection) {
 
 // The durable subscriptions that have markers due share `weight` equally.
 fn Session.deliver_backlogs(edit self, edit connection: Connection, weight: Int) {
-  due = @durable_names
+  due = @holdings.durable_names
     .map((key, name) => (key, hub.due_count(name)))
     .filter(((_, count)) => count > 0)
   for (key, count) in due {
@@ -364,7 +328,7 @@ fn Session.deliver_backlogs(edit self, edit connection: Connection, weight: Int)
 fn Session.deliver_kept(edit self, edit connection: Connection, key: Int, count: Int, weight: Int) {
   var left = weight
   for _ in 0..count {
-    given = @member.take_kept(key, @durable_names[key]) else panic("that many are due")
+    given = @member.take_kept(key, @holdings.durable_names[key]) else panic("that many are due")
     ack = AckId { key, number: given.number }
     envelope = Envelope { key, ack, is_redelivery: given.kept.deliveries > 1 }
     @put_message(edit connection, envelope, given.kept.message)
@@ -535,7 +499,7 @@ fn Session.write_piece(edit self, edit connection: Connection, piece: [u8]) {
     deadline = if @member.is_ousted_for_room() {
       start + ousted_piece_timeout
     } else {
-      max(read_at, @settled_at) + reading_timeout
+      max(read_at, @holdings.settled_at) + reading_timeout
     }
 
     @wait_for_socket(connection.socket, deadline - Clock.monotonic())
@@ -582,7 +546,7 @@ fn Session.wait_for_socket(self, socket: net.ConnId, time_left: Duration) {
 // ACKs' receipts, unless their room is needed.
 fn Session.let_go(edit self, edit connection: Connection) {
   @hear_last_answers(edit connection)
-  @holdings = Holdings()
+  @holdings.let_go()
   if @member.is_ousted_for_room() { @ahead = ReadAhead() }
   @ahead.close()
   @member.finish(@output_weight.all + @stalled_size())
