@@ -103,8 +103,8 @@ fn Session.answer_acks(edit self, edit connection: Connection) {
   var left = @ahead.queued_size
   while left > 0 and @size_in_hand == 0 and @ahead.take_receipt() is some(receipt) {
     left -= receipt.size
-    @reply(receipt)
-    if @output.size >= @output_limit { @flush(edit connection) }
+    @output.add_reply(receipt)
+    @flush_if_full(edit connection)
   }
 }
 

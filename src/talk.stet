@@ -12,6 +12,7 @@ import ./frame { Decoded, Frame }
 import ./holdings { Holdings }
 import ./hub { Member }
 import ./message { Delivery, Envelope, Message }
+import ./output { Output, write_size }
 import ./protocol { AckId, Refusal, Refused }
 import ./room
 import ./subscriptions { Subscriptions }
@@ -21,11 +22,6 @@ const connect_timeout = 10s
 const partial_frame_timeout = 60s
 const reading_timeout = 60s   // how long a write waits for a sign that the client is reading
 const progress_interval = 1s  // Nothing wakes a write when the client reads only a little.
-const write_size = 64 << 10   // Frames are gathered into writes of about this size.
-
-// A marker's subscribers all fill their output at once, with no chance to make room in between. So
-// writes are smaller while memory is short, and a marker that's over a quarter of one isn't copied.
-const small_write_size = 4 << 10
 
 // Durable subscriptions' markers are written in rounds of about this weight, with the client's
 // frames handled in between.
@@ -48,10 +44,6 @@ pub const options: listener.Options = listener.Options {
 
 type Phase = awaiting_connect | connected | closing
 
-// What the messages in one write count for: all of them, and those that need no acknowledgment.
-data WriteWeight { all: Int = 0, auto: Int = 0 }
-
-// `output` has the frames that are yet to be written to the connection.
 type Session {
   member: Member,
   phase: Phase = :awaiting_connect,
@@ -61,18 +53,12 @@ type Session {
   size_in_hand: Int = 0,  // of the frame that's being handled, or 0 if later receipts may go
   has_input_ended: Bool = false,
   input_at: MonotonicTime,  // when input last arrived
-  output: List<u8> = [],
-  output_limit: Int = write_size,
-  output_weight: WriteWeight = WriteWeight {},
-  waiting_write_size: Int = 0,
-  written: ProofOnly<List<u8>> = proof_only([]),  // all that the connection has been given
+  output: Output = Output(),
 }
 
-spec fn Session.stream(self) -> [u8] { @written + @output }
-
 pub fn handle_connection(edit connection: Connection) {
-  // Nothing is written but what `written` records.
-  claim never uses Net.write_some except [Session.write_some]
+  // Nothing is written but what Output.written records.
+  claim never uses Net.write_some except [Output.write_some]
   claim never uses Connection.send_while_reading
   claim before Connection.send(_, bytes) { bytes.size == 0 }
 
@@ -133,7 +119,7 @@ fn Session.handle_input(edit self, edit connection: Connection) {
     @member.check_staying() catch refusal { return @refuse(edit connection, Refused { refusal }) }
     if @ahead.take_receipt() is some(receipt) {
       left -= receipt.size
-      @reply(receipt)
+      @output.add_reply(receipt)
     } else {
       next = @next_frame(edit connection) catch refused {
         return @refuse_frame(edit connection, refused)
@@ -144,7 +130,7 @@ fn Session.handle_input(edit self, edit connection: Connection) {
       @take_turn(edit connection, decoded)
     }
 
-    if @output.size >= @output_limit { @flush(edit connection) }
+    @flush_if_full(edit connection)
 
     // One read can bring thousands of frames, and other clients mustn't wait for them all.
     @report_weight()
@@ -184,7 +170,7 @@ fn Session.handle_frame(edit self, edit connection: Connection, received: Frame)
   if @phase is :awaiting_connect {
     if request is not :connect { fail Refusal.not_connected }
     @phase = :connected
-    return @reply(protocol.connected_frame())
+    return @output.add_reply(protocol.connected_frame())
   }
 
   match request {
@@ -216,21 +202,21 @@ fn Session.handle_frame(edit self, edit connection: Connection, received: Frame)
     }
   }
 
-  if received.headers.get("receipt") is some(id) { @reply(protocol.receipt_frame(id)) }
+  if received.headers.get("receipt") is some(id) { @output.add_reply(protocol.receipt_frame(id)) }
 }
 
 // Tells the hub what this client holds. That has to be done before any other task may run.
 fn Session.report_weight(self) {
   // An ousted client's weight is reported as it lets go.
   if @member.is_staying() {
-    @member.set_taken_weight(@holdings.weight() + @output_weight.auto + @stalled_size())
+    @member.set_taken_weight(@holdings.weight() + @output.weight.auto + @stalled_size())
   }
 }
 
 // What a client holds besides messages, because a write is waiting for it: input and replies.
 fn Session.stalled_size(self) -> Int {
-  if @waiting_write_size == 0 { return 0 }
-  @ahead.size() + @size_in_hand + max(@waiting_write_size - @output_weight.all, 0)
+  if not @output.is_waiting() { return 0 }
+  @ahead.size() + @size_in_hand + @output.waiting_reply_size()
 }
 
 fn Session.end_turn_if_spent(edit self, edit connection: Connection) {
@@ -278,7 +264,7 @@ fn Session.subscribe_durably(
 
   is_resumed = @member.subscribe_durably(key, terms, wants_latest)
   @holdings.name_durable(key, terms.name)
-  @reply(protocol.durable_receipt_frame(received.headers["receipt"], is_resumed))
+  @output.add_reply(protocol.durable_receipt_frame(received.headers["receipt"], is_resumed))
 }
 
 // The order matters: the inbox must have nothing left for a subscription when it's removed.
@@ -377,15 +363,15 @@ fn Session.deliver(edit self, edit connection: Connection, delivery: Delivery) {
   claim if succeeds {
     any Subscriptions.track(_, _) returned ack {
       envelope = Envelope { key: delivery.key, ack, is_redelivery: delivery.rejections > 0 }
-      @stream()
-        == (old self).stream()
+      @output.stream()
+        == (old @output).stream()
           + envelope.frame_start((old @holdings).subscriptions.id_of(delivery.key))
           + delivery.message.frame_end.value
     }
   }
 
   // It stops partway through one only if the connection is aborted, which no ERROR follows.
-  claim succeeds or fails :aborted or @stream() == (old self).stream()
+  claim succeeds or fails :aborted or @output.stream() == (old @output).stream()
 
   ack = @holdings.subscriptions.track(delivery)
   envelope = Envelope { key: delivery.key, ack, is_redelivery: delivery.rejections > 0 }
@@ -399,41 +385,23 @@ fn Session.put_message(
   message: Message,
 ) {
   claim if succeeds {
-    @stream()
-      == (old self).stream()
+    @output.stream()
+      == (old @output).stream()
         + envelope.frame_start((old @holdings).subscriptions.id_of(envelope.key))
         + message.frame_end.value
   } else {
     fails :aborted
   }
 
-  all = message.weight()
-  auto = if envelope.ack is none { all } else { 0 }
-  @output_weight.all += all
-  @output_weight.auto += auto
+  @output.count(envelope, message)
+  @output.add_frame_start(envelope, @holdings.subscriptions.id_of(envelope.key))
+  if @output.add_frame_end(message) { return @flush_if_full(edit connection) }
 
-  @choose_output_limit()
-  envelope.put_frame_start(edit @output, @holdings.subscriptions.id_of(envelope.key))
-  if message.frame_end.value.size < @output_limit / 4 {
-    @output.extend(message.frame_end.value)
-    if @output.size >= @output_limit { @flush(edit connection) }
-  } else {
-    // There may be no room for each subscriber to have a copy, so it's written from the shared one.
-    @flush(edit connection)
-    @output_weight = WriteWeight { all, auto }
-    @write(edit connection, message.frame_end.value)
-  }
-}
-
-fn Session.reply(edit self, reply: [u8]) {
-  @choose_output_limit()
-  @output.extend(reply)
-}
-
-fn Session.choose_output_limit(edit self) {
-  if @output.is_empty() {
-    @output_limit = if room.has_room_for_buffers() { write_size } else { small_write_size }
-  }
+  // There may be no room for each subscriber to have a copy, so it's written from the shared one.
+  // That's a second write, and the message counts during both.
+  @flush(edit connection)
+  @output.count(envelope, message)
+  @write(edit connection, message.frame_end.value)
 }
 
 // What a client sends after a frame that's its own fault has no effect, unless it has been heard.
@@ -448,21 +416,30 @@ fn Session.refuse(edit self, edit connection: Connection, refused: Refused) {
   // An ousted client is about to let go. An ACK that came after this could get no receipt.
   if not @member.is_staying() { @ahead.close() }
   @answer_acks(edit connection)
-  @reply(protocol.error_frame(refused))
+  @output.add_reply(protocol.error_frame(refused))
   @phase = :closing
 }
 
 fn Session.flush(edit self, edit connection: Connection) {
-  claim if succeeds { @written == (old self).stream() and @output == [] } else { fails :aborted }
+  claim if succeeds {
+    @output.written == (old @output).stream() and @output.gathered == []
+  } else {
+    fails :aborted
+  }
 
-  @output.shrink_to_fit()  // If the write waits, only its size counts toward what the client holds.
-  @write(edit connection, replace(edit @output, []))
+  @write(edit connection, @output.take_gathered())
 }
 
-// Writes bytes that count for `output_weight`.
+fn Session.flush_if_full(edit self, edit connection: Connection) {
+  claim if succeeds { @output.stream() == (old @output).stream() } else { fails :aborted }
+
+  if @output.is_full() { @flush(edit connection) }
+}
+
+// Writes bytes that count for the output's weight.
 fn Session.write(edit self, edit connection: Connection, bytes: [u8]) {
-  claim if succeeds { @written == old @written + bytes } else { fails :aborted }
-  claim @output == old @output
+  claim if succeeds { @output.written == old @output.written + bytes } else { fails :aborted }
+  claim @output.gathered == old @output.gathered
 
   var done = 0
   while done < bytes.size {
@@ -472,15 +449,14 @@ fn Session.write(edit self, edit connection: Connection, bytes: [u8]) {
   }
 
   // A quick reader may never make a write wait, and its ACKs count too.
-  needs_acks = @output_weight.all > @output_weight.auto
-  @output_weight = WriteWeight {}
+  needs_acks = @output.end_write()
   if needs_acks { @listen(edit connection, min_read_ahead) }
 }
 
 // The listener's own writes keep the input from us until they end, so this goes to the socket.
 fn Session.write_piece(edit self, edit connection: Connection, piece: [u8]) {
-  claim if succeeds { @written == old @written + piece } else { fails :aborted }
-  claim @output == old @output
+  claim if succeeds { @output.written == old @output.written + piece } else { fails :aborted }
+  claim @output.gathered == old @output.gathered
 
   // This tells the listener that a response has begun, so that a shutdown waits for it.
   connection.send("") catch _ { fail EndReason.aborted }
@@ -489,10 +465,10 @@ fn Session.write_piece(edit self, edit connection: Connection, piece: [u8]) {
   if not @member.is_staying() { @let_go(edit connection) }
 
   start = Clock.monotonic()
-  var done = @write_some(connection.socket, piece), read_at = start
+  var done = @output.write_some(connection.socket, piece), read_at = start
   while done < piece.size {
     unread = Net.unacked_bytes(connection.socket)
-    @waiting_write_size = piece.size
+    @output.begin_waiting(piece.size)
     @listen(edit connection)
     @report_weight()
     if not @member.is_staying() { @let_go(edit connection) }
@@ -504,28 +480,12 @@ fn Session.write_piece(edit self, edit connection: Connection, piece: [u8]) {
 
     @wait_for_socket(connection.socket, deadline - Clock.monotonic())
     has_read = Net.unacked_bytes(connection.socket) < unread
-    sent = @write_some(connection.socket, piece[done..])
+    sent = @output.write_some(connection.socket, piece[done..])
     if has_read or sent > 0 { read_at = Clock.monotonic() }
     done += sent
   }
 
-  @waiting_write_size = 0
-}
-
-// Returns how many of the bytes the socket had room for.
-fn Session.write_some(edit self, socket: net.ConnId, bytes: [u8]) -> Int {
-  // This ties `written` to what the socket is really given.
-  claim before Net.write_some(_, given) { given == bytes }
-  claim Net.write_some.calls.size == 1
-  claim if succeeds {
-    Net.write_some returned :sent(result) and @written == old @written + bytes[..result]
-  } else {
-    fails :aborted
-  }
-
-  :sent(size) = Net.write_some(socket, bytes) else fail EndReason.aborted
-  @written = proof_only(@written + bytes[..size])
-  size
+  @output.stop_waiting()
 }
 
 // Waits a while for room to write, for input or to be ousted. A failure resets the connection.
@@ -549,7 +509,7 @@ fn Session.let_go(edit self, edit connection: Connection) {
   @holdings.let_go()
   if @member.is_ousted_for_room() { @ahead = ReadAhead() }
   @ahead.close()
-  @member.finish(@output_weight.all + @stalled_size())
+  @member.finish(@output.weight.all + @stalled_size())
 }
 
 // The listener calls this whenever a connection ends, unless handle_connection returned normally.
