@@ -1,4 +1,4 @@
-// The input that a connection has read ahead of its turn: whole frames, and then part of one. An
+// The whole frames that a connection has read ahead, in the order that they're to be handled. An
 // ACK has had its effect already, so its RECEIPT is queued in its place.
 //
 // Requests and RECEIPTs share one queue of plain bytes, so that they keep their order and take no
@@ -6,29 +6,19 @@
 // RECEIPT, since a frame is queued only after protocol.parse_request has accepted it, and that's
 // proved to accept no command that begins that way.
 import ./frame { Decoded }
-import ./protocol { Refused }
+import ./protocol
 
 // Frames are stored in blocks of about this size, so that memory is taken and freed a little at a
 // time.
 const block_size = 16 << 10
 
-// Once it's closed, no later input has any effect. `refused` is then the frame that closed it, if
-// that has yet to get its ERROR.
 pub type ReadAhead {
   blocks: Deque<List<u8>> = Deque(),
   position: Int = 0,  // in the first block
-  pub readonly queued_size: Int = 0,
-  pub unscanned: List<u8> = [],
-  pub readonly is_closed: Bool = false,
-  pub readonly refused: Refused? = none,
+  pub readonly size: Int = 0,
 }
 
 pub fn ReadAhead.new() -> ReadAhead { ReadAhead {} }
-
-pub fn ReadAhead.size(self) -> Int { @queued_size + @unscanned.size }
-
-// Whether a frame is waiting for its turn.
-pub fn ReadAhead.has_frame(self) -> Bool { @queued_size > 0 or @refused is not none }
 
 fn is_receipt(bytes: [u8]) -> Bool { bytes.starts_with("RECEIPT") }
 
@@ -42,7 +32,7 @@ pub fn ReadAhead.queue_request(edit self, bytes: [u8]) {
 pub fn ReadAhead.queue_receipt(edit self, receipt: Str) { @queue(protocol.receipt_frame(receipt)) }
 
 fn ReadAhead.queue(edit self, bytes: [u8]) {
-  @queued_size += bytes.size
+  @size += bytes.size
   if edit @blocks.last() is some(block) {
     if block.size + bytes.size <= block_size { return block.extend(bytes) }
     block.shrink_to_fit()
@@ -68,17 +58,11 @@ pub fn ReadAhead.take_frame(edit self) -> Decoded? {
 }
 
 fn ReadAhead.skip(edit self, size: Int) {
-  @queued_size -= size
+  @size -= size
   @position += size
   if @position == @blocks[0].size {
     @blocks.pop_front()
     @position = 0
     if @blocks.is_empty() { @blocks = Deque() }
   }
-}
-
-pub fn ReadAhead.close(edit self, take refused: Refused? = none) {
-  @is_closed = true
-  @refused = refused
-  @unscanned = []
 }

@@ -6,14 +6,14 @@ import net
 import tasks
 import uuid
 import server/listener { Connection, EndReason }
-import ./ahead { ReadAhead }
 import ./durables { Terms }
 import ./frame { Decoded, Frame }
 import ./holdings { Holdings }
 import ./hub { Member }
+import ./input { Input, max_read_ahead, min_read_ahead }
 import ./message { Delivery, Envelope, Message }
 import ./output { Output, write_size }
-import ./protocol { AckId, Refusal, Refused }
+import ./protocol { AckId, Refusal, Refused, Request }
 import ./room
 import ./subscriptions { Subscriptions }
 import ./turns { Turn }
@@ -49,10 +49,7 @@ type Session {
   phase: Phase = :awaiting_connect,
   holdings: Holdings,
   turn: Turn = Turn(),
-  ahead: ReadAhead = ReadAhead(),
-  size_in_hand: Int = 0,  // of the frame that's being handled, or 0 if later receipts may go
-  has_input_ended: Bool = false,
-  input_at: MonotonicTime,  // when input last arrived
+  input: Input,
   output: Output = Output(),
 }
 
@@ -62,7 +59,7 @@ pub fn handle_connection(edit connection: Connection) {
   claim never uses Connection.send_while_reading
   claim before Connection.send(_, bytes) { bytes.size == 0 }
 
-  var session = Session { member: hub.join(), holdings: Holdings(), input_at: Clock.monotonic() }
+  var session = Session { member: hub.join(), holdings: Holdings(), input: Input() }
   session.run(edit connection) catch reason {
     if reason is not :draining {
       session.hear_last_answers(edit connection)
@@ -80,7 +77,7 @@ pub fn handle_connection(edit connection: Connection) {
 fn Session.run(edit self, edit connection: Connection) {
   connect_deadline = Clock.monotonic() + connect_timeout
   while @phase is not :closing {
-    if not @ahead.has_frame() { @wait_for_work(edit connection, connect_deadline) }
+    if not @input.has_frame() { @wait_for_work(edit connection, connect_deadline) }
     @deliver_or_refuse(edit connection, round_weight)
     @handle_input(edit connection)
     @flush(edit connection)
@@ -93,8 +90,8 @@ fn Session.wait_for_work(edit self, edit connection: Connection, connect_deadlin
   // The listener times only the part of a frame that it has itself.
   timeout = if @phase is :awaiting_connect {
     connect_deadline - Clock.monotonic()
-  } else if not @ahead.unscanned.is_empty() and Net.peek(connection.socket) is :quiet {
-    @input_at + partial_frame_timeout - Clock.monotonic()
+  } else if @input.has_part() and Net.peek(connection.socket) is :quiet {
+    @input.arrived_at + partial_frame_timeout - Clock.monotonic()
   } else {
     forever  // A client that has connected may only listen. TCP keepalive drops a dead one.
   }
@@ -107,27 +104,27 @@ fn Session.wait_for_work(edit self, edit connection: Connection, connect_deadlin
     timeout,
     () => @holdings.has_due() or @member.has_news() or @holdings.has_kept_due(),
   )
-  if outcome is :input { @input_at = Clock.monotonic() }
+  if outcome is :input { @input.note_arrival() }
 }
 
 // Handles all the whole frames that have arrived. Those that arrive meanwhile wait for the next
 // call, so that a busy client still gets its messages.
 fn Session.handle_input(edit self, edit connection: Connection) {
-  if not @ahead.unscanned.is_empty() { @hear_buffered(edit connection) }
-  var left: Int = @ahead.size() + connection.buffered_size()
-  while (left > 0 or @ahead.refused is not none) and @phase is not :closing {
+  if @input.has_part() { @hear_buffered(edit connection) }
+  var left: Int = @input.size() + connection.buffered_size()
+  while (left > 0 or @input.has_refused_frame()) and @phase is not :closing {
     @member.check_staying() catch refusal { return @refuse(edit connection, Refused { refusal }) }
-    if @ahead.take_receipt() is some(receipt) {
+    if @input.take_receipt() is some(receipt) {
       left -= receipt.size
       @output.add_reply(receipt)
     } else {
-      next = @next_frame(edit connection) catch refused {
+      next = @input.take_frame(edit connection) catch refused {
         return @refuse_frame(edit connection, refused)
       }
 
       decoded = next else return @make_room_for_the_rest(edit connection)
       left -= decoded.size
-      @take_turn(edit connection, decoded)
+      @handle_frame(edit connection, decoded)
     }
 
     @flush_if_full(edit connection)
@@ -138,34 +135,23 @@ fn Session.handle_input(edit self, edit connection: Connection) {
   }
 }
 
-fn Session.next_frame(edit self, edit connection: Connection) -> Decoded? fails Refused {
-  if @ahead.take_frame() is some(decoded) { return decoded }
-  if @ahead.refused is some(refused) { fail refused }
-
-  connection.skip(frame.padding_size(connection.buffered()))
-  decoded = try protocol.read_frame(connection.buffered())
-  connection.skip(decoded.size)
-  decoded
-}
-
 fn Session.make_room_for_the_rest(edit self, edit connection: Connection) {
   if @phase is not :connected { return }
-  part = if @ahead.unscanned.is_empty() { connection.buffered() } else { @ahead.unscanned[..] }
+  part = @input.part(connection)
   room.make_for_partial_frame(@member, part.size) catch refusal {
     @refuse(edit connection, Refused { refusal, receipt: frame.receipt_in(part) })
   }
 }
 
-fn Session.take_turn(edit self, edit connection: Connection, take decoded: Decoded) {
-  @size_in_hand = decoded.size
-  @handle_frame(edit connection, decoded.frame) catch Refusal(refusal) {
+fn Session.handle_frame(edit self, edit connection: Connection, take decoded: Decoded) {
+  @carry_out(edit connection, decoded.frame) catch Refusal(refusal) {
     @refuse_frame(edit connection, protocol.refused_frame(decoded.frame, refusal))
   }
 
-  @size_in_hand = 0
+  @input.finish_frame()
 }
 
-fn Session.handle_frame(edit self, edit connection: Connection, received: Frame) {
+fn Session.carry_out(edit self, edit connection: Connection, received: Frame) {
   request = protocol.parse_request(received)
   if @phase is :awaiting_connect {
     if request is not :connect { fail Refusal.not_connected }
@@ -191,11 +177,14 @@ fn Session.handle_frame(edit self, edit connection: Connection, received: Frame)
     :ack(id) => @holdings.settle(@member, id, :ack)
     :nack(id) => {
       @holdings.settle(@member, id, :nack)
-      if not received.headers.has("receipt") { @size_in_hand = 0 }
+
+      // With no receipt to wait for, it's done. The ACKs for its redeliveries can then get their
+      // receipts as those are written, where otherwise they could fill the input.
+      if not received.headers.has("receipt") { @input.finish_frame() }
       @redeliver(edit connection, id.key)
     }
     :disconnect => {
-      @ahead.close()
+      @input.close()
       @deliver_waiting(edit connection)
       @deliver_backlogs(edit connection, whole_backlog)
       @phase = :closing
@@ -216,7 +205,7 @@ fn Session.report_weight(self) {
 // What a client holds besides messages, because a write is waiting for it: input and replies.
 fn Session.stalled_size(self) -> Int {
   if not @output.is_waiting() { return 0 }
-  @ahead.size() + @size_in_hand + @output.waiting_reply_size()
+  @input.held_size() + @output.waiting_reply_size()
 }
 
 fn Session.end_turn_if_spent(edit self, edit connection: Connection) {
@@ -318,7 +307,7 @@ fn Session.deliver_kept(edit self, edit connection: Connection, key: Int, count:
     ack = AckId { key, number: given.number }
     envelope = Envelope { key, ack, is_redelivery: given.kept.deliveries > 1 }
     @put_message(edit connection, envelope, given.kept.message)
-    @answer_acks(edit connection)
+    @give_ack_receipts(edit connection)
     left -= given.kept.message.weight()
     if left <= 0 { return }
   }
@@ -339,7 +328,7 @@ fn Session.deliver_all(edit self, edit connection: Connection, take deliveries: 
   while @holdings.take_due() is some(delivery) {
     @check_limits(edit connection, delivery)
     @deliver(edit connection, delivery)
-    @answer_acks(edit connection)
+    @give_ack_receipts(edit connection)
   }
 
   @member.check_staying()
@@ -353,7 +342,7 @@ fn Session.check_limits(edit self, edit connection: Connection, delivery: Delive
     return
   }
 
-  @listen(edit connection)
+  @hear_arrived(edit connection)
   if not @holdings.subscriptions.has_room_for(delivery) { fail Refusal.too_many_unacknowledged }
   room.check_pending_share(@holdings.subscriptions.pending_count() + 1)
 }
@@ -406,7 +395,7 @@ fn Session.put_message(
 
 // What a client sends after a frame that's its own fault has no effect, unless it has been heard.
 fn Session.refuse_frame(edit self, edit connection: Connection, refused: Refused) {
-  if @member.is_staying() { @ahead.close() }
+  if @member.is_staying() { @input.close() }
   @refuse(edit connection, refused)
 }
 
@@ -414,8 +403,8 @@ fn Session.refuse(edit self, edit connection: Connection, refused: Refused) {
   @hear_last_answers(edit connection)
 
   // An ousted client is about to let go. An ACK that came after this could get no receipt.
-  if not @member.is_staying() { @ahead.close() }
-  @answer_acks(edit connection)
+  if not @member.is_staying() { @input.close() }
+  @give_ack_receipts(edit connection)
   @output.add_reply(protocol.error_frame(refused))
   @phase = :closing
 }
@@ -450,7 +439,7 @@ fn Session.write(edit self, edit connection: Connection, bytes: [u8]) {
 
   // A quick reader may never make a write wait, and its ACKs count too.
   needs_acks = @output.end_write()
-  if needs_acks { @listen(edit connection, min_read_ahead) }
+  if needs_acks { @hear_arrived(edit connection, min_read_ahead) }
 }
 
 // The listener's own writes keep the input from us until they end, so this goes to the socket.
@@ -469,7 +458,7 @@ fn Session.write_piece(edit self, edit connection: Connection, piece: [u8]) {
   while done < piece.size {
     unread = Net.unacked_bytes(connection.socket)
     @output.begin_waiting(piece.size)
-    @listen(edit connection)
+    @hear_arrived(edit connection)
     @report_weight()
     if not @member.is_staying() { @let_go(edit connection) }
     deadline = if @member.is_ousted_for_room() {
@@ -495,7 +484,7 @@ fn Session.wait_for_socket(self, socket: net.ConnId, time_left: Duration) {
   }
 
   if time_left <= 0s or @member.is_cut_off() or tasks.is_canceled() { fail EndReason.aborted }
-  to_read: List<net.ConnId> = if @allowance(max_read_ahead) is none { [] } else { [socket] }
+  to_read: List<net.ConnId> = if @input.allowance(max_read_ahead) is none { [] } else { [socket] }
   timeout = min(time_left, progress_interval)
   _ = tasks.cancel_on_wake(@member.standing_changed(), () => {
     tasks.limit_waits(timeout, () => Net.wait_for_any(to_read, [socket]))
@@ -507,8 +496,8 @@ fn Session.wait_for_socket(self, socket: net.ConnId, time_left: Duration) {
 fn Session.let_go(edit self, edit connection: Connection) {
   @hear_last_answers(edit connection)
   @holdings.let_go()
-  if @member.is_ousted_for_room() { @ahead = ReadAhead() }
-  @ahead.close()
+  if @member.is_ousted_for_room() { @input.drop_queued() }
+  @input.close()
   @member.finish(@output.weight.all + @stalled_size())
 }
 
