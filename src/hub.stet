@@ -15,7 +15,9 @@ const min_weight_to_oust = 64 << 10
 
 const inbox_changed = tasks.Notify.new()
 const standing_changed = tasks.Notify.new()
-const room_changed = tasks.Notify.new()
+
+// for when any client is ousted, lets go of its messages or leaves
+const departures_changed = tasks.Notify.new()
 
 pub shared port Hub = SharedState<State>
 
@@ -54,20 +56,26 @@ fn TakenWeights.set(edit self, client: Int, weight: Int) {
 
 fn TakenWeights.all(self) -> Weights { @by_client }
 
-// To oust a client is to end its connection, to make room or because it has lost a durable
-// subscription. It hears the ACKs that have arrived and lets go of its messages, but may finish the
-// write that it has begun, so that its ERROR can follow.
-type Standing =
-  | staying
-  | ousted     // Its task has yet to let go of its messages.
+// To oust a client is to end its connection for one of these causes. It hears the ACKs that have
+// arrived and lets go of its messages, but may finish the write that it has begun, so that its
+// ERROR can follow.
+table Cause | refusal: Refusal {
+  room      | :holds_the_most
+  takeover  | :taken_over               // Another client resumed its durable subscription.
+  overflow  | :too_many_unacknowledged  // A marker took its durable subscription past the limit.
+}
+
+type Stage =
+  | holding    // Its task has yet to let go of its messages.
   | finishing  // It has let go of all but those that are being written.
-  | cut_off    // It has been ousted again, for those.
+  | cut_off    // It has been ousted again, to make room, and has to give those up too.
+
+type Standing = staying | ousted(Cause, Stage)
 
 type Client {
   inbox: Inbox = Inbox(),
   destinations: Table<Int, Text> = Table(),  // by subscription key
   standing: Standing = :staying,
-  loss: Refusal? = none,  // why it was ousted, unless that was to make room
 }
 
 pub type State {
@@ -304,21 +312,26 @@ fn State.oust_heaviest(edit self, taken: Weights) -> Int? {
 
   heaviest = try @heaviest(taken)
   edit client = @clients.at_to_edit(heaviest)
-  client.standing = if client.standing is :staying { :ousted } else { :cut_off }
+  client.standing = match client.standing {
+    :staying => :ousted(:room, :holding)
+    :ousted(cause, _) => :ousted(cause, :cut_off)
+  }
+
   client.inbox.close()
   heaviest
 }
 
-fn State.oust_for_loss(edit self, loser: Int, loss: Refusal) {
+fn State.oust_for_loss(edit self, loser: Int, cause: Cause) {
   claim if (old self).is_consistent() { @is_consistent() }
-  claim @clients.get(loser) is some(now) and now.standing is :ousted and now.inbox.is_closed
+  claim @clients.get(loser) is some(now)
+    and now.standing == :ousted(cause, :holding)
+    and now.inbox.is_closed
   claim every other: Int {
     other == loser or identical(@clients.get(other), (old @clients).get(other))
   }
 
   edit client = @clients.at_to_edit(loser)
-  client.standing = :ousted
-  client.loss = loss
+  client.standing = :ousted(cause, :holding)
   client.inbox.close()
 }
 
@@ -332,7 +345,7 @@ pub fn publish(destination: Str, message: Message) -> ignorable Int {
   Latest.put(destination, message)
   reach = Durables.publish(destination, message)
   for client in reach.receivers { inbox_changed.derive(client).wake_all() }
-  for client in reach.overflowed { oust_for_loss(client, :too_many_unacknowledged) }
+  for client in reach.overflowed { oust_for_loss(client, :overflow) }
   subscriber_count(destination) + reach.receivers.size
 }
 
@@ -403,7 +416,7 @@ fn leave(client: Int) {
   shared_state.change(Hub, (state, tx) => {
     // allow(slow-guard): the list of keys that it makes is empty by now.
     state.leave(client)
-    tx.wake_all(room_changed)
+    tx.wake_all(departures_changed)
   })
 }
 
@@ -451,12 +464,13 @@ pub fn Member.unsubscribe(self, key: Int) { unsubscribe(@client, key) }
 
 pub fn Member.would_resume(self, terms: Terms) -> Bool { Durables.would_resume(@client, terms) }
 
-// Ousts any client that has this durable subscription, and waits for it to hear its last ACKs. That
-// waits for its task to run, and never for its socket.
-pub fn Member.end_holder(self, name: Str) {
+// Begins a takeover. It ousts any client that has this durable subscription, and waits for it to
+// hear its last ACKs, which would no longer count once the subscription was resumed. That waits for
+// its task to run, and never for its socket.
+pub fn Member.oust_holder(self, name: Str) {
   holder = Durables.client_of(name) else return
-  oust_for_loss(holder, :taken_over)
-  _ = room_changed.wait_until(() => not @is_staying() or Durables.client_of(name) != holder)
+  oust_for_loss(holder, :takeover)
+  _ = departures_changed.wait_until(() => not @is_staying() or Durables.client_of(name) != holder)
   @check_staying()
 }
 
@@ -469,7 +483,10 @@ pub fn Member.subscribe_durably(self, key: Int, terms: Terms, wants_latest: Bool
 
   first = first_marker(terms.destination, wants_latest)
   start = Durables.subscribe(Subscriber { client: @client, key }, terms, first)
-  if start is :resumed(some(loser)) { oust_for_loss(loser, :taken_over) }
+
+  // The client that oust_holder saw has let go by now. But a rival may have taken the name while
+  // this one waited, for that or for room, and the rival has to be ousted in its turn.
+  if start is :resumed(some(rival)) { oust_for_loss(rival, :takeover) }
   start is :resumed(_)
 }
 
@@ -517,12 +534,8 @@ fn Member.standing(self) -> Standing {
 
 pub fn Member.is_staying(self) -> Bool { @standing() is :staying }
 
-fn Member.loss(self) -> Refusal? {
-  shared_state.read(Hub, state => state.clients.at(@client).loss)
-}
-
 pub fn Member.check_staying(self) {
-  if not @is_staying() { fail (@loss() else Refusal.holds_the_most) }
+  if @standing() is :ousted(cause, _) { fail cause.refusal }
 }
 
 // Forgets latest markers, and then ousts clients and drops away subscriptions, one at a time and
@@ -530,9 +543,9 @@ pub fn Member.check_staying(self) {
 // is ousted itself.
 pub fn Member.make_room(self, has_room: fn() -> Bool, spared: Text? = none) -> Bool {
   while not forget_latest_until(has_room, spared) {
-    if is_making_room() {
+    if is_anyone_letting_go() {
       // This waits for an ousted client's task to run, and never for its socket.
-      if not room_changed.wait_until(() => not @is_staying() or not is_making_room()) {
+      if not departures_changed.wait_until(() => not @is_staying() or not is_anyone_letting_go()) {
         return false
       }
     } else if not oust_heaviest() {
@@ -545,10 +558,11 @@ pub fn Member.make_room(self, has_room: fn() -> Bool, spared: Text? = none) -> B
   true
 }
 
-fn is_making_room() -> Bool {
+// Whether a client that was ousted, for any cause, has yet to free what it's been asked to.
+fn is_anyone_letting_go() -> Bool {
   shared_state.read(
     Hub,
-    state => state.clients.any((_, client) => client.standing is :ousted | :cut_off),
+    state => state.clients.any((_, client) => client.standing is :ousted(_, :holding | :cut_off)),
   )
 }
 
@@ -566,9 +580,9 @@ fn oust_heaviest() -> Bool {
   ousted is not none
 }
 
-fn oust_for_loss(client: Int, loss: Refusal) {
+fn oust_for_loss(client: Int, cause: Cause) {
   shared_state.change(Hub, (state, tx) => {
-    state.oust_for_loss(client, loss)
+    state.oust_for_loss(client, cause)
     wake_ousted(edit tx, client)
   })
 }
@@ -576,14 +590,14 @@ fn oust_for_loss(client: Int, loss: Refusal) {
 fn wake_ousted(edit tx: Tx, client: Int) {
   tx.wake_all(inbox_changed.derive(client))
   tx.wake_all(standing_changed.derive(client))
-  tx.wake_all(room_changed)
+  tx.wake_all(departures_changed)
 }
 
 pub fn Member.standing_changed(self) -> tasks.Notify { standing_changed.derive(@client) }
 
-pub fn Member.is_ousted_for_room(self) -> Bool { not @is_staying() and @loss() is none }
+pub fn Member.is_ousted_for_room(self) -> Bool { @standing() is :ousted(:room, _) }
 
-pub fn Member.is_cut_off(self) -> Bool { @standing() is :cut_off }
+pub fn Member.is_cut_off(self) -> Bool { @standing() is :ousted(_, :cut_off) }
 
 // Records that an ousted client now holds only what it's writing, which counts for `weight`.
 pub fn Member.finish(self, weight: Int) {
@@ -591,7 +605,7 @@ pub fn Member.finish(self, weight: Int) {
   @set_taken_weight(weight)
   shared_state.change(Hub, (state, tx) => {
     edit client = state.clients.at_to_edit(@client)
-    if client.standing is :ousted { client.standing = :finishing }
-    tx.wake_all(room_changed)
+    if client.standing is :ousted(cause, :holding) { client.standing = :ousted(cause, :finishing) }
+    tx.wake_all(departures_changed)
   })
 }

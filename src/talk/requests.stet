@@ -88,7 +88,7 @@ fn Session.subscribe_durably(
 ) {
   protocol.check_durable(terms.name, terms.mode, received.headers.has("receipt"))
 
-  if @member.would_resume(terms) { @member.end_holder(terms.name) }
+  if @member.would_resume(terms) { @member.oust_holder(terms.name) }
 
   // Resuming needs no room, and making some could drop the backlog that the logger has come for.
   if not @member.would_resume(terms) {
