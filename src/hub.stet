@@ -11,7 +11,7 @@ import ./message { Delivery, Message }
 import ./protocol { AckId, Answer, Refusal }
 import ./route { Route, Subscriber }
 
-const min_weight_to_oust = 64 << 10
+pub const min_weight_to_oust = 64 << 10
 
 const inbox_changed = tasks.Notify.new()
 const standing_changed = tasks.Notify.new()
@@ -47,7 +47,7 @@ default Latest = LatestMarkers()
 shared port Taken = TakenWeights { set, all }
 default Taken = TakenWeights {}
 
-type Weights = Map<Int, Int>
+pub type Weights = Map<Int, Int>  // by client
 type TakenWeights { by_client: Weights = Map() }
 
 fn TakenWeights.set(edit self, client: Int, weight: Int) {
@@ -246,7 +246,7 @@ fn State.publish(edit self, edit tx: Tx, destination: Str, message: Message) {
 }
 
 // What each client holds outside its inbox, which includes its durable subscriptions' markers.
-fn taken_weights() -> Weights { Durables.with_held_weights(Taken.all()) }
+pub fn taken_weights() -> Weights { Durables.with_held_weights(Taken.all()) }
 
 // What a client holds: the messages that wait for it, and those that it has taken.
 fn State.weight_of(self, client: Int, taken: Weights) -> Int {
@@ -351,35 +351,27 @@ pub fn publish(destination: Str, message: Message) -> ignorable Int {
 
 pub fn client_count() -> Size { shared_state.read(Hub, state => state.clients.size()) }
 
-// What's held by the clients that could be ousted and the away subscriptions that could be dropped.
-pub fn oustable_weight() -> Int {
+pub fn client_weights() -> List<Int> {
   taken = taken_weights()
-  weights = shared_state.read(
+  shared_state.read(
     Hub,
     state => state.clients.keys().map(client => state.weight_of(client, taken)),
   )
-  (weights + Durables.away_weights()).filter(weight => weight >= min_weight_to_oust).sum()
 }
+
+pub fn away_weights() -> List<Int> { Durables.away_weights() }
+
+// Returns false if no away subscription holds `at_least`.
+pub fn drop_heaviest_away(at_least: Int) -> Bool {
+  Durables.drop_heaviest_away(at_least) is not none
+}
+
+// Returns false if too few are left to forget any, besides the `spared` destination's.
+pub fn forget_some_latest(spared: Text?) -> Bool { Latest.forget_some(spared) }
 
 pub fn has_client_to_oust() -> Bool {
   taken = taken_weights()
   shared_state.read(Hub, state => state.heaviest(taken) is not none)
-}
-
-// Drops the heaviest away subscription, if those that are away hold enough between them to be
-// ousted.
-pub fn drop_one_of_the_away() -> Bool {
-  Durables.away_weights().sum() >= min_weight_to_oust and Durables.drop_heaviest_away(0) is not none
-}
-
-// Forgets latest markers until there's room, but not the `spared` destination's. Returns false if
-// there's still none.
-pub fn forget_latest_until(has_room: fn() -> Bool, spared: Text? = none) -> Bool {
-  while not has_room() {
-    if not Latest.forget_some(spared) { return false }
-  }
-
-  true
 }
 
 pub fn subscriber_count(destination: Str) -> Size {
@@ -538,39 +530,26 @@ pub fn Member.check_staying(self) {
   if @standing() is :ousted(cause, _) { fail cause.refusal }
 }
 
-// Forgets latest markers, and then ousts clients and drops away subscriptions, one at a time and
-// heaviest first, until there's room. Returns false if there's still none, and fails if this client
-// is ousted itself.
-pub fn Member.make_room(self, has_room: fn() -> Bool, spared: Text? = none) -> Bool {
-  while not forget_latest_until(has_room, spared) {
-    if is_anyone_letting_go() {
-      // This waits for an ousted client's task to run, and never for its socket.
-      if not departures_changed.wait_until(() => not @is_staying() or not is_anyone_letting_go()) {
-        return false
-      }
-    } else if not oust_heaviest() {
-      return false
-    }
-
-    @check_staying()
-  }
-
-  true
+// Waits for each ousted client's task to run, and never for its socket. It ends early if this
+// client is ousted too, and returns false if the wait is canceled.
+pub fn Member.wait_for_the_ousted(self) -> Bool {
+  departures_changed.wait_until(() => not @is_staying() or not is_anyone_letting_go())
 }
 
 // Whether a client that was ousted, for any cause, has yet to free what it's been asked to.
-fn is_anyone_letting_go() -> Bool {
+pub fn is_anyone_letting_go() -> Bool {
   shared_state.read(
     Hub,
     state => state.clients.any((_, client) => client.standing is :ousted(_, :holding | :cut_off)),
   )
 }
 
-fn oust_heaviest() -> Bool {
-  taken = taken_weights()
-  to_match = shared_state.read(Hub, state => state.weight_to_match(taken))
-  if Durables.drop_heaviest_away(to_match) is not none { return true }
+pub fn weight_to_match(taken: Weights) -> Int {
+  shared_state.read(Hub, state => state.weight_to_match(taken))
+}
 
+// Returns false if every client holds too little.
+pub fn oust_heaviest(taken: Weights) -> Bool {
   ousted = shared_state.change(Hub, (state, tx) => {
     chosen = state.oust_heaviest(taken)
     if chosen is some(client) { wake_ousted(edit tx, client) }

@@ -1,3 +1,5 @@
+pub fn has_latest(destination: Str) -> Bool { Latest.get(destination) is not none }
+
 test "nothing is kept for clients that have left" with Hub = new() {
   var members: List<Member> = [join(), join()]
   for member in members {
@@ -23,68 +25,6 @@ test "when a client with four subscriptions leaves, only the logger's is left" w
   _ = members.remove(0)
   expect shared_state.read(Hub, state => state.routes.at("/roaster/1").subscribers())
     == [Subscriber { client: members[0].client, key: 1 }]
-}
-
-test "the heaviest are ousted first, and nobody who holds less than 64 KiB" with Hub = new() {
-  members: List<Member> = [join(), join(), join()]
-  members[0].set_taken_weight((64 << 10) - 1)
-  for at in 1..=2 { members[at].set_taken_weight(64 << 10) }
-  members[2].subscribe(1, "/a")
-  publish("/a", Message("m", Map(), ""))
-
-  for at in reverse 1..3 {
-    expect oust_heaviest()
-    expect members.find_where(member => not member.is_staying()) == at
-    expect members[at].waiting_count() fails :holds_the_most
-    members[at].finish(0)
-  }
-
-  expect not members[0].make_room(() => false)
-}
-
-test "an ousted client's durable subscriptions are then ranked one by one" with Hub = new() {
-  (logger, display) = (join(), join())
-  names = ["a", "b", "c"]
-  for key, size in [100_000, 70_000, 60_000] {
-    _ = logger.subscribe_durably(key, Terms {
-      name: names[key],
-      destination: names[key],
-      mode: :client,
-    })
-
-    publish(names[key], Message("m", Map(), List.filled(size, u8(0))))
-  }
-
-  display.set_taken_weight(80_000)
-  for (staying, kept) in [(true, "abc"), (true, "bc"), (false, "bc"), (false, "c")] {
-    expect oust_heaviest() and not logger.is_staying()
-    logger.finish(0)
-    expect display.is_staying() == staying
-    expect names.filter(name => due_count(name) == 1).join("") == kept
-    if not staying { display.finish(0) }
-  }
-
-  expect not oust_heaviest()
-}
-
-test "a client that's ousted amid its UNSUBSCRIBE is told why, and drops nothing" with Hub = new() {
-  logger = join()
-  _ = logger.subscribe_durably(1, Terms { name: "log", destination: "/a", mode: :client })
-  publish("/a", Message("m", Map(), List.filled(70_000, u8(0))))
-  expect oust_heaviest()
-  expect logger.drop_durable(1, "log") fails :holds_the_most
-  expect due_count("log") == 1
-}
-
-test "latest markers are forgotten before anyone is ousted, and only for room" with Hub = new() {
-  (roaster, display) = (join(), join())
-  display.set_taken_weight(1 << 20)
-  for name in ["/a", "/b"] {
-    publish(name, Message("m", Map(), List.filled(70_000, u8(0))))
-  }
-
-  expect roaster.make_room(() => Latest.get("/a") is none)
-  expect display.is_staying() and Latest.get("/b") is not none
 }
 
 type Seat = a | b | c  // With only three clients and two destinations, drawn steps often meet.
