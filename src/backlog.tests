@@ -1,3 +1,5 @@
+import ./message { mebibyte_message }
+
 fn backlog_of(count: Int) -> Backlog {
   var backlog = Backlog()
   for id in 0..count { expect backlog.add(Message("{id}", Map(), "")) }
@@ -46,7 +48,7 @@ test "the third rejection drops a marker, however many rewinds came between" {
 }
 
 test "a backlog holds 64 MiB, given or not, and an acknowledgment makes room" {
-  message = Message("m", Map(), List.filled((1 << 20) - 38 - 256, u8(0)))
+  message = mebibyte_message()
   var backlog = Backlog()
   for _ in 0..64 { expect backlog.add(message) }
   for _ in 0..10 { _ = backlog.give() }

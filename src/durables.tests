@@ -1,3 +1,5 @@
+import ./message { mebibyte_message }
+
 const x = Subscriber { client: 1, key: 10 }
 const y = Subscriber { client: 2, key: 20 }
 
@@ -19,7 +21,7 @@ test "a client that has lost a subscription can do nothing more to it" {
 }
 
 test "a marker drops just the subscriptions that it would take past 64 MiB" {
-  message = Message("m", Map(), List.filled((1 << 20) - 38 - 256, u8(0)))
+  message = mebibyte_message()
   var registry = Registry()
   _ = registry.subscribe(x, terms_for("away"))
   _ = registry.subscribe(y, terms_for("held"))

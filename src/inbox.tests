@@ -1,10 +1,7 @@
-import ./message { Message }
+import ./message { Message, mebibyte_message }
 
 test "an inbox holds 32 MiB, and once it overflows it gives out nothing more" {
-  // The headers and the NUL are 38 bytes, and each message counts for 256 more.
-  message = Message("m", Map(), List.filled((1 << 20) - 38 - 256, u8(0)))
-  expect message.weight() == 1 << 20
-
+  message = mebibyte_message()
   var inbox = Inbox()
   for key in 0..32 { inbox.add(Delivery { key, message }) }
   for key in 0..2 {

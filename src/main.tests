@@ -1,73 +1,24 @@
 // These tests run the real main on a simulated network and clock, so a wait takes no time and a
 // race can be repeated.
 import net
-import runtime
 import tasks
 import server/scenarios {
   checkpoint, close, send_sigterm, start, wait, write_bytes, write_bytes_until,
 }
 import ./frame { Frame }
 import ./model { Client, Id, Mode, Model, Name, Topic }
+import ./scenes/helpers {
+  BodySizes, answer, attach, begin, call, connect, connect_frame, connected_frame, disconnect_frame,
+  durable_frame, error, exchange, expect_last_reply, frames_in, get_stuck, heard, join_late,
+  latest_frame, marker, receive, reconnect, resume, roast, send, subscribe, summary, taken_over,
+  while_full, write_then_read,
+}
 
 with scenarios
-
-const connect_frame = "CONNECT\naccept-version:1.2\nhost:roastery\n\n\0"
-const connected_frame = "CONNECTED\nversion:1.2\nheart-beat:0,0\n\n\0"
 
 fn with_broker(scenario: fn()) {
   scenarios.run(main, settings: ["--listen", "127.0.0.1:8090"], scenario)
 }
-
-// Sends bytes on the named connection, which stays open, and returns what arrives within a second.
-fn send(client: Str, bytes: [u8]) -> Text { write_bytes(client, bytes, 1s).bytes().utf8_lossy() }
-
-fn receive(client: Str) -> Text { send(client, "") }
-
-fn connect(client: Str) { expect send(client, connect_frame) == connected_frame }
-
-fn error(message: Str) -> Text { "ERROR\nmessage:{message}\n\n\0" }
-
-// Expects `reply` in answer to `bytes`, and then the end of the connection.
-fn expect_last_reply(client: Str, bytes: [u8], reply: Str) {
-  response = write_bytes(client, bytes, 1s)
-  expect response.bytes().utf8_lossy() == reply
-  expect response.is_closed()
-}
-
-fn frames_in(bytes: [u8]) -> List<Frame> {
-  var frames = List<Frame>(), rest = bytes
-  while not rest.is_empty() {
-    decoded = frame.decode(rest) else panic("a frame was cut short")
-    frames.push(decoded.frame)
-    rest = rest[decoded.size..]
-  }
-
-  frames
-}
-
-fn exchange(client: Str, bytes: [u8]) -> List<Frame> {
-  frames_in(write_bytes(client, bytes, 1s).bytes())
-}
-
-// Gives a MESSAGE as "subscription=body", and any other frame as its command.
-fn summary(frames: [Frame]) -> List<Text> {
-  frames.map(each => {
-    id = each.headers.get("subscription") else return each.command
-    "{id}={each.body.utf8_lossy()}"
-  })
-}
-
-fn heard(client: Str) -> List<Text> { summary(exchange(client, "")) }
-
-fn subscribe(client: Str, id: Str, destination: Str, mode: Str = "auto") {
-  request = "SUBSCRIBE\nid:{id}\ndestination:{destination}\nack:{mode}\nreceipt:r\n\n\0"
-  expect send(client, request) == "RECEIPT\nreceipt-id:r\n\n\0"
-}
-
-fn marker(destination: Str, body: Str) -> Text { "SEND\ndestination:{destination}\n\n{body}\0" }
-
-// Returns the ACK or NACK frame for a MESSAGE.
-fn answer(command: Str, message: Frame) -> Text { "{command}\nid:{message.headers["ack"]}\n\n\0" }
 
 test "a client connects, and gets a receipt when it disconnects" {
   with_broker(() => {
@@ -129,18 +80,17 @@ test "a bad frame gets an ERROR, and ends only its own connection" {
       expect_last_reply("client-{index}", bytes, error(message))
     }
 
-    expect send("bystander", "DISCONNECT\nreceipt:1\n\n\0") == "RECEIPT\nreceipt-id:1\n\n\0"
+    expect call("bystander", disconnect_frame).is_empty()
   })
 }
 
 test "an ERROR names the receipt of the frame that caused it" {
   with_broker(() => {
     connect("a")
-    reply = "ERROR\nmessage:unknown command\nreceipt-id:9\n\n\0"
-    expect_last_reply("a", "FLY\nreceipt:9\n\n\0", reply)
+    expect_last_reply("a", "FLY\nreceipt:9\n\n\0", error("unknown command", receipt: "9"))
 
     connect("b")
-    malformed_reply = "ERROR\nmessage:content-length isn't a number\nreceipt-id:a\\cb\n\n\0"
+    malformed_reply = error("content-length isn't a number", receipt: "a\\cb")
     expect_last_reply("b", "SEND\nreceipt:a\\cb\ncontent-length:x\n\n\0", malformed_reply)
   })
 }
@@ -156,7 +106,7 @@ test "an ERROR for a bad header names the receipt, whether that comes before or 
     )
     lines = each(concat([bad, "receipt:r7\n"]), concat(["receipt:r7\n", bad]))
     wire = concat(["SEND\ndestination:/a\n", lines, "\ncrack\0"])
-    expect_last_reply("roaster", wire, "ERROR\nmessage:{message}\nreceipt-id:r7\n\n\0")
+    expect_last_reply("roaster", wire, error(message, receipt: "r7"))
 
     reconnect("roaster")
     unreadable = "SEND\ndestination:/a\nreceipt:a\\tb\n\ncrack\0"
@@ -177,7 +127,7 @@ test "a client has ten seconds to connect, and may then be silent between frames
 
     wait(5m)
     expect_last_reply("stalled", "", error("timed out waiting for a frame"))
-    expect send("quiet", "DISCONNECT\nreceipt:1\n\n\0") == "RECEIPT\nreceipt-id:1\n\n\0"
+    expect call("quiet", disconnect_frame).is_empty()
   })
 }
 
@@ -221,7 +171,7 @@ test "a marker goes to each subscription that its destination has at the time" {
     expect heard("logger") == ["1=charge", "2=crack"]
 
     close("display")
-    expect summary(exchange("roaster", "SEND\ndestination:/a\nreceipt:r\n\ndrop\0")) == ["RECEIPT"]
+    expect call("roaster", marker("/a", "drop")).is_empty()
     expect heard("logger") == ["1=drop"]
   })
 }
@@ -233,8 +183,7 @@ test "a marker still reaches the logger once after a client with four subscripti
     subscribe("logger", "s", "/roaster/1")
     close("display")
 
-    wire = "SEND\ndestination:/roaster/1\nreceipt:r\n\ncrack\0"
-    expect summary(exchange("roaster", wire)) == ["RECEIPT"]
+    expect call("roaster", marker("/roaster/1", "crack")).is_empty()
     expect heard("logger") == ["s=crack"]
   })
 }
@@ -570,26 +519,6 @@ test "a frame that's completed while the broker waits to write is handled" {
   })
 }
 
-// Connects a client that subscribes to /a, and leaves the broker waiting to write to it. The second
-// marker doesn't fit in its socket.
-fn get_stuck(client: Str) {
-  for name in ["roaster", client] { connect(name) }
-  subscribe(client, "s", "/a")
-  for _ in 0..2 {
-    expect send("roaster", marker("/a", "x".repeat(60_000))) == ""
-  }
-}
-
-// A scene's own connections read as they write. This reads nothing until `bytes` have arrived.
-fn write_then_read(socket: net.Conn, bytes: [u8]) -> List<Frame> {
-  expect Net.write(socket, bytes) is :sent
-  wait(1s)
-
-  var wire = List<u8>()
-  while tasks.limit_waits(1s, () => Net.read(socket, edit wire, 64 << 10)) is :ok(_) {}
-  frames_in(wire)
-}
-
 type Errand = ack | nack | send | subscribe
 type Errands = List<(Errand, u16)> where it.size <= 7
 
@@ -628,8 +557,7 @@ test "a client that reads nothing for less than 60 s loses nothing" {
   with_broker(() => {
     get_stuck("display")
     wait(57s)
-    commands = exchange("display", "DISCONNECT\nreceipt:r\n\n\0").map(each => each.command)
-    expect commands == ["MESSAGE", "MESSAGE", "RECEIPT"]
+    expect call("display", disconnect_frame).map(each => each.command) == ["MESSAGE", "MESSAGE"]
   })
 }
 
@@ -641,18 +569,11 @@ test "a client that reads nothing for 60 s is cut off, with no ERROR" {
     expect response.is_closed()
     expect response.bytes().count(byte => byte == 0) <= 1  // The second marker never ends.
 
-    expect summary(exchange("roaster", "SEND\ndestination:/a\nreceipt:r\n\n\0")) == ["RECEIPT"]
+    expect call("roaster", marker("/a", "")).is_empty()
   })
 }
 
 const holds_the_most = "the broker is full, and this connection holds the most"
-
-// Nothing that the broker frees ends a simulated shortage, so it ousts everyone that it may.
-fn while_full(scenario: fn()) {
-  runtime.simulate_memory_shortage(true)
-  scenario()
-  runtime.simulate_memory_shortage(false)
-}
 
 test "a sender that holds the most is ended itself, and its marker goes to nobody" {
   with_broker(() => {
@@ -663,7 +584,7 @@ test "a sender that holds the most is ended itself, and its marker goes to nobod
     expect heard("logger").size == 1
 
     while_full(() => expect_last_reply("roaster", marker("/b", "crack"), error(holds_the_most)))
-    expect summary(exchange("logger", "DISCONNECT\nreceipt:r\n\n\0")) == ["RECEIPT"]
+    expect call("logger", disconnect_frame).is_empty()
   })
 }
 
@@ -754,7 +675,7 @@ fn during_shutdown(meanwhile: fn()) {
 test "at a shutdown, a display that's behind still gets the markers that wait for it" {
   with_broker(() => {
     get_stuck("display")
-    expect summary(exchange("roaster", "SEND\ndestination:/a\nreceipt:r\n\ndrop\0")) == ["RECEIPT"]
+    expect call("roaster", marker("/a", "drop")).is_empty()
     during_shutdown(() => { expect heard("display")[2..] == ["s=drop", "ERROR"] })
   })
 }
@@ -772,8 +693,6 @@ test "during a shutdown, a marker gets no receipt unless its subscriber gets the
     })
   })
 }
-
-type BodySizes = List<u16> where it.size <= 6
 
 test "whenever SIGTERM comes, a display that reads gets just the markers that have receipts" (
   sizes: BodySizes,
@@ -840,50 +759,6 @@ test "a client that's partway through a frame has 60 s for each piece of it" {
   })
 }
 
-const taken_over = "another connection took over a durable subscription"
-
-fn durable_frame(
-  id: Str,
-  name: Str,
-  mode: Str = "client",
-  destination: Str = "/roaster/1",
-) -> Text {
-  "SUBSCRIBE\nid:{id}\ndestination:{destination}\nack:{mode}\ndurable:{name}\nreceipt:r\n\n\0"
-}
-
-// Sends a durable SUBSCRIBE, and returns the messages that follow its receipt.
-fn attach(client: Str, request: Str, is_resumed: Bool) -> List<Frame> {
-  wire = write_bytes(client, request, 1s).bytes()
-  expect wire.starts_with("RECEIPT\nreceipt-id:r\nresumed:{is_resumed}\n\n\0")
-  frames_in(wire)[1..]
-}
-
-fn begin(client: Str, request: Str) { expect attach(client, request, is_resumed: false).is_empty() }
-
-fn resume(client: Str, request: Str) -> List<Frame> { attach(client, request, is_resumed: true) }
-
-fn reconnect(client: Str) {
-  close(client)
-  connect(client)
-}
-
-// Sends a frame with a receipt header added, and returns the messages that come before the receipt.
-fn call(client: Str, request: Str) -> List<Frame> {
-  (command, some(rest)) = request.cut('\n') else panic("a frame has lines")
-  var frames = exchange(client, "{command}\nreceipt:r\n{rest}")
-  expect frames.pop() == Frame { command: "RECEIPT", headers: Map.of_pairs([("receipt-id", "r")]) }
-  frames
-}
-
-fn roast(bodies: [Str]) {
-  for body in bodies {
-    wire = "SEND\ndestination:/roaster/1\nbatch:7\ncontent-length:{body.size}\n\n{body}\0"
-    expect call("roaster", wire).is_empty()
-  }
-}
-
-fn refusal(message: Str) -> Text { "ERROR\nmessage:{message}\nreceipt-id:r\n\n\0" }
-
 test "a logger that restarts carries on where it left off, until it unsubscribes" {
   with_broker(() => {
     for client in ["roaster", "logger"] { connect(client) }
@@ -903,7 +778,7 @@ test "a logger that restarts carries on where it left off, until it unsubscribes
     expect kept.all(each => each.headers["batch"] == "7")
 
     expect call("logger", answer("ACK", kept[2])).is_empty()
-    expect call("logger", "DISCONNECT\n\n\0").is_empty()
+    expect call("logger", disconnect_frame).is_empty()
     reconnect("logger")
     expect resume("logger", durable_frame("s", "log")).is_empty()
 
@@ -997,29 +872,40 @@ test "a durable SUBSCRIBE gets the first refusal that applies, and disturbs nobo
     differs = "that durable name has another destination or mode"
     for (headers, reply) in [
       ("durable:", error(bad_name)),
-      ("durable:{"é".repeat(128)}\nack:client\nreceipt:r", refusal(bad_name)),
-      ("durable:log\nreceipt:r", refusal("a durable subscription needs acknowledgments")),
+      ("durable:{"é".repeat(128)}\nack:client\nreceipt:r", error(bad_name, receipt: "r")),
+      (
+        "durable:log\nreceipt:r",
+        error("a durable subscription needs acknowledgments", receipt: "r"),
+      ),
       ("durable:log\nack:auto", error("a durable subscription needs acknowledgments")),
       ("durable:log\nack:client", error("a durable subscription needs a receipt")),
-      ("durable:log\nack:client\nreceipt:r\ndestination:/roaster/2", refusal(differs)),
-      ("durable:log\nack:client-individual\nreceipt:r", refusal(differs)),
+      ("durable:log\nack:client\nreceipt:r\ndestination:/roaster/2", error(differs, receipt: "r")),
+      ("durable:log\nack:client-individual\nreceipt:r", error(differs, receipt: "r")),
     ] {
       expect_last_reply("other", "SUBSCRIBE\nid:s\n{headers}\ndestination:/roaster/1\n\n\0", reply)
       reconnect("other")
     }
 
     subscribe("other", "s", "/a")
-    expect_last_reply("other", durable_frame("s", ""), refusal("that subscription id is in use"))
+    expect_last_reply(
+      "other",
+      durable_frame("s", ""),
+      error("that subscription id is in use", receipt: "r"),
+    )
     roast(["charge"])
     expect heard("x") == ["s=charge"]
     again = durable_frame("t", "log", each("client", "client-individual"))
-    expect_last_reply("x", again, refusal("that durable name is in use"))
+    expect_last_reply("x", again, error("that durable name is in use", receipt: "r"))
 
     reconnect("other")
     more = List.filled_by(255, id => durable_frame("{id}", "L".repeat(id + 1)))
     expect summary(exchange("other", more.join(""))) == List.filled(255, "RECEIPT")
     for client in ["other", "x"] { reconnect(client) }
-    expect_last_reply("other", durable_frame("s", "Log"), refusal("too many durable subscriptions"))
+    expect_last_reply(
+      "other",
+      durable_frame("s", "Log"),
+      error("too many durable subscriptions", receipt: "r"),
+    )
     expect summary(resume("x", durable_frame("s", "log"))) == ["s=charge"]
   })
 }
@@ -1070,29 +956,18 @@ test "a backlog of several rounds all comes before an UNSUBSCRIBE's or a DISCONN
   })
 }
 
-fn latest_frame(id: Str, headers: Str = "ack:auto") -> Text {
-  "SUBSCRIBE\nid:{id}\n{headers}\ndestination:/roaster/1\nlatest:true\nreceipt:r\n\n\0"
-}
-
-// Subscribes with latest:true, and returns the messages that follow the receipt.
-fn join_late(client: Str, id: Str, mode: Str = "auto") -> List<Frame> {
-  wire = write_bytes(client, latest_frame(id, "ack:{mode}"), 1s).bytes()
-  expect wire.starts_with("RECEIPT\nreceipt-id:r\n\n\0")
-  frames_in(wire)[1..]
-}
-
 test "only a display that asks begins with the latest marker" {
   with_broker(() => {
     for client in ["roaster", "late", "declining", "plain"] { connect(client) }
     roast(["charge"])
     _ = call("roaster", "SEND\ndestination:/roaster/1\nat:92\ncontent-length:6\n\n\0turn\0\0")
-    _ = call("roaster", "DISCONNECT\n\n\0")
+    _ = call("roaster", disconnect_frame)
     reconnect("roaster")
 
     [turn] = join_late("late", "s") else panic("not one message")
     expect turn.body == "\0turn\0" and turn.headers["at"] == "92"
     expect not turn.headers.has("redelivered")
-    expect summary(exchange("declining", latest_frame("s", "latest:false"))) == ["RECEIPT"]
+    expect attach("declining", latest_frame("s", "latest:false")).is_empty()
     subscribe("plain", "s", "/roaster/1")
 
     roast(["dry end"])
@@ -1168,7 +1043,7 @@ test "any other value of latest is refused, and takes over nothing" {
     begin("logger", durable_frame("s", "log"))
     for value in ["yes", "TRUE", "", "true ", "1\nack:client\ndurable:log"] {
       request = latest_frame("s", "latest:{value}")
-      expect_last_reply("display", request, refusal("latest must be true or false"))
+      expect_last_reply("display", request, error("latest must be true or false", receipt: "r"))
       reconnect("display")
     }
 
@@ -1185,7 +1060,7 @@ test "a marker that's refused isn't the latest, and a full broker keeps a small 
     refused = marker("/roaster/1", "turn")
     while_full(() => expect_last_reply("roaster", refused, error("the broker is full")))
     expect summary(join_late("display", "s")) == ["s=charge"]
-    expect summary(exchange("display", latest_frame("t", "destination:/large"))) == ["RECEIPT"]
+    expect attach("display", latest_frame("t", "destination:/large")).is_empty()
   })
 }
 
@@ -1194,7 +1069,7 @@ test "a SUBSCRIBE doesn't make room by forgetting the marker that it asks for" {
     for client in ["roaster", "early", "display"] { connect(client) }
     roast(["x".repeat(70_000)])
     request = latest_frame("s", each("ack:auto", "ack:client\ndurable:log"))
-    while_full(() => expect_last_reply("early", request, refusal("the broker is full")))
+    while_full(() => expect_last_reply("early", request, error("the broker is full", receipt: "r")))
     expect join_late("display", "s").size == 1
   })
 }

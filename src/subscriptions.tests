@@ -1,4 +1,4 @@
-import ./message { Message }
+import ./message { Message, mebibyte_message }
 
 type Name = a | b | c  // With only three, random steps often use the same subscription.
 type Step = subscribe(Name, AckMode) | unsubscribe(Name) | deliver(Name) | acknowledge(u8)
@@ -57,7 +57,7 @@ test "acknowledgments agree with a plain list of what was sent" (steps: List<Ste
 }
 
 test "64 MiB may be pending, and an acknowledgment makes room" {
-  message = Message("m", Map(), List.filled((1 << 20) - 38 - 256, u8(0)))
+  message = mebibyte_message()
   var real = Subscriptions(key_base: 70)
   key = real.add("s", :client)
   for _ in 0..64 { _ = real.track(Delivery { key, message }) }
