@@ -1,5 +1,5 @@
 // A plain model of the broker, written from SPEC.md, README.md and NOTES.md. It shares no code with
-// the broker, and main.tests compares the two.
+// the broker, and scenes/trial.tests compares the two.
 
 // With only two of each, drawn steps often meet.
 pub type Client = display | logger
